@@ -1,0 +1,47 @@
+// What engineers record about a dam: the ways that it might fail, and the repairs that could help.
+import json { Json }
+import ./estimate { Estimate }
+
+pub const max_score = 1_000
+pub const max_dollars = 100_000_000_000
+
+pub type Id = Int where 0 <= it <= 1_000_000_000
+pub type Score = Int where 1 <= it <= max_score, "must be from 1 to 1,000"
+pub type Cost = Int where 1 <= it <= max_dollars, "must be from $1 to $100 billion"
+
+// No repair makes a step impossible, so a cut stops short of 100.
+pub type CutPercent = Int where 1 <= it <= 99, "must be from 1 to 99"
+
+// One link of a chain. The first has a chance per year, and each later one has a chance given that
+// all those before it have happened.
+pub data Step { key id: Id, name: Text, estimate: Estimate? }
+
+// One way to fail, which happens only if every one of its steps does.
+pub data Mode { key id: Id, name: Text, score: Score?, steps: List<Step> }
+
+pub table Stage | label: Str {
+  proposed      | "Proposed"
+  studied       | "Studied"
+  funded        | "Funded"
+  built         | "Built"
+}
+
+// How much a repair lowers the chance of one step.
+pub data Cut { step: Id, percent: CutPercent }
+
+pub data Repair { key id: Id, name: Text, cost: Cost, stage: Stage, cuts: List<Cut> }
+
+pub data Dam { key id: Id, name: Text, about: Text, modes: List<Mode>, repairs: List<Repair> }
+pub Dam is Json
+
+// A repair is open until money has been committed to it.
+pub fn Repair.is_open(self) -> Bool { @stage is :proposed | :studied }
+
+pub fn Mode.is_complete(self) -> Bool {
+  @score is not none and not @steps.is_empty() and @steps.all(step => step.estimate is not none)
+}
+
+// A dam with no failure modes hasn't been found safe. Nobody has looked yet.
+pub fn Dam.is_assessed(self) -> Bool {
+  not @modes.is_empty() and @modes.all(mode => mode.is_complete())
+}

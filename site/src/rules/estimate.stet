@@ -1,0 +1,18 @@
+// An engineer's estimate of one chance, and how far it can be trusted.
+import json { Json }
+
+pub const certain = 1_000_000_000_000
+
+// A chance in trillionths. It's never zero, since one zero would make a whole chain look
+// impossible.
+pub type Chance = Int where 1 <= it <= certain, "must be more than 0, and at most a trillion"
+
+// The true chance could be `spread` times lower or higher than its estimate.
+pub table Confidence | label: Str   | spread: Int {
+  firm               | "Firm"       | 1
+  shaky              | "Shaky"      | 3
+  very_shaky         | "Very shaky" | 10
+}
+
+pub data Estimate { chance: Chance, confidence: Confidence = :firm }
+pub Estimate is Json

@@ -1,0 +1,27 @@
+// Small dams for the tests, with numbers that are easy to work through by hand.
+import ./dam { Cost, Cut, CutPercent, Dam, Id, Mode, Repair, Stage, Step }
+import ./estimate { Confidence, Estimate, certain }
+import ./risk { Risk, one_point }
+
+pub fn step(id: Id, one_in: Int, confidence: Confidence = :firm) -> Step {
+  Step { id, name: "Step {id}", estimate: Estimate { chance: certain / one_in, confidence } }
+}
+
+pub fn repair(id: Id, stage: Stage, cost: Cost, step: Id, percent: CutPercent) -> Repair {
+  Repair { id, name: "Repair {id}", cost, stage, cuts: [Cut { step, percent }] }
+}
+
+// Its flood has a risk of 800 / 100 / 2 = 4 points, and its leak has 500 / 500 = 1.
+pub fn alder(repairs: List<Repair>) -> Dam {
+  flood = Mode { id: 2, name: "Flood", score: 800, steps: [step(3, 100), step(4, 2)] }
+  leak = Mode { id: 5, name: "Leak", score: 500, steps: [step(6, 500)] }
+  Dam { id: 1, name: "Alder", about: "", modes: [flood, leak], repairs }
+}
+
+// Its one way to fail has a risk of 300 / 100 = 3 points.
+pub fn birch(repairs: List<Repair>) -> Dam {
+  slide = Mode { id: 8, name: "Slide", score: 300, steps: [step(9, 100)] }
+  Dam { id: 7, name: "Birch", about: "", modes: [slide], repairs }
+}
+
+pub fn hundredths(count: Int) -> Risk { Risk(count) * one_point / 100 }
