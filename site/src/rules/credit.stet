@@ -1,0 +1,110 @@
+// Shares out a dam's forecast risk among its open repairs, so that none of it is removed twice.
+import ./dam { Cost, Cut, Dam, Id, Repair }
+import ./risk { Risk, committed_cuts, more_cuts_never_add_risk, risk_after }
+
+// What a repair adds to those that come before it. `value` is that benefit per million dollars.
+pub data Credit { dam: Id, repair: Repair, benefit: Risk, value: Risk }
+
+pub fn per_million(benefit: Risk, cost: Cost) -> Risk { benefit * 1_000_000 / cost }
+
+// What a repair would remove from the risk that's left once `counted` is in place.
+pub fn added_benefit(dam: Dam, counted: [Cut], repair: Repair) -> Risk {
+  proved require dam.is_assessed()
+  claim 0 <= result < risk_after(dam, counted)
+  claim if every cut in repair.cuts { counted.has(cut) } { result == 0 }
+
+  with_repair = counted + repair.cuts
+  proof more_cuts_never_add_risk(dam, counted, with_repair)
+  prove if every cut in repair.cuts { counted.has(cut) } {
+    risk_after(dam, counted) <= risk_after(dam, with_repair)
+  } by {
+    more_cuts_never_add_risk(dam, with_repair, counted)
+  }
+
+  risk_after(dam, counted) - risk_after(dam, with_repair)
+}
+
+fn credit_for(dam: Dam, counted: [Cut], repair: Repair) -> Credit {
+  proved require dam.is_assessed()
+
+  benefit = added_benefit(dam, counted, repair)
+  Credit { dam: dam.id, repair, benefit, value: per_million(benefit, repair.cost) }
+}
+
+// Returns the position of the best buy. A tie goes to the first.
+fn best_buy(dam: Dam, counted: [Cut], waiting: [Repair]) -> Size {
+  proved require dam.is_assessed() and waiting.size > 0
+  claim result < waiting.size
+  claim every other in waiting {
+    credit_for(dam, counted, other).value <= credit_for(dam, counted, waiting[result]).value
+  }
+
+  var best: Size = 0, best_value = credit_for(dam, counted, waiting[0]).value
+  for at in 1..waiting.size {
+    invariant best < waiting.size and best_value == credit_for(dam, counted, waiting[best]).value
+    invariant every other in waiting[..at] { credit_for(dam, counted, other).value <= best_value }
+
+    value = credit_for(dam, counted, waiting[at]).value
+    if value > best_value { (best, best_value) = (at, value) }
+  }
+
+  best
+}
+
+// Takes the best buy, counts it as done, and measures the rest again, until none is left.
+// An unassessed dam has no risk to share out, so its repairs get no credit.
+pub fn credits(dam: Dam) -> List<Credit> {
+  claim if not dam.is_assessed() { result.is_empty() }
+  claim every credit in result { credit.dam == dam.id and credit.benefit >= 0 }
+  claim if dam.is_assessed() {
+    is_permutation(result.map(credit => credit.repair), dam.repairs.filter(it => it.is_open()))
+  }
+
+  claim if dam.is_assessed() {
+    every at in 0..result.size { is_measured(dam, result, at) }
+  }
+
+  // Together they're credited with just what doing all of them would remove.
+  claim if dam.is_assessed() {
+    result.sum(credit => credit.benefit)
+      == risk_after(dam, committed_cuts(dam)) - risk_after(dam, cuts_through(dam, result))
+  }
+
+  var given = List<Credit>()
+  if not dam.is_assessed() { return given }
+
+  var counted = committed_cuts(dam)
+  var waiting = dam.repairs.filter(it => it.is_open())
+  while not waiting.is_empty() {
+    invariant counted == cuts_through(dam, given)
+    invariant every credit in given { credit.dam == dam.id and credit.benefit >= 0 }
+    invariant is_permutation(
+      given.map(credit => credit.repair) + waiting,
+      dam.repairs.filter(it => it.is_open()),
+    )
+    invariant every at in 0..given.size { is_measured(dam, given, at) }
+    invariant given.sum(credit => credit.benefit)
+      == risk_after(dam, committed_cuts(dam)) - risk_after(dam, counted)
+
+    repair = waiting.remove(best_buy(dam, counted, waiting))
+    given.push(credit_for(dam, counted, repair))
+    counted.extend(repair.cuts)
+  }
+
+  given
+}
+
+// The cuts of the built and funded repairs, and then of these.
+pub spec fn cuts_through(dam: Dam, given: [Credit]) -> [Cut] {
+  committed_cuts(dam) + given.flat_map(credit => credit.repair.cuts)
+}
+
+// A credit is what its repair takes from the risk that those before it left.
+spec fn is_measured(dam: Dam, given: [Credit], at: Int) -> Bool {
+  require dam.is_assessed() and 0 <= at < given.size
+
+  before = cuts_through(dam, given[..at])
+  credit = given[at]
+  credit.benefit == risk_after(dam, before) - risk_after(dam, before + credit.repair.cuts)
+    and credit.value == credit.benefit * 1_000_000 / credit.repair.cost
+}
