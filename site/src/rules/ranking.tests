@@ -1,0 +1,103 @@
+import ./dam { Cut, Id, Stage }
+import ./samples { alder, birch, hundredths, repair }
+
+// Repair 10 buys 2 points for $100, 12 buys 1.5 for $100, and 11 would buy 3 for $120 by itself.
+fn two_dams(stage_of_10: Stage, stage_of_11: Stage) -> List<Dam> {
+  [
+    alder([
+      repair(10, stage_of_10, 100, step: 4, percent: 50),
+      repair(11, stage_of_11, 120, step: 3, percent: 75),
+    ]),
+    birch([repair(12, :studied, 100, step: 9, percent: 50)]),
+  ]
+}
+
+fn order(dams: [Dam]) -> List<Id> { rank_repairs(dams).map(credit => credit.repair.id) }
+
+test "funding one repair reorders the others" {
+  expect order(two_dams(:studied, :studied)) == [11, 12, 10]
+  expect order(two_dams(:funded, :studied)) == [12, 11]
+}
+
+test "an unassessed dam and its repairs are left out of both orders and of the total" {
+  var dams = two_dams(:funded, :studied)
+  dams[0].modes[1].score = none
+  register = rank_dams(dams)
+
+  expect order(dams) == [12]
+  expect register.unassessed.map(dam => dam.name) == ["Alder"]
+  expect register.total()?.today == hundredths(300)
+  expect rank_dams(dams[..1]).total() is none
+  expect committed_dollars(dams) == 100
+}
+
+test "dams are ranked by today's risk, whatever has been funded" {
+  names = rank_dams(two_dams(:funded, :funded).reversed()).rated.map(it => it.dam.name)
+  expect names == ["Alder", "Birch"]
+  expect rank_dams(two_dams(:built, :built)).rated[0].dam.name == "Birch"
+}
+
+test "the funding line stops at the first repair that doesn't fit" {
+  ranking = rank_repairs(two_dams(:studied, :studied))
+  expect [-5, 119, 120, 219, 220, 999].map(it => funding_line(ranking, it)) == [0, 0, 1, 1, 2, 3]
+}
+
+// A slow model in floats, which shares no arithmetic with the rules.
+fn plain_risk(dams: [Dam], done: [Id]) -> F64 {
+  var total = 0.0
+  for dam in dams {
+    cuts = dam.repairs.filter(it => done.has(it.id)).flat_map(it => it.cuts)
+    for mode in dam.modes {
+      var risk = F64(mode.score else panic("the samples are assessed"))
+      for step in mode.steps {
+        deepest = cuts.filter(cut => cut.step == step.id).map(cut => cut.percent).max() else 0
+        chance = step.estimate?.chance else panic("the samples are assessed")
+        risk *= F64(chance) / 1e12 * (1.0 - F64(deepest) / 100.0)
+      }
+
+      total += risk
+    }
+  }
+
+  total
+}
+
+type Tenths = Int where 0 <= it <= 9
+data Sketch { is_on_birch: Bool, stage: Stage, price: Tenths, cuts: [Tenths; 3] }
+
+fn dams_from(sketches: [Sketch]) -> List<Dam> {
+  var dams: List<Dam> = [alder([]), birch([])]
+  for at, sketch in sketches {
+    var made = repair(10 + at, sketch.stage, (sketch.price + 1) * 100_000, step: 0, percent: 1)
+    steps: List<Id> = if sketch.is_on_birch { [9] } else { [3, 4, 6] }
+    made.cuts.clear()
+    for link, step in steps {
+      if sketch.cuts[link] == 0 { continue }
+      made.cuts.push(Cut { step, percent: sketch.cuts[link] * 10 })
+    }
+
+    dams[if sketch.is_on_birch { 1 } else { 0 }].repairs.push(made)
+  }
+
+  dams
+}
+
+test "each place has the best buy that's left, at a plain model's benefit" (sketches: [Sketch; 7]) {
+  dams = dams_from(sketches)
+  repairs = dams.flat_map(it => it.repairs)
+  var done = repairs.filter(it => it.stage is :funded | :built).map(it => it.id)
+
+  for credit in rank_repairs(dams) {
+    before = plain_risk(dams, done)
+    benefit = before - plain_risk(dams, done + [credit.repair.id])
+    expect (F64(credit.benefit) / 1e12 - benefit).abs() < 1e-9
+    for other in repairs {
+      rival = (before - plain_risk(dams, done + [other.id])) / F64(other.cost)
+      expect rival <= benefit / F64(credit.repair.cost) + 1e-15
+    }
+
+    done.push(credit.repair.id)
+  }
+
+  expect done.sorted() == repairs.map(it => it.id).sorted()
+}
