@@ -62,13 +62,22 @@ pub fn risk_after(dam: Dam, cuts: [Cut]) -> Risk {
   dam.modes.sum(mode => Risk(worst_risk(mode, cuts)))
 }
 
-pub fn cuts_at(repairs: [Repair], stage: Stage) -> List<Cut> {
-  repairs.filter(repair => repair.stage == stage).flat_map(repair => repair.cuts)
+// The cuts of the repairs that have got at least as far as a stage.
+fn cuts_from(repairs: [Repair], stage: Stage) -> List<Cut> {
+  claim every repair in repairs {
+    Int(repair.stage) < Int(stage) or every cut in repair.cuts { result.has(cut) }
+  }
+
+  claim every cut in result {
+    any repair in repairs { Int(repair.stage) >= Int(stage) and repair.cuts.has(cut) }
+  }
+
+  repairs.filter(repair => Int(repair.stage) >= Int(stage)).flat_map(repair => repair.cuts)
 }
 
-pub fn built_cuts(dam: Dam) -> List<Cut> { cuts_at(dam.repairs, :built) }
+pub fn built_cuts(dam: Dam) -> List<Cut> { cuts_from(dam.repairs, :built) }
 
-pub fn committed_cuts(dam: Dam) -> List<Cut> { built_cuts(dam) + cuts_at(dam.repairs, :funded) }
+pub fn committed_cuts(dam: Dam) -> List<Cut> { cuts_from(dam.repairs, :funded) }
 
 // A dam's risk with no repairs, with those that are built, and with those that are funded too.
 pub data Outlook { unrepaired: Risk, today: Risk, forecast: Risk }
