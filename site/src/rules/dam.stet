@@ -7,6 +7,7 @@ pub const max_dollars = 100_000_000_000
 
 pub type Id = Int where 0 <= it <= 1_000_000_000
 pub type Score = Int where 1 <= it <= max_score, "must be from 1 to 1,000"
+pub type Dollars = Int where 0 <= it <= max_dollars, "must be from $0 to $100 billion"
 pub type Cost = Int where 1 <= it <= max_dollars, "must be from $1 to $100 billion"
 
 // No repair makes a step impossible, so a cut stops short of 100.

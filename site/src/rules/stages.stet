@@ -4,6 +4,15 @@ import ./risk { built_cuts, committed_cuts, more_cuts_never_add_risk, outlook }
 
 pub type Refusal = gone | skips_a_stage
 
+pub Refusal is Shown {
+  fn text(self) -> LogLine {
+    match self {
+      :gone => "That has been deleted, perhaps in another tab."
+      :skips_a_stage => "A repair moves one stage at a time: proposed, studied, funded, built."
+    }
+  }
+}
+
 pub table next_stage(stage: Stage) -> Stage? {
   :proposed => :studied
   :studied  => :funded

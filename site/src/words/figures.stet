@@ -2,16 +2,19 @@
 import ../rules/estimate { Chance, certain }
 import ../rules/risk { Risk, one_point }
 
-// Rounds a positive number to three significant digits.
-fn three_digits(number: F64) -> Text {
-  if number >= 99.95 {
-    unit = 10.0.pow(max(number.log10().floor() - 2.0, 0.0))
-    return ((number / unit).round() * unit).to_int_clamped().with_commas()
-  }
+fn rounded(top: i128, bottom: i128) -> i128 { (2 * top + bottom) / (2 * bottom) }
 
-  // The nudge gives 9.996 the places of the 10.0 that it rounds to.
-  magnitude = (number * 1.0005).log10().floor().to_int_clamped(-12, 1)
-  number.to_fixed(2 - magnitude)
+// Rounds a fraction to three significant digits. A float would round some halves down.
+fn three_digits(top: i128, bottom: i128) -> Text {
+  require top > 0 and bottom > 0
+
+  var places = 0, unit = 1
+  while rounded(top * 10.pow(places + 1), bottom) < 1000 { places += 1 }
+  while rounded(top, bottom * unit) >= 1000 { unit *= 10 }
+
+  digits = Int(rounded(top * 10.pow(places), bottom * unit))
+  if places == 0 { return (digits * unit).with_commas() }
+  "{digits / 10.pow(places)}.{(digits % 10.pow(places)).zero_pad(places)}"
 }
 
 fn without_last_zeros(number: Str) -> Text {
@@ -23,24 +26,24 @@ fn without_last_zeros(number: Str) -> Text {
 pub fn points(risk: Risk) -> Text {
   if risk == 0 { return "0" }
   if risk < one_point / 100_000 { return "<0.00001" }
-  three_digits(F64(risk) / F64(one_point))
+  three_digits(risk, one_point)
 }
 
 pub fn dollars(amount: Int) -> Text {
-  for (unit, suffix) in [(1e9, "B"), (1e6, "M"), (1e3, "k")] {
-    count = F64(amount) / unit
-    if count >= 0.9995 { return "${without_last_zeros(three_digits(count))}{suffix}" }
+  for (unit, suffix) in [(1_000_000_000, "B"), (1_000_000, "M"), (1_000, "k")] {
+    // From $999,500 up, an amount rounds to $1M.
+    if amount >= unit - unit / 2000 {
+      return "${without_last_zeros(three_digits(amount, unit))}{suffix}"
+    }
   }
 
   "${amount}"
 }
 
 pub fn chance(trillionths: Chance) -> Text {
-  if trillionths < certain / 100 {
-    return "1 in {three_digits(F64(certain) / F64(trillionths))}"
-  }
+  if trillionths < certain / 100 { return "1 in {three_digits(certain, trillionths)}" }
 
-  "{without_last_zeros(three_digits(F64(trillionths) * 100.0 / F64(certain)))}%"
+  "{without_last_zeros(three_digits(trillionths * 100, certain))}%"
 }
 
 // A part of a whole, in percent, to size a bar.

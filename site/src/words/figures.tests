@@ -3,6 +3,10 @@ test "risks have three digits" {
   expect risks.map(points) == ["0", "<0.00001", "0.0000123", "0.500", "10.0", "1,230"]
 }
 
+test "a half rounds up" {
+  expect points(8_565_000_000_000) == "8.57" and dollars(1_005_000) == "$1.01M"
+}
+
 test "dollars are short" {
   expect [0, 999, 1_000, 850_000, 999_999, 1_250_000, 20_000_000, 3_100_000_000].map(dollars)
     == ["$0", "$999", "$1k", "$850k", "$1M", "$1.25M", "$20M", "$3.1B"]

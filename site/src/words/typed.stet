@@ -1,5 +1,5 @@
 // Reads chances and sums of money in the ways that engineers write them.
-import ../rules/dam { max_dollars }
+import ../rules/dam { Dollars }
 import ../rules/estimate { Chance, certain }
 import ./figures
 
@@ -43,8 +43,6 @@ pub fn chance_to_edit(chance: Chance) -> Text {
 
   "0.{chance.zero_pad(12)}".trim_end_chars("0")
 }
-
-pub type Dollars = Int where 0 <= it <= max_dollars
 
 // Reads "$1,200,000", "1.2M" or "850k".
 pub fn read_dollars(typed: Str) -> Dollars? {

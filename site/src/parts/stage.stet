@@ -1,0 +1,39 @@
+// A repair's stage, and the button that moves it on.
+import widgets/toasts
+import ../office
+import ../rules/dam { Id, Repair, Stage }
+import ../rules/stages { next_stage }
+
+pub view StageBadge(stage: Stage) {
+  <span class="badge stage" data-stage={stage.name}>{stage.label}</span>
+}
+
+pub view AdvanceButton(dam: Id, repair: Repair) {
+  to = next_stage(repair.stage) else return
+
+  // The first click of a double one puts another button under the pointer.
+  <button
+    class="small"
+    class.primary={to == :funded}
+    aria-label="{verb(to)}: {repair.name}"
+    on.click={if event.click_count <= 1 { move(dam, repair, to) }}
+  >
+    {verb(to)}
+  </button>
+}
+
+table verb(to: Stage) -> Str {
+  :proposed => "Propose"
+  :studied  => "Mark studied"
+  :funded   => "Fund"
+  :built    => "Mark built"
+}
+
+pub fn move(dam: Id, repair: Repair, to: Stage) {
+  name = copy repair.name
+  office.move_repair(dam, repair.id, to) catch refusal {
+    return toasts.show("{refusal}", kind: :error)
+  }
+
+  toasts.show("“{name}” is now {to.name}.")
+}

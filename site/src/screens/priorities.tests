@@ -1,0 +1,49 @@
+import test_tabs { css, open_tab }
+import ../helpers { open_with, ranked_names, stat, two_dams }
+
+with test_tabs
+
+test "the ranking shows what each repair adds to those above it" {
+  tab = open_with(two_dams())
+  expect ranked_names(tab) == ["Wall", "Drain", "Boom"]
+  expect tab.texts(css(".entry .value")) == ["2.50", "1.50", "0.500"]
+  expect tab.texts(css(".entry .cost")) == ["$1.2M", "$1M", "$1M"]
+  expect tab.texts(css(".entry .benefit"))
+    == ["Removes 3.00", "Removes 1.50", "Removes 0.500, or 2.00 if done first"]
+  expect tab.texts(css("li:has(.funding-line) h3")) == ["Boom"]
+  expect ["today", "forecast", "money"].map(id => stat(tab, id)) == ["7.50", "7.50", "$2.5M"]
+}
+
+test "funding a repair reorders the rest and lowers the forecast, but not today's risk" {
+  tab = open_with(two_dams())
+  tab.click("Fund: Boom")
+  tab.reload()
+  expect ranked_names(tab) == ["Drain", "Wall"]
+  expect tab.texts(css(".entry .value")) == ["1.50", "1.25"]
+  expect ["today", "forecast", "money"].map(id => stat(tab, id)) == ["7.50", "5.50", "$1.5M"]
+}
+
+test "a double click moves a card by one stage" {
+  tab = open_with(two_dams())
+  tab.double_click("Mark studied: Drain")
+  expect tab.is_visible("Fund: Drain")
+}
+
+test "spending past the budget is shown" {
+  tab = open_with(two_dams())
+  for button in ["Fund: Boom", "Fund: Wall", "Mark studied: Drain", "Fund: Drain"] {
+    tab.click(button)
+  }
+
+  expect tab.is_visible("Over budget") and stat(tab, "money") == "$700k"
+}
+
+test "with no dams, the risk is unknown and not zero" {
+  expect stat(open_with([]), "today") == "Unknown"
+}
+
+// The built monitors leave Harlow 2.88 + 0.3, and the others have 1.6, 1.94, 0.875, 0.72 and 0.25.
+test "a first visit shows the example" {
+  tab = open_tab("/")
+  expect ["today", "forecast", "unassessed"].map(id => stat(tab, id)) == ["8.57", "7.38", "1 dam"]
+}

@@ -1,0 +1,78 @@
+// The open repairs in order, with a line where the money runs out.
+import ../office
+import ../parts/stage { AdvanceButton, StageBadge }
+import ../rules/credit { Credit, added_benefit }
+import ../rules/dam { Dam }
+import ../rules/risk { committed_cuts }
+import ../words/figures
+
+pub view RankingList() {
+  <div class="ranking">
+    if office.ranked.is_empty() {
+      <p class="empty">"There's nothing to rank. Assess a dam, and propose a repair for it."</p>
+    } else {
+      <div class="headings" aria-hidden="true">
+        <span>"#"</span>
+        <span>"Repair"</span>
+        <span>"Added benefit per $1M"</span>
+      </div>
+      <ol aria-label="Ranked repairs" tabindex="-1">
+        for at, credit in office.ranked key credit.repair.id {
+          dam = office.portfolio.dam(credit.dam) else continue
+          <li>
+            if at == office.funding_line { <FundingLine next={credit}/> }
+            <Row place={at + 1} credit={credit} dam={dam}/>
+          </li>
+        }
+      </ol>
+    }
+  </div>
+}
+
+view FundingLine(next: Credit) {
+  <p class="funding-line">
+    if next.benefit == 0 {
+      "Nothing below this line adds any benefit"
+    } else {
+      "The budget runs out here"
+    }
+  </p>
+}
+
+view Row(place: Int, credit: Credit, dam: Dam) {
+  live best_value = office.ranked.first()?.value else 0
+
+  <div class="entry" class.is-beyond={place > office.funding_line}>
+    <div class="place">{place}</div>
+    <div class="what">
+      <h3>{credit.repair.name}</h3>
+      <p>
+        <span>{dam.name}</span>
+        <span class="cost">{figures.dollars(credit.repair.cost)}</span>
+        <StageBadge stage={credit.repair.stage}/>
+      </p>
+    </div>
+    <div class="worth">
+      <div class="gauge">
+        <strong class="value">{figures.points(credit.value)}</strong>
+        <span class="sr-only">" per $1M"</span>
+        <div class="track">
+          <div style.width="{figures.percent_of(credit.value, @best_value)}%"></div>
+        </div>
+      </div>
+      <small class="benefit">{benefit_note(credit, dam)}</small>
+    </div>
+    <div class="act"><AdvanceButton dam={dam.id} repair={credit.repair}/></div>
+  </div>
+}
+
+// Says how much of what a repair could do has been credited to those above it.
+fn benefit_note(credit: Credit, dam: Dam) -> Text {
+  if credit.repair.cuts.is_empty() or not dam.is_assessed() { return "Cuts no chance yet" }
+
+  alone = added_benefit(dam, committed_cuts(dam), credit.repair)
+  if alone == 0 { return "Funded or built work already covers it" }
+
+  (added, if_first) = (figures.points(credit.benefit), figures.points(alone))
+  if added == if_first { "Removes {added}" } else { "Removes {added}, or {if_first} if done first" }
+}
