@@ -1,20 +1,66 @@
 // The page's frame, and the address of each screen.
 import icons { Icon }
 import router
+import widgets/shortcuts
 import widgets/toasts
+import widgets/tooltips
+import ./changes
+import ./office
 import ./screens/priorities { Priorities }
 
+type Shortcut = undo | redo
+
+const commands = [
+  shortcuts.Command { id: Shortcut.undo, label: "Undo", keys: "mod+z" },
+  shortcuts.Command { id: Shortcut.redo, label: "Redo", keys: "mod+shift+z" },
+]
+
 view Layout(children: view()) {
-  <div class="shell">
+  var listener = shortcuts.Listener()
+
+  // A field has an undo of its own.
+  fn press(key: KeyEvent) {
+    if key.in_text_field { return }
+    shortcut = @listener.press(key, commands) else return
+    match shortcut {
+      :undo => changes.undo()
+      :redo => changes.redo()
+    }
+  }
+
+  <div class="shell" on.keydown={press(event)}>
     <header>
       <a class="brand" href="/"><Icon name={icons.dam}/>"Dam Repair Priority Board"</a>
       <nav aria-label="Screens">
         <a href="/" aria-current={current("")}><Icon name={icons.list_ordered}/>"Priorities"</a>
       </nav>
+      <div class="row tools"><UndoButtons/></div>
     </header>
     <main class="flow">children()</main>
     <toasts.ToastList/>
+    <tooltips.Tooltips/>
   </div>
+}
+
+view UndoButtons() {
+  <button
+    class="ghost icon"
+    aria-label="Undo"
+    data-tip="Undo"
+    disabled={not office.can_undo}
+    on.click={changes.undo()}
+  >
+    <Icon name={icons.undo_2}/>
+  </button>
+  <button
+    class="ghost icon"
+    aria-label="Redo"
+    data-tip="Redo"
+    disabled={not office.can_redo}
+    on.click={changes.redo()}
+  >
+    <Icon name={icons.redo_2}/>
+  </button>
 }
 
 fn current(section: Str) -> Literal? {

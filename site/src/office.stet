@@ -1,13 +1,26 @@
 // The portfolio that's saved in this browser, and all that follows from it.
 import storage
+import extra/undo
 import ./example { example }
-import ./rules/dam { Id, Stage }
+import ./rules/credit { Credit }
+import ./rules/portfolio { Portfolio }
 import ./rules/ranking
+import ./rules/shifts
+import ./rules/stages { Refusal }
 
-live saved = storage.slot("portfolio", example)
+// A portfolio, and the words for the change that led to it.
+data Version { portfolio: Portfolio, news: Text }
+
+var history = undo.History<Version>.new(max_steps: 200)
+var latest_news = ""
+var ranked_before = List<Credit>()
+pub var change_count = 0
+
+live saved = storage.slot("portfolio", example, on.outside_change: forget_history())
 
 pub live portfolio = @saved.value
 pub live ranked = ranking.rank_repairs(@portfolio.dams)
+pub live latest_shifts = shifts.between(@ranked_before, @ranked)
 pub live register = ranking.rank_dams(@portfolio.dams)
 pub live committed = ranking.committed_dollars(@portfolio.dams)
 
@@ -15,6 +28,52 @@ pub live committed = ranking.committed_dollars(@portfolio.dams)
 pub live dollars_left = @portfolio.budget - @committed
 pub live funding_line = ranking.funding_line(@ranked, @dollars_left)
 
-pub fn move_repair(dam: Id, repair: Id, to: Stage) {
-  @saved.change(it => it.move_repair(dam, repair, to))
+pub live can_undo = @history.can_undo()
+pub live can_redo = @history.can_redo()
+
+// Every change goes through here, so each is saved and can be undone.
+pub fn change(news: Str, make_change: pure fn(edit Portfolio) fails Refusal) fails Refusal {
+  before = @saved.change(it => {
+    unchanged = copy it
+    make_change(edit it)
+    unchanged
+  })
+
+  if before == @saved.value { return }
+
+  note_change_from(before)
+  @history.record(Version { portfolio: before, news: replace(edit @latest_news, news) })
+}
+
+// Returns the words for the change that it undid.
+pub fn undo() -> Text? {
+  news = copy @latest_news
+  var version = Version { portfolio: @portfolio, news }
+  if not @history.undo(edit version) { return none }
+  restore(version)
+  news
+}
+
+pub fn redo() -> Text? {
+  var version = Version { portfolio: @portfolio, news: @latest_news }
+  if not @history.redo(edit version) { return none }
+  restore(version)
+  version.news
+}
+
+fn restore(version: Version) {
+  note_change_from(@portfolio)
+  @saved.set(version.portfolio)
+  @latest_news = version.news
+}
+
+fn note_change_from(before: Portfolio) {
+  @ranked_before = ranking.rank_repairs(before.dams)
+  @change_count += 1
+}
+
+// An undo after another tab's change would erase that change.
+fn forget_history() {
+  @history.clear()
+  @ranked_before.clear()
 }

@@ -1,6 +1,5 @@
 // A repair's stage, and the button that moves it on.
-import widgets/toasts
-import ../office
+import ../changes
 import ../rules/dam { Id, Repair, Stage }
 import ../rules/stages { next_stage }
 
@@ -30,10 +29,5 @@ table verb(to: Stage) -> Str {
 }
 
 pub fn move(dam: Id, repair: Repair, to: Stage) {
-  name = copy repair.name
-  office.move_repair(dam, repair.id, to) catch refusal {
-    return toasts.show("{refusal}", kind: :error)
-  }
-
-  toasts.show("“{name}” is now {to.name}.")
+  changes.make("“{repair.name}” is now {to.name}.", it => it.move_repair(dam, repair.id, to))
 }

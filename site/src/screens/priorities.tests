@@ -23,6 +23,16 @@ test "funding a repair reorders the rest and lowers the forecast, but not today'
   expect ["today", "forecast", "money"].map(id => stat(tab, id)) == ["7.50", "5.50", "$1.5M"]
 }
 
+test "the repairs that a change has moved say so, and those that only close a gap don't" {
+  tab = open_with(two_dams())
+  tab.click("Fund: Boom")
+  expect tab.texts(css(".shift")) == ["▲ 1", "▼ 1"]
+  expect tab.texts(css(".was")) == ["Was 2.50."]
+  tab.click("Undo")
+  tab.click("Fund: Wall")
+  expect tab.count(css(".shift")) == 0 and tab.count(css(".was")) == 0
+}
+
 test "a double click moves a card by one stage" {
   tab = open_with(two_dams())
   tab.double_click("Mark studied: Drain")

@@ -45,3 +45,16 @@ h3 { margin: 0 0 0.15rem; font: 600 1rem/1.3 var(--font-sans); overflow-wrap: an
   font-weight: 600;
   text-align: center;
 }
+
+.shift { display: block; font: 700 0.72rem var(--font-sans); white-space: nowrap; }
+.rose { color: var(--built); }
+.fell, .was { color: var(--hazard); }
+.was { font-weight: 600; }
+
+@media (prefers-reduced-motion: no-preference) {
+  .has-shifted.slide-0 { animation: slide-0 0.8s ease-in-out; }
+  .has-shifted.slide-1 { animation: slide-1 0.8s ease-in-out; }
+}
+
+@keyframes slide-0 { from { translate: 0 calc(var(--places) * 100%); background: var(--accent); } }
+@keyframes slide-1 { from { translate: 0 calc(var(--places) * 100%); background: var(--accent); } }

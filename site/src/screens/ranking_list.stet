@@ -41,9 +41,21 @@ view FundingLine(next: Credit) {
 
 view Row(place: Int, credit: Credit, dam: Dam) {
   live best_value = office.ranked.first()?.value else 0
+  live shift = office.latest_shifts.get(credit.repair.id)
+  live places = @shift?.places else 0
 
-  <div class="entry" class.is-beyond={place > office.funding_line}>
-    <div class="place">{place}</div>
+  // Two classes take turns, since a slide only plays again if its name changes.
+  <div
+    class="entry slide-{office.change_count % 2}"
+    class.is-beyond={place > office.funding_line}
+    class.has-shifted={@shift is not none}
+    style.--places={@places.clamp(-8, 8)}
+  >
+    <div class="place">
+      {place}
+      if @places > 0 { <small class="shift rose">"▲ {@places}"</small> }
+      if @places < 0 { <small class="shift fell">"▼ {-@places}"</small> }
+    </div>
     <div class="what">
       <h3>{credit.repair.name}</h3>
       <p>
@@ -60,7 +72,12 @@ view Row(place: Int, credit: Credit, dam: Dam) {
           <div style.width="{figures.percent_of(credit.value, @best_value)}%"></div>
         </div>
       </div>
-      <small class="benefit">{benefit_note(credit, dam)}</small>
+      <small>
+        if @shift is some(change) and change.value_before != credit.value {
+          <span class="was">"Was {figures.points(change.value_before)}. "</span>
+        }
+        <span class="benefit">{benefit_note(credit, dam)}</span>
+      </small>
     </div>
     <div class="act"><AdvanceButton dam={dam.id} repair={credit.repair}/></div>
   </div>

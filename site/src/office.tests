@@ -1,0 +1,29 @@
+import test_tabs { css, open_tab }
+import ./helpers { open_with, ranked_names, stat, two_dams }
+
+with test_tabs
+
+test "changes are undone and redone in order" {
+  tab = open_with(two_dams())
+  expect tab.is_disabled("Undo") and tab.is_disabled("Redo")
+  tab.click("Fund: Boom")
+  tab.click("Fund: Wall")
+  tab.click("Undo")
+  expect tab.is_visible("Undone: “Wall” is now funded.") and stat(tab, "forecast") == "5.50"
+  tab.press("ctrl+z")
+  expect tab.is_visible("Undone: “Boom” is now funded.") and stat(tab, "forecast") == "7.50"
+  expect tab.is_disabled("Undo")
+  tab.click("Redo")
+  expect tab.is_visible("Redone: “Boom” is now funded.")
+  tab.reload()
+  expect ranked_names(tab) == ["Drain", "Wall"]
+}
+
+test "two tabs keep each other's changes, and neither can undo over the other" {
+  first = open_with(two_dams())
+  second = open_tab("/")
+  first.click("Fund: Boom")
+  second.click("Fund: Wall")
+  expect ranked_names(first) == ["Drain"] and ranked_names(second) == ["Drain"]
+  expect first.is_disabled("Undo") and second.is_enabled("Undo")
+}
