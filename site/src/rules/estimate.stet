@@ -16,3 +16,16 @@ pub table Confidence | label: Str   | spread: Int {
 
 pub data Estimate { chance: Chance, confidence: Confidence = :firm }
 pub Estimate is Json
+
+// The two ends of an estimate's range.
+pub type End = lower | higher
+
+pub fn Estimate.at(self, end: End) -> Chance {
+  claim if end == :lower { result <= @chance } else { result >= @chance }
+  claim if @confidence == :firm { result == @chance }
+
+  match end {
+    :lower => @chance.ceil_div(@confidence.spread)
+    :higher => min(@chance * @confidence.spread, certain)
+  }
+}

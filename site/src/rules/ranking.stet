@@ -12,7 +12,11 @@ pub fn rank_repairs(dams: [Dam]) -> List<Credit> {
     any dam in dams { dam.id == credit.dam and dam.is_assessed() }
   }
 
-  dams.flat_map(dam => credits(dam)).sorted_by(credit => -credit.value)
+  merge(dams.map(dam => credits(dam)))
+}
+
+pub fn merge(by_dam: [List<Credit>]) -> List<Credit> {
+  by_dam.flat_map(given => given).sorted_by(credit => -credit.value)
 }
 
 pub data RatedDam { dam: Dam, risks: Outlook }
