@@ -27,3 +27,6 @@ h1 { font-size: 2rem; }
 #today dd:first-of-type, .is-over dd:first-of-type { color: var(--hazard); }
 #forecast dd:first-of-type { color: var(--funded); }
 .is-unknown dd:first-of-type { color: var(--unknown); }
+
+.legend { display: flex; flex-wrap: wrap; gap: 0.2rem 1.1rem; color: var(--muted-foreground); font-size: 0.8rem; }
+.legend i { display: inline-block; width: 0.7rem; height: 0.7rem; margin-inline-end: 0.35rem; border-radius: 2px; }

@@ -6,7 +6,9 @@ import widgets/toasts
 import widgets/tooltips
 import ./changes
 import ./office
+import ./rules/dam { Id }
 import ./screens/priorities { Priorities }
+import ./screens/shaky { ShakyEstimates }
 
 type Shortcut = undo | redo
 
@@ -33,6 +35,9 @@ view Layout(children: view()) {
       <a class="brand" href="/"><Icon name={icons.dam}/>"Dam Repair Priority Board"</a>
       <nav aria-label="Screens">
         <a href="/" aria-current={current("")}><Icon name={icons.list_ordered}/>"Priorities"</a>
+        <a href="/shaky" aria-current={current("shaky")}>
+          <Icon name={icons.activity}/>"Shaky estimates"
+        </a>
       </nav>
       <div class="row tools"><UndoButtons/></div>
     </header>
@@ -68,6 +73,8 @@ fn current(section: Str) -> Literal? {
 }
 
 view Home() at "/" in Layout { <Priorities/> }
+
+view Shaky(step: Id?) at "/shaky" in Layout { <ShakyEstimates step={step}/> }
 
 view NotFound() at else in Layout {
   <title>"Not found"</title>

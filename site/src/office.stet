@@ -3,6 +3,7 @@ import storage
 import extra/undo
 import ./example { example }
 import ./rules/credit { Credit }
+import ./rules/doubts
 import ./rules/portfolio { Portfolio }
 import ./rules/ranking
 import ./rules/shifts
@@ -21,6 +22,8 @@ live saved = storage.slot("portfolio", example, on.outside_change: forget_histor
 pub live portfolio = @saved.value
 pub live ranked = ranking.rank_repairs(@portfolio.dams)
 pub live latest_shifts = shifts.between(@ranked_before, @ranked)
+pub live all_doubts = doubts.find_doubts(@portfolio.dams)
+pub live sways = doubts.sways(@all_doubts)
 pub live register = ranking.rank_dams(@portfolio.dams)
 pub live committed = ranking.committed_dollars(@portfolio.dams)
 

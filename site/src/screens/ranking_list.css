@@ -1,5 +1,5 @@
 .ranking {
-  --columns: 2.5rem minmax(0, 1.15fr) minmax(0, 1fr) 7rem;
+  --columns: 2rem minmax(0, 1.1fr) minmax(0, 1fr) 8.6rem 6.4rem;
   container-type: inline-size;
   background: var(--card);
   border: 1px solid var(--border);

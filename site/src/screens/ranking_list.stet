@@ -1,6 +1,7 @@
 // The open repairs in order, with a line where the money runs out.
 import ../office
 import ../parts/stage { AdvanceButton, StageBadge }
+import ../parts/sway { SwayNote }
 import ../rules/credit { Credit, added_benefit }
 import ../rules/dam { Dam }
 import ../rules/risk { committed_cuts }
@@ -15,6 +16,7 @@ pub view RankingList() {
         <span>"#"</span>
         <span>"Repair"</span>
         <span>"Added benefit per $1M"</span>
+        <span>"If an estimate is off"</span>
       </div>
       <ol aria-label="Ranked repairs" tabindex="-1">
         for at, credit in office.ranked key credit.repair.id {
@@ -79,6 +81,7 @@ view Row(place: Int, credit: Credit, dam: Dam) {
         <span class="benefit">{benefit_note(credit, dam)}</span>
       </small>
     </div>
+    <SwayNote repair={credit.repair.id}/>
     <div class="act"><AdvanceButton dam={dam.id} repair={credit.repair}/></div>
   </div>
 }
