@@ -3,6 +3,7 @@ import storage
 import extra/undo
 import ./example { example }
 import ./rules/credit { Credit }
+import ./rules/dam { Dollars }
 import ./rules/doubts
 import ./rules/portfolio { Portfolio }
 import ./rules/ranking
@@ -17,6 +18,9 @@ var latest_news = ""
 var ranked_before = List<Credit>()
 pub var change_count = 0
 
+// The budget under the slider's thumb, which isn't saved until it's let go.
+var tried_budget: Int? = none
+
 live saved = storage.slot("portfolio", example, on.outside_change: forget_history())
 
 pub live portfolio = @saved.value
@@ -26,9 +30,10 @@ pub live all_doubts = doubts.find_doubts(@portfolio.dams)
 pub live sways = doubts.sways(@all_doubts)
 pub live register = ranking.rank_dams(@portfolio.dams)
 pub live committed = ranking.committed_dollars(@portfolio.dams)
+pub live budget = @tried_budget else @portfolio.budget
 
 // This is negative once more has been committed than the budget allows.
-pub live dollars_left = @portfolio.budget - @committed
+pub live dollars_left = @budget - @committed
 pub live funding_line = ranking.funding_line(@ranked, @dollars_left)
 
 pub live can_undo = @history.can_undo()
@@ -46,6 +51,13 @@ pub fn change(news: Str, make_change: pure fn(edit Portfolio) fails Refusal) fai
 
   note_change_from(before)
   @history.record(Version { portfolio: before, news: replace(edit @latest_news, news) })
+}
+
+pub fn try_budget(dollars: Int) { @tried_budget = dollars }
+
+pub fn set_budget(dollars: Dollars) {
+  @tried_budget = none
+  change("The budget was changed.", it => it.budget = dollars)
 }
 
 // Returns the words for the change that it undid.
@@ -72,6 +84,7 @@ fn restore(version: Version) {
 
 fn note_change_from(before: Portfolio) {
   @ranked_before = ranking.rank_repairs(before.dams)
+  @tried_budget = none
   @change_count += 1
 }
 
@@ -79,4 +92,5 @@ fn note_change_from(before: Portfolio) {
 fn forget_history() {
   @history.clear()
   @ranked_before.clear()
+  @tried_budget = none
 }

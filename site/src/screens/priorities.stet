@@ -1,6 +1,7 @@
 // The first screen: where the state stands, and what to fund next.
 import ../office
 import ../words/figures
+import ./budget { Budget }
 import ./ranking_list { RankingList }
 
 pub view Priorities() {
@@ -14,7 +15,10 @@ pub view Priorities() {
     </hgroup>
   </header>
   <Totals/>
-  <RankingList/>
+  <div class="overview">
+    <RankingList/>
+    <aside><Budget/></aside>
+  </div>
 }
 
 view Totals() {

@@ -1,0 +1,14 @@
+.amount { grid-template-columns: 1fr 8.5rem; align-items: center; gap: 0.8rem; font-size: 0.85rem; }
+.amount input { min-width: 0; text-align: end; font-variant-numeric: tabular-nums; }
+input[type="range"] { width: 100%; margin: 0.5rem 0 0; }
+
+svg { width: 100%; max-width: 30rem; }
+text { fill: var(--muted-foreground); font-size: 10.5px; }
+.rule { stroke: var(--border); }
+.limit { stroke: var(--water); stroke-width: 1.5; stroke-dasharray: 4 3; }
+polygon { fill: color-mix(in srgb, var(--water) 22%, transparent); }
+polyline { fill: none; stroke: var(--stone); stroke-width: 2; stroke-linejoin: round; }
+circle { fill: var(--card); stroke: var(--stone); stroke-width: 1.5; }
+.paid { stroke: var(--water); }
+circle.paid { fill: var(--water); }
+#verdict { margin: 0; font-size: 0.9rem; }

@@ -1,0 +1,44 @@
+import test_tabs { css }
+import ../helpers { open_with, stat, two_dams }
+
+with test_tabs
+
+const field = "Budget, including what's funded or built"
+
+// The stops are at $1.2M, $2.2M and $3.2M, with 4.5, 3 and 2.5 left of the forecast's 7.5.
+test "the curve follows the ranking down from the forecast" {
+  tab = open_with(two_dams())
+  expect tab.attribute(css("polyline.all"), "points") == "0,0 105,60 192.5,90 280,100"
+  expect tab.attribute(css("polyline.paid"), "points") == "0,0 105,60 192.5,90"
+  expect tab.attribute(css(".limit"), "x1") == "218.8"
+  expect tab.is_visible(
+    "The top 2 repairs cost $2.2M, and would take the forecast from 7.50 to 3.00."
+  )
+  tab.click("Fund: Wall")
+  expect tab.is_visible("The top repair costs $1M, and would take the forecast from 4.50 to 3.00.")
+}
+
+test "a typed budget moves the funding line, and is saved" {
+  tab = open_with(two_dams())
+  tab.type(field, "1.7m")
+  tab.press("enter")
+  tab.reload()
+  expect tab.value(field) == "$1,700,000" and stat(tab, "money") == "$1.2M"
+  expect tab.texts(css("li:has(.funding-line) h3")) == ["Drain"]
+}
+
+test "a budget that isn't a sum of money changes nothing" {
+  tab = open_with(two_dams())
+  tab.type(field, "plenty")
+  tab.press("enter")
+  expect tab.has_text(css(".card [role=alert]"), "wasn't changed")
+  expect tab.value(field) == "$3,000,000" and tab.is_disabled("Undo")
+}
+
+test "sliding the budget can be undone" {
+  tab = open_with(two_dams())
+  tab.type("Slide the budget", "500000")
+  expect tab.is_visible("No repair is above the funding line.")
+  tab.click("Undo")
+  expect stat(tab, "money") == "$2.5M"
+}
