@@ -12,6 +12,7 @@
   --doubt: light-dark(#966000, #efb650);
   --unknown: light-dark(#8a3f9e, #d69ae6);
   --stone: light-dark(#a9b6ba, #5a686d);
+  --hatching: repeating-linear-gradient(135deg, var(--card) 0 6px, color-mix(in srgb, var(--unknown) 7%, var(--card)) 6px 12px);
 }
 
 body { background: color-mix(in srgb, var(--water) 4%, var(--background)); }
@@ -30,3 +31,8 @@ h1 { font-size: 2rem; }
 
 .legend { display: flex; flex-wrap: wrap; gap: 0.2rem 1.1rem; color: var(--muted-foreground); font-size: 0.8rem; }
 .legend i { display: inline-block; width: 0.7rem; height: 0.7rem; margin-inline-end: 0.35rem; border-radius: 2px; }
+
+/* Whatever is unknown is hatched, so that it can't be taken for a small amount. */
+.unassessed { padding: 1rem 1.2rem; border: 1px dashed var(--unknown); border-radius: var(--radius); background: var(--hatching); }
+.unassessed h2 { margin: 0 0 0.3rem; color: var(--unknown); }
+.unassessed p, .unassessed ul { margin-block: 0.3rem 0; overflow-wrap: anywhere; }

@@ -7,6 +7,7 @@ import widgets/tooltips
 import ./changes
 import ./office
 import ./rules/dam { Id }
+import ./screens/dam_page { DamPage }
 import ./screens/priorities { Priorities }
 import ./screens/shaky { ShakyEstimates }
 
@@ -73,6 +74,8 @@ fn current(section: Str) -> Literal? {
 }
 
 view Home() at "/" in Layout { <Priorities/> }
+
+view OneDam(id: Id) at "/dams/{id}" in Layout { <DamPage id={id}/> }
 
 view Shaky(step: Id?) at "/shaky" in Layout { <ShakyEstimates step={step}/> }
 

@@ -54,6 +54,11 @@ pub fn mode_risk(mode: Mode, cuts: [Cut]) -> Risk? {
   if mode.is_complete() { Risk(worst_risk(mode, cuts)) } else { none }
 }
 
+// The chance that a whole chain happens in a year, or none if it's missing an estimate.
+pub fn yearly_chance(mode: Mode, cuts: [Cut]) -> Chance? {
+  if mode.is_complete() { Chance.of(chain_risk(certain, mode.steps, cuts)) } else { none }
+}
+
 // The risk of all the ways to fail. No caller can ask this of a dam that's unassessed.
 pub fn risk_after(dam: Dam, cuts: [Cut]) -> Risk {
   proved require dam.is_assessed()

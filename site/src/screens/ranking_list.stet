@@ -61,7 +61,7 @@ view Row(place: Int, credit: Credit, dam: Dam) {
     <div class="what">
       <h3>{credit.repair.name}</h3>
       <p>
-        <span>{dam.name}</span>
+        <a href="/dams/{dam.id}">{dam.name}</a>
         <span class="cost">{figures.dollars(credit.repair.cost)}</span>
         <StageBadge stage={credit.repair.stage}/>
       </p>

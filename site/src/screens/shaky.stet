@@ -64,7 +64,7 @@ view Trials(doubt: Doubt) {
   <article class="card stack">
     <hgroup>
       <h2>{doubt.name}</h2>
-      <p>{dam_name(doubt)}</p>
+      <p><a href="/dams/{doubt.dam}">{dam_name(doubt)}</a></p>
     </hgroup>
     <ul class="outcomes">
       <Outcome doubt={doubt} end={:lower} tried={@lower}/>

@@ -1,0 +1,82 @@
+// One dam: its risk, the ways that it might fail, and its repairs.
+import ../office
+import ../parts/repair_card { RepairCard }
+import ../rules/dam { Dam, Id }
+import ../rules/risk { outlook }
+import ../words/figures
+import ../words/gaps { gaps }
+import ./chain { Chain }
+import ./reservoir { Reservoir }
+
+pub view DamPage(id: Id) {
+  if office.portfolio.dam(id) is some(dam) {
+    <title>"{dam.name} · Dam Repair Priority Board"</title>
+    <header>
+      <hgroup><h1>{dam.name}</h1><p>{dam.about}</p></hgroup>
+    </header>
+    <Standing dam={dam}/>
+    <Modes dam={dam}/>
+    <Repairs dam={dam}/>
+  } else {
+    <title>"No such dam"</title>
+    <div class="empty">
+      <h1>"This dam isn't on the board"</h1><a href="/">"Go to the priorities"</a>
+    </div>
+  }
+}
+
+view Standing(dam: Dam) {
+  live place = office.register.rated.find_where(it => it.dam.id == dam.id)
+
+  if outlook(dam) is some(risks) and @place is some(at) {
+    <div class="card standing">
+      <dl class="stats">
+        <div id="today">
+          <dt>"Risk today"</dt>
+          <dd>{figures.points(risks.today)}</dd>
+          <dd>"#{at + 1} of {office.register.rated.size} assessed"</dd>
+        </div>
+        <div id="forecast">
+          <dt>"Forecast"</dt>
+          <dd>{figures.points(risks.forecast)}</dd>
+          <dd>"once funded repairs are built"</dd>
+        </div>
+      </dl>
+      <Reservoir dam={dam} risks={risks}/>
+    </div>
+  } else {
+    <div class="unassessed">
+      <h2>"Unassessed"</h2>
+      <p>
+        "This dam's risk is unknown, which doesn't mean low. It and its repairs can be ranked once these gaps are filled."
+      </p>
+      <ul>
+        for at, gap in gaps(dam) key at { <li>{gap}</li> }
+      </ul>
+    </div>
+  }
+}
+
+view Modes(dam: Dam) {
+  <section>
+    <header><h2>"Ways it might fail"</h2></header>
+    if dam.modes.is_empty() {
+      <p class="empty">
+        "Describe each way as a chain of steps, such as a flood and then a blocked spillway."
+      </p>
+    }
+    for mode in dam.modes { <Chain dam={dam} mode={mode}/> }
+  </section>
+}
+
+view Repairs(dam: Dam) {
+  <section>
+    <header><h2>"Repairs"</h2></header>
+    if dam.repairs.is_empty() { <p class="empty">"No repair has been proposed."</p> }
+    <div class="repairs">
+      for repair in dam.repairs {
+        <div class="card"><RepairCard dam={dam} repair={repair} shows_stage/></div>
+      }
+    </div>
+  </section>
+}
