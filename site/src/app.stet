@@ -8,6 +8,7 @@ import ./changes
 import ./office
 import ./rules/dam { Id }
 import ./screens/dam_page { DamPage }
+import ./screens/dams { Dams }
 import ./screens/priorities { Priorities }
 import ./screens/shaky { ShakyEstimates }
 
@@ -36,6 +37,7 @@ view Layout(children: view()) {
       <a class="brand" href="/"><Icon name={icons.dam}/>"Dam Repair Priority Board"</a>
       <nav aria-label="Screens">
         <a href="/" aria-current={current("")}><Icon name={icons.list_ordered}/>"Priorities"</a>
+        <a href="/dams" aria-current={current("dams")}><Icon name={icons.waves}/>"Dams"</a>
         <a href="/shaky" aria-current={current("shaky")}>
           <Icon name={icons.activity}/>"Shaky estimates"
         </a>
@@ -74,6 +76,8 @@ fn current(section: Str) -> Literal? {
 }
 
 view Home() at "/" in Layout { <Priorities/> }
+
+view AllDams() at "/dams" in Layout { <Dams/> }
 
 view OneDam(id: Id) at "/dams/{id}" in Layout { <DamPage id={id}/> }
 

@@ -3,6 +3,7 @@ import ../office
 import ../words/figures
 import ./budget { Budget }
 import ./ranking_list { RankingList }
+import ./riskiest { Riskiest }
 
 pub view Priorities() {
   <title>"Priorities · Dam Repair Priority Board"</title>
@@ -17,7 +18,7 @@ pub view Priorities() {
   <Totals/>
   <div class="overview">
     <RankingList/>
-    <aside><Budget/></aside>
+    <aside><Budget/><Riskiest/></aside>
   </div>
 }
 
