@@ -1,6 +1,7 @@
 // The page's frame, and the address of each screen.
 import icons { Icon }
 import router
+import widgets/dialog
 import widgets/shortcuts
 import widgets/toasts
 import widgets/tooltips
@@ -45,6 +46,7 @@ view Layout(children: view()) {
       <div class="row tools"><UndoButtons/></div>
     </header>
     <main class="flow">children()</main>
+    <dialog.ConfirmDialog/>
     <toasts.ToastList/>
     <tooltips.Tooltips/>
   </div>

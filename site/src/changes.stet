@@ -1,11 +1,12 @@
-// Makes a change to the portfolio, and tells the person how it went.
+// The changes that a person can make. Each tells them how it went.
 import widgets/toasts
 import ./office
+import ./rules/dam { Id, Repair, Stage }
 import ./rules/portfolio { Portfolio }
 import ./rules/stages { Refusal }
 
 // Returns false if the change was refused.
-pub fn make(news: Str, change: pure fn(edit Portfolio) fails Refusal) -> ignorable Bool {
+fn make(news: Str, change: pure fn(edit Portfolio) fails Refusal) -> ignorable Bool {
   office.change(news, change) catch refusal {
     toasts.show("{refusal}", kind: :error)
     return false
@@ -14,6 +15,16 @@ pub fn make(news: Str, change: pure fn(edit Portfolio) fails Refusal) -> ignorab
   toasts.show(news, duration: 3s)
   true
 }
+
+pub fn move_repair(dam: Id, repair: Repair, to: Stage) {
+  make("“{repair.name}” is now {to.name}.", it => it.move_repair(dam, repair.id, to))
+}
+
+pub fn save_dam(id: Id, name: Str, about: Str) -> Bool {
+  make("Saved “{name}”.", it => it.save_dam(id, name, about))
+}
+
+pub fn remove_dam(id: Id, name: Str) { make("Deleted “{name}”.", it => it.remove_dam(id)) }
 
 pub fn undo() {
   if office.undo() is some(news) { toasts.show("Undone: {news}", duration: 3s) }

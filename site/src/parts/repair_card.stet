@@ -1,10 +1,11 @@
 // What a repair's card says, and the buttons that move it.
 import icons { Icon }
+import ../changes
 import ../office
 import ../rules/dam { Dam, Repair }
 import ../rules/stages { previous_stage }
 import ../words/figures
-import ./stage { AdvanceButton, StageBadge, move }
+import ./stage { AdvanceButton, StageBadge }
 
 pub view RepairCard(dam: Dam, repair: Repair, shows_stage: Bool = false) {
   <div class="repair">
@@ -24,7 +25,7 @@ pub view RepairCard(dam: Dam, repair: Repair, shows_stage: Bool = false) {
           class="ghost icon small"
           aria-label="Move back: {repair.name}"
           data-tip="Back to {earlier.name}"
-          on.click={if event.click_count <= 1 { move(dam.id, repair, earlier) }}
+          on.click={if event.click_count <= 1 { changes.move_repair(dam.id, repair, earlier) }}
         >
           <Icon name={icons.arrow_left}/>
         </button>

@@ -15,7 +15,7 @@ pub view AdvanceButton(dam: Id, repair: Repair) {
     class="small"
     class.primary={to == :funded}
     aria-label="{verb(to)}: {repair.name}"
-    on.click={if event.click_count <= 1 { move(dam, repair, to) }}
+    on.click={if event.click_count <= 1 { changes.move_repair(dam, repair, to) }}
   >
     {verb(to)}
   </button>
@@ -26,8 +26,4 @@ table verb(to: Stage) -> Str {
   :studied  => "Mark studied"
   :funded   => "Fund"
   :built    => "Mark built"
-}
-
-pub fn move(dam: Id, repair: Repair, to: Stage) {
-  changes.make("“{repair.name}” is now {to.name}.", it => it.move_repair(dam, repair.id, to))
 }

@@ -1,4 +1,5 @@
 // One dam: its risk, the ways that it might fail, and its repairs.
+import ../forms/dam_form { DamForm }
 import ../office
 import ../parts/repair_card { RepairCard }
 import ../rules/dam { Dam, Id }
@@ -9,11 +10,17 @@ import ./chain { Chain }
 import ./reservoir { Reservoir }
 
 pub view DamPage(id: Id) {
+  var is_editing = false
+
   if office.portfolio.dam(id) is some(dam) {
     <title>"{dam.name} · Dam Repair Priority Board"</title>
     <header>
       <hgroup><h1>{dam.name}</h1><p>{dam.about}</p></hgroup>
+      <button on.click={@is_editing = true}>"Edit the dam"</button>
     </header>
+    if @is_editing {
+      <DamForm id={dam.id} name={dam.name} about={dam.about} on.close={@is_editing = false}/>
+    }
     <Standing dam={dam}/>
     <Modes dam={dam}/>
     <Repairs dam={dam}/>

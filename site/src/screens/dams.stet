@@ -1,6 +1,7 @@
 // Every dam. The unassessed come first and stay out of the table, where a sort could bury them.
 import fields
 import extra/data_table
+import ../forms/dam_form { DamForm }
 import ../office
 import ../parts/risk_bar { RiskBar, RiskLegend }
 import ../rules/dam { Id }
@@ -10,13 +11,17 @@ import ../words/figures
 import ../words/gaps { gaps }
 
 pub view Dams() {
+  var is_adding = false
+
   <title>"Dams · Dam Repair Priority Board"</title>
   <header>
     <hgroup>
       <h1>"Which dams carry the most risk?"</h1>
       <p>"Dams are ranked by today's risk, which only a built repair can lower."</p>
     </hgroup>
+    <button class="primary" on.click={@is_adding = true}>"Add a dam"</button>
   </header>
+  if @is_adding { <DamForm on.close={@is_adding = false}/> }
   if not office.register.unassessed.is_empty() { <Unassessed/> }
   <RatedTable/>
 }

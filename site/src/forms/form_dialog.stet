@@ -1,0 +1,47 @@
+// The dialog round each form. It asks before Escape or a stray click throws any typing away.
+import widgets/dialog
+
+pub view FormDialog(
+  title: Str,
+  is_changed: Bool,
+  can_delete: Bool,
+  children: view(),
+  on.save,
+  on.delete,
+  on.close,
+) {
+  action dismiss() {
+    skip if running
+
+    if not is_changed
+        or await dialog.confirm(
+          "Discard your changes?",
+          accept: "Discard",
+          decline: "Keep editing",
+          is_destructive: true,
+        ) {
+      await on.close()
+    }
+  }
+
+  <dialog.Dialog class="editor" aria-label={title} on.close={dismiss()}>
+    <form on.submit={on.save()}>
+      <h2>{title}</h2>
+      children()
+      <footer>
+        if can_delete {
+          <button type="button" class="ghost danger delete" on.click={on.delete()}>"Delete"</button>
+        }
+        <button type="button" on.click={on.close()}>"Cancel"</button>
+        <button class="primary">"Save"</button>
+      </footer>
+    </form>
+  </dialog.Dialog>
+}
+
+// What's wrong with a form, in a sentence.
+pub data Mistake { message: Text }
+
+pub view MistakeNote(mistake: Mistake?) {
+  if mistake is some(it) { <p class="alert danger" role="alert">{it.message}</p> }
+}
