@@ -1,7 +1,7 @@
 // The changes that a person can make. Each tells them how it went.
 import widgets/toasts
 import ./office
-import ./rules/dam { Id, Repair, Stage }
+import ./rules/dam { Id, Mode, Repair, Stage }
 import ./rules/portfolio { Portfolio }
 import ./rules/stages { Refusal }
 
@@ -25,6 +25,14 @@ pub fn save_dam(id: Id, name: Str, about: Str) -> Bool {
 }
 
 pub fn remove_dam(id: Id, name: Str) { make("Deleted “{name}”.", it => it.remove_dam(id)) }
+
+pub fn save_mode(dam: Id, mode: Mode) -> Bool {
+  make("Saved “{mode.name}”.", it => it.save_mode(dam, mode))
+}
+
+pub fn remove_mode(dam: Id, mode: Mode) {
+  make("Deleted “{mode.name}”.", it => it.remove_mode(dam, mode.id))
+}
 
 pub fn undo() {
   if office.undo() is some(news) { toasts.show("Undone: {news}", duration: 3s) }

@@ -1,13 +1,19 @@
 // One way to fail, as a row of chances that multiply, with the repairs that cut each.
+import icons { Icon }
 import ../rules/dam { Dam, Mode, Step }
 import ../rules/risk { built_cuts, chance_left, committed_cuts, mode_risk, yearly_chance }
 import ../words/figures
 
-pub view Chain(dam: Dam, mode: Mode) {
+pub view Chain(dam: Dam, mode: Mode, on.edit) {
   live built = built_cuts(dam)
 
   <article class="card mode">
-    <header><h3>{mode.name}</h3></header>
+    <header>
+      <h3>{mode.name}</h3>
+      <button class="ghost small" aria-label="Edit {mode.name}" on.click={on.edit()}>
+        <Icon name={icons.pencil}/>"Edit"
+      </button>
+    </header>
     <ol>
       for at, step in mode.steps { <Link dam={dam} step={step} is_first={at == 0}/> }
       <li class="score" class.is-missing={mode.score is none}>

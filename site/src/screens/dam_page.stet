@@ -1,8 +1,9 @@
 // One dam: its risk, the ways that it might fail, and its repairs.
 import ../forms/dam_form { DamForm }
+import ../forms/mode_form { ModeForm, new_mode }
 import ../office
 import ../parts/repair_card { RepairCard }
-import ../rules/dam { Dam, Id }
+import ../rules/dam { Dam, Id, Mode }
 import ../rules/risk { outlook }
 import ../words/figures
 import ../words/gaps { gaps }
@@ -65,14 +66,24 @@ view Standing(dam: Dam) {
 }
 
 view Modes(dam: Dam) {
+  var editing: Mode? = none
+
   <section>
-    <header><h2>"Ways it might fail"</h2></header>
+    <header>
+      <h2>"Ways it might fail"</h2>
+      <button on.click={@editing = new_mode}>"Add a way to fail"</button>
+    </header>
+    if @editing is some(mode) {
+      <ModeForm key={mode.id} dam={dam} mode={mode} on.close={@editing = none}/>
+    }
     if dam.modes.is_empty() {
       <p class="empty">
         "Describe each way as a chain of steps, such as a flood and then a blocked spillway."
       </p>
     }
-    for mode in dam.modes { <Chain dam={dam} mode={mode}/> }
+    for mode in dam.modes {
+      <Chain dam={dam} mode={mode} on.edit={@editing = mode}/>
+    }
   </section>
 }
 

@@ -1,5 +1,5 @@
 // Reads chances and sums of money in the ways that engineers write them.
-import ../rules/dam { Dollars }
+import ../rules/dam { Dollars, Score }
 import ../rules/estimate { Chance, certain }
 import ./figures
 
@@ -42,6 +42,11 @@ pub fn chance_to_edit(chance: Chance) -> Text {
   }
 
   "0.{chance.zero_pad(12)}".trim_end_chars("0")
+}
+
+pub fn read_score(typed: Str) -> Score? {
+  number = try read_number(typed)
+  if number == number.round() { Score.of(try number.to_int()) } else { none }
 }
 
 // Reads "$1,200,000", "1.2M" or "850k".

@@ -1,0 +1,12 @@
+fieldset { display: grid; gap: 0.6rem; min-width: 0; }
+fieldset > small { color: var(--muted-foreground); }
+.step { display: grid; flex: 1; grid-template-columns: minmax(0, 1fr) 7.5rem 13rem auto; gap: 0.4rem; min-width: 0; }
+.step input, .step select { width: 100%; min-width: 0; }
+.add { justify-self: start; }
+.score { width: 7.5rem; }
+.preview { min-height: 1.5em; margin: 0; color: var(--primary-text); font-weight: 600; }
+
+@media (max-width: 40rem) {
+  .step { grid-template-columns: minmax(0, 1fr) minmax(0, 1fr) auto; }
+  .step input:first-child { grid-column: 1 / -1; }
+}
