@@ -36,3 +36,5 @@ h1 { font-size: 2rem; }
 .unassessed { padding: 1rem 1.2rem; border: 1px dashed var(--unknown); border-radius: var(--radius); background: var(--hatching); }
 .unassessed h2 { margin: 0 0 0.3rem; color: var(--unknown); }
 .unassessed p, .unassessed ul { margin-block: 0.3rem 0; overflow-wrap: anywhere; }
+
+.preview { min-height: 1.5em; margin: 0; color: var(--primary-text); font-weight: 600; }

@@ -34,6 +34,14 @@ pub fn remove_mode(dam: Id, mode: Mode) {
   make("Deleted “{mode.name}”.", it => it.remove_mode(dam, mode.id))
 }
 
+pub fn save_repair(dam: Id, repair: Repair) -> Bool {
+  make("Saved “{repair.name}”.", it => it.save_repair(dam, repair))
+}
+
+pub fn remove_repair(dam: Id, repair: Repair) {
+  make("Deleted “{repair.name}”.", it => it.remove_repair(dam, repair.id))
+}
+
 pub fn undo() {
   if office.undo() is some(news) { toasts.show("Undone: {news}", duration: 3s) }
 }

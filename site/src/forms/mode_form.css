@@ -4,7 +4,6 @@ fieldset > small { color: var(--muted-foreground); }
 .step input, .step select { width: 100%; min-width: 0; }
 .add { justify-self: start; }
 .score { width: 7.5rem; }
-.preview { min-height: 1.5em; margin: 0; color: var(--primary-text); font-weight: 600; }
 
 @media (max-width: 40rem) {
   .step { grid-template-columns: minmax(0, 1fr) minmax(0, 1fr) auto; }

@@ -5,3 +5,4 @@ p { margin: 0; font-size: 0.85rem; }
 .facts a, .effect { color: var(--muted-foreground); }
 .effect.is-unknown { color: var(--unknown); }
 footer { display: flex; justify-content: end; gap: 0.3rem; margin-top: auto; padding-top: 0.3rem; }
+.edit { margin-inline: -0.4rem auto; }

@@ -7,7 +7,7 @@ import ../rules/stages { previous_stage }
 import ../words/figures
 import ./stage { AdvanceButton, StageBadge }
 
-pub view RepairCard(dam: Dam, repair: Repair, shows_stage: Bool = false) {
+pub view RepairCard(dam: Dam, repair: Repair, shows_stage: Bool = false, on.edit) {
   <div class="repair">
     <h3>{repair.name}</h3>
     <p class="facts">
@@ -20,6 +20,14 @@ pub view RepairCard(dam: Dam, repair: Repair, shows_stage: Bool = false) {
     </p>
     <p class="effect" class.is-unknown={not dam.is_assessed()}>{effect(dam, repair)}</p>
     <footer>
+      <button
+        class="ghost icon small edit"
+        aria-label="Edit {repair.name}"
+        data-tip="Edit"
+        on.click={on.edit()}
+      >
+        <Icon name={icons.pencil}/>
+      </button>
       if previous_stage(repair.stage) is some(earlier) {
         <button
           class="ghost icon small"

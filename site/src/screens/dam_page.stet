@@ -1,9 +1,10 @@
 // One dam: its risk, the ways that it might fail, and its repairs.
 import ../forms/dam_form { DamForm }
 import ../forms/mode_form { ModeForm, new_mode }
+import ../forms/repair_form { RepairForm, new_repair }
 import ../office
 import ../parts/repair_card { RepairCard }
-import ../rules/dam { Dam, Id, Mode }
+import ../rules/dam { Dam, Id, Mode, Repair }
 import ../rules/risk { outlook }
 import ../words/figures
 import ../words/gaps { gaps }
@@ -88,12 +89,22 @@ view Modes(dam: Dam) {
 }
 
 view Repairs(dam: Dam) {
+  var editing: Repair? = none
+
   <section>
-    <header><h2>"Repairs"</h2></header>
+    <header>
+      <h2>"Repairs"</h2>
+      <button on.click={@editing = new_repair}>"Propose a repair"</button>
+    </header>
+    if @editing is some(repair) {
+      <RepairForm key={repair.id} dam={dam} repair={repair} on.close={@editing = none}/>
+    }
     if dam.repairs.is_empty() { <p class="empty">"No repair has been proposed."</p> }
     <div class="repairs">
       for repair in dam.repairs {
-        <div class="card"><RepairCard dam={dam} repair={repair} shows_stage/></div>
+        <div class="card">
+          <RepairCard dam={dam} repair={repair} shows_stage on.edit={@editing = repair}/>
+        </div>
       }
     </div>
   </section>

@@ -1,5 +1,5 @@
 // Reads chances and sums of money in the ways that engineers write them.
-import ../rules/dam { Dollars, Score }
+import ../rules/dam { CutPercent, Dollars, Score }
 import ../rules/estimate { Chance, certain }
 import ./figures
 
@@ -47,6 +47,11 @@ pub fn chance_to_edit(chance: Chance) -> Text {
 pub fn read_score(typed: Str) -> Score? {
   number = try read_number(typed)
   if number == number.round() { Score.of(try number.to_int()) } else { none }
+}
+
+// Reads "60" or "60%".
+pub fn read_cut(typed: Str) -> CutPercent? {
+  CutPercent.of(try typed.trim().trim_end_chars("%").trim().to_int())
 }
 
 // Reads "$1,200,000", "1.2M" or "850k".

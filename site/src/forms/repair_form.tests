@@ -1,0 +1,53 @@
+import test_tabs { css, open_tab }
+import ../helpers { open_with, ranked_names, stat, two_dams }
+
+with test_tabs
+
+// It takes 2 from the flood, and 0.4 from the leak beyond what the liner has.
+test "a new repair is proposed, and ranks where its form said" {
+  tab = open_with(two_dams(), "/dams/1")
+  tab.click("Propose a repair")
+  tab.type("Name", "Drawdown")
+  tab.type("Cost", "600k")
+  tab.type("Cut to Step 3", "50")
+  tab.type("Cut to Step 6", "90%")
+  expect tab.is_visible("It would rank #1 of 4, at 4.00 per $1M.")
+  tab.click("Save")
+  tab.click("Priorities")
+  expect ranked_names(tab) == ["Drawdown", "Drain", "Boom", "Wall"]
+  expect tab.texts(css(".entry .value")) == ["4.00", "1.50", "1.00", "0.417"]
+  expect tab.is_visible("Mark studied: Drawdown") and stat(tab, "forecast") == "7.50"
+}
+
+test "a mistake is explained, and nothing is saved" {
+  (field, text, words) = each(
+    ("Name", "", "a name"),
+    ("Cost", "0", "Give a cost"),
+    ("Cost", "a lot", "Give a cost"),
+    ("Cut to Step 3", "100", "from 1 to 99"),
+    ("Cut to Step 4", "0.5", "“Step 4”"),
+  )
+  tab = open_with(two_dams(), "/dams/1")
+  tab.click("Edit Boom")
+  tab.type(field, text)
+  tab.click("Save")
+  expect tab.has_text(css("dialog .alert"), words)
+  tab.click("Cancel")
+  expect tab.is_disabled("Undo")
+}
+
+test "saving a form doesn't take back a move that another tab made meanwhile" {
+  tab = open_with(two_dams(), "/dams/1")
+  tab.click("Edit Boom")
+  tab.type("Cut to Step 4", "75")
+  open_tab("/").click("Fund: Boom")
+  tab.click("Save")
+  expect stat(tab, "forecast") == "1.50"
+}
+
+test "deleting a built repair gives its risk back" {
+  tab = open_with(two_dams(), "/dams/1")
+  tab.click("Edit Liner")
+  tab.click("Delete")
+  expect stat(tab, "today") == "5.00"
+}
