@@ -8,6 +8,7 @@ import widgets/tooltips
 import ./changes
 import ./office
 import ./rules/dam { Id }
+import ./screens/board { Board }
 import ./screens/dam_page { DamPage }
 import ./screens/dams { Dams }
 import ./screens/priorities { Priorities }
@@ -38,6 +39,9 @@ view Layout(children: view()) {
       <a class="brand" href="/"><Icon name={icons.dam}/>"Dam Repair Priority Board"</a>
       <nav aria-label="Screens">
         <a href="/" aria-current={current("")}><Icon name={icons.list_ordered}/>"Priorities"</a>
+        <a href="/repairs" aria-current={current("repairs")}>
+          <Icon name={icons.hard_hat}/>"Repairs"
+        </a>
         <a href="/dams" aria-current={current("dams")}><Icon name={icons.waves}/>"Dams"</a>
         <a href="/shaky" aria-current={current("shaky")}>
           <Icon name={icons.activity}/>"Shaky estimates"
@@ -78,6 +82,8 @@ fn current(section: Str) -> Literal? {
 }
 
 view Home() at "/" in Layout { <Priorities/> }
+
+view Repairs() at "/repairs" in Layout { <Board/> }
 
 view AllDams() at "/dams" in Layout { <Dams/> }
 

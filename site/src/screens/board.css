@@ -1,0 +1,18 @@
+.board { display: grid; grid-template-columns: repeat(4, minmax(15rem, 1fr)); gap: 1rem; overflow-x: auto; }
+
+.column {
+  display: grid;
+  grid-template-rows: auto 1fr;
+  gap: 0.6rem;
+  padding: 0.7rem;
+  border-top: 4px solid var(--stage);
+  border-radius: var(--radius);
+  background: color-mix(in srgb, var(--stage) 9%, var(--background));
+}
+
+.column header { display: grid; grid-template-columns: 1fr auto; align-items: baseline; padding-inline: 0.2rem; }
+h2 { margin: 0; color: var(--stage); }
+.total { font-size: 0.85rem; font-weight: 600; }
+.column small { grid-column: 1 / -1; color: var(--muted-foreground); }
+.cards { min-height: 8rem; }
+.cards :global(li) { align-items: start; padding-block: 0.6rem; background: var(--card); }
