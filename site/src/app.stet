@@ -7,6 +7,7 @@ import widgets/toasts
 import widgets/tooltips
 import ./changes
 import ./office
+import ./parts/file_menu { FileMenu }
 import ./rules/dam { Id }
 import ./screens/board { Board }
 import ./screens/dam_page { DamPage }
@@ -47,13 +48,29 @@ view Layout(children: view()) {
           <Icon name={icons.activity}/>"Shaky estimates"
         </a>
       </nav>
-      <div class="row tools"><UndoButtons/></div>
+      <div class="row tools"><UndoButtons/><FileMenu/></div>
     </header>
-    <main class="flow">children()</main>
+    <main class="flow">
+      <StorageWarnings/>
+      children()
+    </main>
     <dialog.ConfirmDialog/>
     <toasts.ToastList/>
     <tooltips.Tooltips/>
   </div>
+}
+
+view StorageWarnings() {
+  if office.is_unreadable {
+    <p class="alert danger" role="alert">
+      "The board that was saved here couldn't be read, so this is the example. If you have it in a file, open that from the File menu."
+    </p>
+  }
+  if office.has_save_failed {
+    <p class="alert danger" role="alert">
+      "This browser couldn't save your last change. Save the board to a file before you leave."
+    </p>
+  }
 }
 
 view UndoButtons() {

@@ -42,6 +42,8 @@ pub fn remove_repair(dam: Id, repair: Repair) {
   make("Deleted “{repair.name}”.", it => it.remove_repair(dam, repair.id))
 }
 
+pub fn replace_portfolio(fresh: Portfolio, news: Str) { make(news, it => it = fresh) }
+
 pub fn undo() {
   if office.undo() is some(news) { toasts.show("Undone: {news}", duration: 3s) }
 }

@@ -5,7 +5,7 @@ import ./example { example }
 import ./rules/credit { Credit }
 import ./rules/dam { Dollars }
 import ./rules/doubts
-import ./rules/portfolio { Portfolio }
+import ./rules/portfolio { Portfolio, from_json }
 import ./rules/ranking
 import ./rules/shifts
 import ./rules/stages { Refusal }
@@ -21,7 +21,13 @@ pub var change_count = 0
 // The budget under the slider's thumb, which isn't saved until it's let go.
 var tried_budget: Int? = none
 
-live saved = storage.slot("portfolio", example, on.outside_change: forget_history())
+live saved = storage.slot(
+  "portfolio",
+  example,
+  from_text: from_json,
+  shows_notice: false,
+  on.outside_change: forget_history(),
+)
 
 pub live portfolio = @saved.value
 pub live ranked = ranking.rank_repairs(@portfolio.dams)
@@ -36,6 +42,8 @@ pub live budget = @tried_budget else @portfolio.budget
 pub live dollars_left = @budget - @committed
 pub live funding_line = ranking.funding_line(@ranked, @dollars_left)
 
+pub live is_unreadable = @saved.is_unreadable
+pub live has_save_failed = @saved.has_failed
 pub live can_undo = @history.can_undo()
 pub live can_redo = @history.can_redo()
 

@@ -11,6 +11,12 @@ pub Portfolio is Json
 
 pub const blank = Portfolio { budget: 0, dams: [], next_id: 1 }
 
+// Returns none for text that's damaged in any way.
+pub fn from_json(text: Str) -> Portfolio? {
+  found = try json.try_decode<Portfolio>(text)
+  if found.is_consistent() { found } else { none }
+}
+
 pub fn Portfolio.dam(self, id: Id) -> read Dam? { @dams.first_where(dam => dam.id == id) }
 
 // Another tab may have deleted the dam.
@@ -24,6 +30,8 @@ fn Portfolio.new_id(edit self) -> Id {
 }
 
 pub fn Portfolio.save_dam(edit self, id: Id, name: Str, about: Str) {
+  // Once someone names a dam of their own, the board can't be called made up.
+  @is_example = false
   if id == unsaved {
     dam = Dam { id: @new_id(), name, about, modes: [], repairs: [] }
     return @dams.push(dam)

@@ -1,5 +1,6 @@
 // The first screen: where the state stands, and what to fund next.
 import ../office
+import ../parts/file_menu { start_empty }
 import ../words/figures
 import ./budget { Budget }
 import ./ranking_list { RankingList }
@@ -16,9 +17,22 @@ pub view Priorities() {
     </hgroup>
   </header>
   <Totals/>
+  if office.portfolio.is_example { <ExampleNote/> }
   <div class="overview">
     <RankingList/>
     <aside><Budget/><Riskiest/></aside>
+  </div>
+}
+
+view ExampleNote() {
+  <div class="example">
+    <p>
+      "These dams are made up."
+      if office.ranked.any(it => it.repair.name == "Widen the spillway") {
+        " Try funding “Widen the spillway”, and watch what becomes of the log boom."
+      }
+    </p>
+    <button class="link" on.click={start_empty()}>"Start your own board"</button>
   </div>
 }
 

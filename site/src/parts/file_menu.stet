@@ -1,0 +1,96 @@
+// Takes the board out of this browser, and brings another in.
+import browser
+import icons { Icon }
+import json
+import uploads
+import widgets/dialog
+import widgets/menus
+import ../changes
+import ../example { example }
+import ../office
+import ../rules/portfolio { Portfolio, blank }
+import ../words/report { ranking_csv }
+
+pub view FileMenu() {
+  var is_opening = false
+
+  <menus.Menu class="ghost" aria-label="File">
+    view label() {
+      <Icon name={icons.folder_open}/><span class="wide-only">"File"</span>
+    }
+    <menus.MenuItem on.click={download("dam-board.json", json.encode(office.portfolio))}>
+      "Save the board to a file"
+    </menus.MenuItem>
+    <menus.MenuItem on.click={@is_opening = true}>"Open a saved board"</menus.MenuItem>
+    <menus.MenuItem on.click={download("repair-ranking.csv", ranking_csv(office.portfolio))}>
+      "Download the ranking as CSV"
+    </menus.MenuItem>
+    <menus.MenuItem on.click={start_empty()}>"Start an empty board"</menus.MenuItem>
+    <menus.MenuItem on.click={start_over(example, "Loaded the example.")}>
+      "Load the example"
+    </menus.MenuItem>
+  </menus.Menu>
+  if @is_opening { <OpenDialog on.close={@is_opening = false}/> }
+}
+
+fn download(name: Str, text: Str) { Files.download(File([text], name)) }
+
+pub fn start_empty() { start_over(blank, "Started an empty board.") }
+
+action start_over(fresh: Portfolio, news: Text) {
+  skip if running
+
+  has_work = office.portfolio != example and not office.portfolio.dams.is_empty()
+  detail = "Save it to a file first if you'll want it again."
+  if has_work
+      and not await dialog.confirm(
+        "Replace this board?",
+        detail: detail,
+        accept: "Replace",
+        is_destructive: true,
+      ) {
+    return
+  }
+
+  changes.replace_portfolio(fresh, news)
+}
+
+view OpenDialog(on.close) {
+  var is_refused = false
+
+  action open(files: List<File>) {
+    restart if running
+
+    text = await Files.read_text(files.first() else return) else ""
+    opened = portfolio.from_json(text)
+    @is_refused = opened is none
+    if opened is some(found) {
+      changes.replace_portfolio(
+        found,
+        "Opened a board of {found.dams.size.with_noun("dam", "dams")}.",
+      )
+      await on.close()
+    }
+  }
+
+  <dialog.Dialog aria-label="Open a saved board" on.close={on.close()}>
+    <div class="stack">
+      <h2>"Open a saved board"</h2>
+      <p>
+        "It will replace the one that's here. Undo brings this one back, until you leave the page."
+      </p>
+      <uploads.DropZone class="empty" on.files={open(value)}>
+        <p>"Drop the file here"</p>
+        <uploads.FileButton accept=".json,application/json" multiple={false} on.files={open(value)}>
+          "Choose a file"
+        </uploads.FileButton>
+      </uploads.DropZone>
+      if @is_refused {
+        <p class="alert danger" role="alert">
+          "That isn't a saved board, or it's damaged. Nothing was changed."
+        </p>
+      }
+      <button on.click={on.close()}>"Cancel"</button>
+    </div>
+  </dialog.Dialog>
+}

@@ -1,0 +1,87 @@
+import test_tabs { BrowserTab, css, open_tab, role }
+import ../helpers { open_with, ranked_names, stat, two_dams }
+import ../rules/dam { Dam }
+import ../rules/samples
+
+with test_tabs
+
+fn choose(tab: BrowserTab, item: Str) {
+  tab.click("File")
+  tab.click(role(:menuitem, item))
+}
+
+fn open_file(tab: BrowserTab, text: Str) {
+  tab.add_file("board.json", "application/json", text.bytes)
+  choose(tab, "Open a saved board")
+  tab.drop_files(css(".drop-zone"), ["board.json"])
+}
+
+test "a saved board opens in another browser" {
+  tab = open_with(two_dams())
+  tab.click("Fund: Boom")
+  choose(tab, "Save the board to a file")
+  other = open_tab("/", browser: "other")
+  open_file(other, tab.downloads()[0].text())
+  expect ranked_names(other) == ["Drain", "Wall"] and stat(other, "money") == "$1.5M"
+  other.click("Undo")
+  expect stat(other, "today") == "8.57"
+}
+
+test "a damaged file is refused" {
+  tab = open_with(two_dams())
+  good = tab.stored(:local, "portfolio") else panic("the helper stores one")
+  (was, now) = each(
+    ("\{", ""),
+    (`"percent":50`, `"percent":100`),
+    (`"id":12`, `"id":11`),
+    (`"chance":10000000000`, `"chance":0`),
+  )
+  open_file(tab, good.replace(was, now))
+  expect tab.has_text(css("dialog .alert"), "Nothing was changed")
+  expect tab.stored(:local, "portfolio") == good
+}
+
+test "the spreadsheet has the ranking, and names the unassessed dams" {
+  var dams = two_dams()
+  dams[1].modes[0].steps = [samples.step(9, 100, :shaky)]
+  dams.push(Dam { id: 20, name: "Cedar", about: "", modes: [], repairs: [] })
+  tab = open_with(dams)
+  choose(tab, "Download the ranking as CSV")
+  expect tab.downloads()[0].text().replace("\"", "").lines()[1..] == [
+    ",Cedar,,,,,,,,Unassessed: its risk is unknown",
+    "1,Alder,Wall,Studied,1200000,3,2.5,1,2,",
+    "2,Birch,Drain,Proposed,1000000,1.5,1.5,1,2,Rests on a shaky estimate: Step 9",
+    "3,Alder,Boom,Studied,1000000,0.5,0.5,3,3,",
+  ]
+}
+
+test "starting over asks first only if there's work to lose" {
+  tab = open_tab("/")
+  tab.click("Start your own board")
+  expect stat(tab, "today") == "Unknown" and not tab.is_visible("Start your own board")
+  choose(tab, "Load the example")
+  tab.click("Fund: Plug the sluice")
+  choose(tab, "Start an empty board")
+  tab.click("Cancel")
+  expect ranked_names(tab).size == 10
+  choose(tab, "Start an empty board")
+  tab.click("Replace")
+  expect ranked_names(tab).is_empty()
+}
+
+test "a damaged save is reported, and isn't lost at the next change" {
+  tab = open_tab("/")
+  tab.store(:local, "portfolio", "\{\"budget\":")
+  tab.reload()
+  expect tab.has_text(css("main .alert"), "couldn't be read")
+  tab.click("Fund: Plug the sluice")
+  expect tab.stored(:local, "portfolio.unread") == "\{\"budget\":"
+}
+
+test "a change that can't be stored says so" {
+  tab = open_with(two_dams())
+  tab.set_storage_full(true)
+  tab.click("Fund: Boom")
+  expect tab.has_text(css("main .alert"), "couldn't save")
+  expect ranked_names(tab) == ["Drain", "Wall"]
+}

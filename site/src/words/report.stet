@@ -1,0 +1,53 @@
+// The ranking as a spreadsheet, to take to a meeting.
+import csv
+import ../rules/doubts { Sway, find_doubts, sways }
+import ../rules/portfolio { Portfolio }
+import ../rules/ranking { rank_repairs }
+import ../rules/risk { Risk, one_point }
+
+const headings: List<Text> = [
+  "Place",
+  "Dam",
+  "Repair",
+  "Stage",
+  "Cost",
+  "Added benefit",
+  "Added benefit per $1M",
+  "Best place",
+  "Worst place",
+  "Note",
+]
+
+fn in_full(risk: Risk) -> Text { (F64(risk) / F64(one_point)).without_exponent() }
+
+pub fn ranking_csv(portfolio: Portfolio) -> Text {
+  var sheet = csv.Writer.for_people(',')
+  sheet.write_row(headings)
+
+  // A reader who saw only the ranking would take a dam that isn't in it to be safe.
+  for dam in portfolio.dams.filter(it => not it.is_assessed()) {
+    sheet.write_row(["", dam.name, "", "", "", "", "", "", "", "Unassessed: its risk is unknown"])
+  }
+
+  shaky = find_doubts(portfolio.dams)
+  swayed = sways(shaky)
+  for at, credit in rank_repairs(portfolio.dams) {
+    sway = swayed.get(credit.repair.id) else Sway { best: at + 1, worst: at + 1 }
+    doubt = shaky.first_where(it => it.step == sway.rests_on)
+    sheet.write_row([
+      "{at + 1}",
+      portfolio.dam(credit.dam)?.name else "",
+      credit.repair.name,
+      credit.repair.stage.label,
+      "{credit.repair.cost}",
+      in_full(credit.benefit),
+      in_full(credit.value),
+      "{sway.best}",
+      "{sway.worst}",
+      doubt.map(it => "Rests on a shaky estimate: {it.name}") else "",
+    ])
+  }
+
+  // Excel needs this mark to read the text as UTF-8.
+  "\u{feff}{sheet.take_text()}"
+}
