@@ -7,7 +7,7 @@ import ./rules/samples { alder, birch, repair }
 
 pub fn open_with(dams: List<Dam>, address: Str = "/") -> BrowserTab {
   tab = open_tab(address)
-  tab.store(:local, "portfolio", json.encode(Portfolio { budget: 3_000_000, dams, next_id: 100 }))
+  tab.store(:local, "portfolio", json.encode(Portfolio { budget: 3_000_000, dams, next_id: 9999 }))
   tab.reload()
   tab
 }

@@ -33,7 +33,7 @@ pub fn ranking_csv(portfolio: Portfolio) -> Text {
   swayed = sways(shaky)
   for at, credit in rank_repairs(portfolio.dams) {
     sway = swayed.get(credit.repair.id) else Sway { best: at + 1, worst: at + 1 }
-    doubt = shaky.first_where(it => it.step == sway.rests_on)
+    cause = shaky.first_where(it => it.step == sway.rests_on)?.name
     sheet.write_row([
       "{at + 1}",
       portfolio.dam(credit.dam)?.name else "",
@@ -44,7 +44,7 @@ pub fn ranking_csv(portfolio: Portfolio) -> Text {
       in_full(credit.value),
       "{sway.best}",
       "{sway.worst}",
-      doubt.map(it => "Rests on a shaky estimate: {it.name}") else "",
+      cause.map(name => "Rests on a shaky estimate: {name}") else "",
     ])
   }
 

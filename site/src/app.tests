@@ -1,0 +1,38 @@
+import test_tabs { css, open_tab }
+import ./helpers { open_with, stat }
+import ./rules/dam { Dam, Mode, Step }
+import ./rules/samples { repair, step }
+
+with test_tabs
+
+// Each dam has three chains, each with a shaky step and a repair. Its risk is 3 * score / 1,000.
+fn large_state(dam_count: Int) -> List<Dam> {
+  List.filled_by(dam_count, at => {
+    var dam = Dam { id: at * 20 + 1, name: "Dam {at}", about: "", modes: [], repairs: [] }
+    for id in [dam.id + 1, dam.id + 6, dam.id + 11] {
+      steps: List<Step> = [step(id + 1, 100), step(id + 2, 5, :shaky), step(id + 3, 2)]
+      dam.modes.push(Mode { id, name: "Mode {id}", score: at + 1, steps })
+      dam.repairs.push(
+        repair(id + 4, :studied, 100_000 + id * 7919 % 900_000, step: id + 2, percent: 50)
+      )
+    }
+
+    dam
+  })
+}
+
+test "a state with 100 dams and 300 shaky estimates can be worked through" {
+  set_time_limit(120s)
+  tab = open_with(large_state(100))
+  expect tab.count(css(".entry")) == 300 and stat(tab, "today") == "15.2"
+  tab.click("Fund: Repair 1986")
+  expect tab.count(css(".entry")) == 299 and stat(tab, "forecast") == "15.1"
+}
+
+test "clicking and typing at random breaks nothing" {
+  set_time_limit(120s)
+  tab = open_tab(each("/", "/repairs", "/dams", "/dams/100", "/dams/700", "/shaky"))
+  tab.run_random_steps(60)
+  tab.visit("/")
+  expect tab.count(css("main .alert")) == 0
+}
