@@ -12,6 +12,7 @@ import ./rules/dam { Id }
 import ./screens/board { Board }
 import ./screens/dam_page { DamPage }
 import ./screens/dams { Dams }
+import ./screens/method { Method }
 import ./screens/priorities { Priorities }
 import ./screens/shaky { ShakyEstimates }
 
@@ -107,6 +108,8 @@ view AllDams() at "/dams" in Layout { <Dams/> }
 view OneDam(id: Id) at "/dams/{id}" in Layout { <DamPage id={id}/> }
 
 view Shaky(step: Id?) at "/shaky" in Layout { <ShakyEstimates step={step}/> }
+
+view HowItWorks() at "/method" in Layout { <Method/> }
 
 view NotFound() at else in Layout {
   <title>"Not found"</title>

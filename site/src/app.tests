@@ -36,3 +36,9 @@ test "clicking and typing at random breaks nothing" {
   tab.visit("/")
   expect tab.count(css("main .alert")) == 0
 }
+
+test "the method is a link away from the ranking" {
+  tab = open_tab("/")
+  tab.click("How it works")
+  expect tab.is_visible("No risk is removed twice")
+}

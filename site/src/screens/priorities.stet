@@ -12,7 +12,8 @@ pub view Priorities() {
     <hgroup>
       <h1>"What should we fix next?"</h1>
       <p>
-        "Repairs are ranked by the risk that each would remove per dollar, once those above it are done."
+        "Repairs are ranked by the risk that each would remove per dollar, once those above it are done. "
+        <a href="/method">"How it works"</a>
       </p>
     </hgroup>
   </header>
