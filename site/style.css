@@ -17,7 +17,14 @@
 
 body { background: color-mix(in srgb, var(--water) 4%, var(--background)); }
 main.flow { max-width: 84rem; }
-h1 { font-size: 2rem; }
+h1 { font-size: clamp(1.6rem, 4vw, 2.1rem); overflow-wrap: anywhere; }
+hgroup p { max-width: 52rem; overflow-wrap: anywhere; }
+
+.shell > header { padding-inline: max(clamp(1rem, 4vw, 2.5rem), 50% - 39.5rem); }
+.tools { --gap: 0.1rem; flex-wrap: nowrap; }
+
+@media (width < 60rem) { .full-name { display: none; } }
+@media (width >= 60rem) { .short-name { display: none; } }
 
 [data-stage="proposed"] { --stage: var(--muted-foreground); }
 [data-stage="studied"] { --stage: var(--primary-text); }

@@ -38,7 +38,11 @@ view Layout(children: view()) {
 
   <div class="shell" on.keydown={press(event)}>
     <header>
-      <a class="brand" href="/"><Icon name={icons.dam}/>"Dam Repair Priority Board"</a>
+      <a class="brand" href="/">
+        <Icon name={icons.dam}/>
+        <span class="full-name">"Dam Repair Priority Board"</span>
+        <span class="short-name">"Dam repairs"</span>
+      </a>
       <nav aria-label="Screens">
         <a href="/" aria-current={current("")}><Icon name={icons.list_ordered}/>"Priorities"</a>
         <a href="/repairs" aria-current={current("repairs")}>

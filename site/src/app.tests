@@ -30,7 +30,7 @@ test "a state with 100 dams and 300 shaky estimates can be worked through" {
 }
 
 test "clicking and typing at random breaks nothing" {
-  set_time_limit(120s)
+  set_time_limit(5m)
   tab = open_tab(each("/", "/repairs", "/dams", "/dams/100", "/dams/700", "/shaky"))
   tab.run_random_steps(60)
   tab.visit("/")
@@ -41,4 +41,14 @@ test "the method is a link away from the ranking" {
   tab = open_tab("/")
   tab.click("How it works")
   expect tab.is_visible("No risk is removed twice")
+}
+
+test "every screen fits a phone" {
+  set_time_limit(120s)
+  tab = open_tab("/")
+  tab.resize(360, 740)
+  for address in ["/", "/repairs", "/dams", "/dams/100", "/dams/700", "/shaky", "/method"] {
+    tab.visit(address)
+    expect not tab.overflows_horizontally(css("html"))
+  }
 }

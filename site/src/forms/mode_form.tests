@@ -14,7 +14,7 @@ test "a half-estimated chain makes its dam unassessed until it's finished" {
   tab.click("Add a step")
   expect tab.is_focused("Step 3")
   tab.click("Save")
-  expect tab.texts(css(".unassessed li")) == ["“Cracking” has no chance."]
+  expect tab.texts(css(".unassessed li")) == ["“Cracking” has no estimate."]
 
   tab.click("Edit Quake")
   tab.type("Chance of step 2", "25%")

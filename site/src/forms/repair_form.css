@@ -3,6 +3,11 @@
 p { max-width: none; margin: 0; }
 fieldset { display: grid; gap: 0.3rem; min-width: 0; }
 legend { font-weight: 700; }
-.cut { grid-template-columns: minmax(0, 1fr) auto 5.5rem; align-items: center; gap: 0.8rem; font-weight: 400; overflow-wrap: anywhere; }
+.cut small { color: var(--muted-foreground); }
+.cut { display: grid; grid-template-columns: minmax(0, 1fr) auto 6.5rem; align-items: center; gap: 0.8rem; overflow-wrap: anywhere; }
 .cut .input { overflow-wrap: normal; }
 .cut input { width: 100%; min-width: 0; text-align: end; }
+
+@media (max-width: 40rem) {
+  .basics { grid-template-columns: minmax(0, 1fr); }
+}

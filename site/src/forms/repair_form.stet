@@ -89,20 +89,20 @@ view CutFields(mode: Mode, edit cuts: Map<Id, Text>) {
   <fieldset>
     <legend>{mode.name}</legend>
     for step in mode.steps {
-      <label class="cut">
+      <div class="cut">
         <span>{step.name}</span>
         <small>{step.estimate.map(it => figures.chance(it.chance)) else "Missing"}</small>
         <span class="input">
-          "−"
+          <span>"−"</span>
           <input
             aria-label="Cut to {step.name}"
             inputmode="numeric"
             value={@cuts.get(step.id) else ""}
             on.input={@cuts[step.id] = value}
           />
-          "%"
+          <span>"%"</span>
         </span>
-      </label>
+      </div>
     }
   </fieldset>
 }

@@ -1,5 +1,5 @@
-.amount { grid-template-columns: 1fr 8.5rem; align-items: center; gap: 0.8rem; font-size: 0.85rem; }
-.amount input { min-width: 0; text-align: end; font-variant-numeric: tabular-nums; }
+.amount { font-size: 0.85rem; }
+.amount input { font-size: 1.1rem; font-weight: 600; font-variant-numeric: tabular-nums; }
 input[type="range"] { width: 100%; margin: 0.5rem 0 0; }
 
 svg { width: 100%; max-width: 30rem; }

@@ -6,7 +6,7 @@ ol { display: flex; flex-wrap: wrap; gap: 0.8rem 1.8rem; list-style: none; margi
 li {
   position: relative;
   display: flex;
-  flex: 1 1 10rem;
+  flex: 1 1 8rem;
   flex-direction: column;
   gap: 0.2rem;
   margin: 0;

@@ -100,7 +100,7 @@ view Repairs(dam: Dam) {
       <RepairForm key={repair.id} dam={dam} repair={repair} on.close={@editing = none}/>
     }
     if dam.repairs.is_empty() { <p class="empty">"No repair has been proposed."</p> }
-    <div class="repairs">
+    <div class="repairs" tabindex="-1">
       for repair in dam.repairs {
         <div class="card">
           <RepairCard dam={dam} repair={repair} shows_stage on.edit={@editing = repair}/>

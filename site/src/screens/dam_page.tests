@@ -8,8 +8,8 @@ test "a dam's ledger gives each part of its risk to one repair" {
   tab.click(css(".entry:has([aria-label='Fund: Wall']) .what a"))
   expect tab.texts(css(".ledger dt")) == [
     "Removed by built repairs",
-    "Wall",
-    "Boom",
+    "Wall, if built",
+    "Boom, if built",
     "Left after every repair",
     "Risk with no repairs",
   ]
@@ -42,7 +42,7 @@ test "an unassessed dam has no figure, and says what's missing" {
   dams[0].modes[1].score = none
   tab = open_with(dams, "/dams/1")
   expect tab.texts(css(".unassessed li"))
-    == ["“Step 4” has no chance.", "“Leak” has no consequence score."]
+    == ["“Step 4” has no estimate.", "“Leak” has no consequence score."]
   expect tab.texts(css(".product strong")) == ["Unknown", "Unknown"]
   expect tab.count(css("#today")) == 0
   expect tab.count(css(".effect", text: "Benefit unknown: its dam is unassessed")) == 3

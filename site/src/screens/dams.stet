@@ -60,7 +60,7 @@ view RatedTable() {
     List.filled_by(office.register.rated.size, at => row_for(at, office.register.rated[at]))
   live columns = [
     data_table.column("place", "#", searchable: false),
-    data_table.column("name", "Dam"),
+    data_table.column("name", "Dam", cell_class: "card-top"),
     data_table.column("bar", "Risk", width: 260, cell_class: "wide-only", has_data: false),
     data_table.column("today", "Today", numeric: true, searchable: false),
     data_table.column("forecast", "Forecast", numeric: true, searchable: false),

@@ -32,6 +32,6 @@ test "an unassessed dam comes before all the rest, and has no place or figure" {
   expect tab.is_visible("1 repair can't be ranked yet") and ranked_names(tab) == ["Wall", "Boom"]
   expect (stat(tab, "today"), stat(tab, "unassessed")) == ("4.50", "1 dam")
   tab.click("Dams")
-  expect tab.texts(css(".unassessed li")) == ["Birch: “Step 9” has no chance."]
+  expect tab.texts(css(".unassessed li")) == ["Birch: “Step 9” has no estimate."]
   expect tab.texts(css("tbody a")) == ["Alder"]
 }

@@ -8,7 +8,8 @@ import ./riskiest { Riskiest }
 
 pub view Priorities() {
   <title>"Priorities · Dam Repair Priority Board"</title>
-  <header>
+  <div class="hero dark">
+    <Scenery/>
     <hgroup>
       <h1>"What should we fix next?"</h1>
       <p>
@@ -16,8 +17,8 @@ pub view Priorities() {
         <a href="/method">"How it works"</a>
       </p>
     </hgroup>
-  </header>
-  <Totals/>
+    <Totals/>
+  </div>
   if office.portfolio.is_example { <ExampleNote/> }
   <div class="overview">
     <RankingList/>
@@ -25,12 +26,25 @@ pub view Priorities() {
   </div>
 }
 
+// A reservoir and its dam, behind the heading.
+view Scenery() {
+  <svg class="scenery" viewBox="0 0 520 120" aria-hidden="true">
+    <path class="hills" d="M0 120 L110 52 L150 70 L215 18 L290 66 L350 36 L440 84 L520 50 V120 Z"/>
+    <path
+      class="lake"
+      d="M60 120 L100 66 q13 -6 26 0 t26 0 t26 0 t26 0 t26 0 t26 0 t26 0 t26 0 t26 0 t26 0 V120 Z"
+    />
+    <path class="wall" d="M352 120 L357 48 H376 V60 C380 86 394 106 412 120 Z"/>
+    <path class="spill" d="M377 64 C386 88 400 108 424 114 q12 -5 24 0 t24 0 t24 0 t24 0"/>
+  </svg>
+}
+
 view ExampleNote() {
   <div class="example">
     <p>
       "These dams are made up."
-      if office.ranked.any(it => it.repair.name == "Widen the spillway") {
-        " Try funding “Widen the spillway”, and watch what becomes of the log boom."
+      if office.ranked.any(it => it.repair.name == "Armor the crest") {
+        " Try funding “Armor the crest”, and watch what becomes of the log boom."
       }
     </p>
     <button class="link" on.click={start_empty()}>"Start your own board"</button>

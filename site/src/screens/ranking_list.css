@@ -33,6 +33,17 @@ h3 { margin: 0 0 0.15rem; font: 600 1rem/1.3 var(--font-sans); overflow-wrap: an
 .is-beyond .track > div { background: var(--stone); }
 .benefit { color: var(--muted-foreground); }
 .act { display: grid; }
+.unit { position: absolute; width: 1px; overflow: hidden; clip-path: inset(50%); white-space: nowrap; }
+
+@container (max-width: 44rem) {
+  .headings { display: none; }
+  .entry { grid-template-columns: 1.6rem minmax(0, 1fr) auto; gap: 0.3rem 0.6rem; padding-inline: 0.8rem; }
+  li:first-child > .entry:first-child { border-top: 0; }
+  .place { grid-row: span 3; align-self: start; }
+  .what, .worth { grid-column: span 2; }
+  .gauge { grid-template-columns: auto auto 1fr; }
+  .unit { position: static; width: auto; clip-path: none; font-size: 0.8rem; }
+}
 
 .funding-line {
   margin: 0;

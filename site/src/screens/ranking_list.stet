@@ -10,7 +10,12 @@ import ../words/figures
 pub view RankingList() {
   <div class="ranking">
     if office.ranked.is_empty() {
-      <p class="empty">"There's nothing to rank. Assess a dam, and propose a repair for it."</p>
+      <div class="empty">
+        <p>
+          "There's nothing to rank. Enter the ways that a dam might fail, and propose a repair."
+        </p>
+        <a class="button primary" href="/dams">"Go to the dams"</a>
+      </div>
     } else {
       <div class="headings" aria-hidden="true">
         <span>"#"</span>
@@ -69,7 +74,7 @@ view Row(place: Int, credit: Credit, dam: Dam) {
     <div class="worth">
       <div class="gauge">
         <strong class="value">{figures.points(credit.value)}</strong>
-        <span class="sr-only">" per $1M"</span>
+        <span class="unit">" per $1M"</span>
         <div class="track">
           <div style.width="{figures.percent_of(credit.value, @best_value)}%"></div>
         </div>
@@ -81,7 +86,7 @@ view Row(place: Int, credit: Credit, dam: Dam) {
         <span class="benefit">{benefit_note(credit, dam)}</span>
       </small>
     </div>
-    <SwayNote repair={credit.repair.id}/>
+    <div class="sureness"><SwayNote repair={credit.repair.id}/></div>
     <div class="act"><AdvanceButton dam={dam.id} repair={credit.repair}/></div>
   </div>
 }

@@ -36,7 +36,10 @@ pub view Reservoir(dam: Dam, risks: Outlook) {
         for at, line in @lines key at {
           if line.amount == 0 and line.layer != :open { continue }
           <div>
-            <dt><i class={shade(line, at)}></i>{line.name}</dt>
+            <dt>
+              <i class={shade(line, at)}></i>
+              {line.name} if line.layer == :open { <span class="muted">", if built"</span> }
+            </dt>
             <dd>{figures.points(line.amount)}</dd>
             <dd class="muted">{figures.share(line.amount, risks.unrepaired)}</dd>
           </div>

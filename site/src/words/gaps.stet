@@ -10,7 +10,7 @@ pub fn gaps(dam: Dam) -> List<Text> {
   for mode in dam.modes {
     if mode.steps.is_empty() { found.push("“{mode.name}” has no steps.") }
     for step in mode.steps {
-      if step.estimate is none { found.push("“{step.name}” has no chance.") }
+      if step.estimate is none { found.push("“{step.name}” has no estimate.") }
     }
 
     if mode.score is none { found.push("“{mode.name}” has no consequence score.") }
