@@ -64,6 +64,13 @@ pub fn credits(dam: Dam) -> List<Credit> {
     every at in 0..result.size { is_measured(dam, result, at) }
   }
 
+  // At each turn, none of those that came later would have been a better buy.
+  claim if dam.is_assessed() {
+    every at in 0..result.size {
+      every later in result[at..] { beats(dam, result, at, later.repair) }
+    }
+  }
+
   // Together they're credited with just what doing all of them would remove.
   claim if dam.is_assessed() {
     result.sum(credit => credit.benefit)
@@ -83,6 +90,11 @@ pub fn credits(dam: Dam) -> List<Credit> {
       dam.repairs.filter(it => it.is_open()),
     )
     invariant every at in 0..given.size { is_measured(dam, given, at) }
+    invariant every at in 0..given.size {
+      (every later in given[at..] { beats(dam, given, at, later.repair) })
+        and every repair in waiting { beats(dam, given, at, repair) }
+    }
+
     invariant given.sum(credit => credit.benefit)
       == risk_after(dam, committed_cuts(dam)) - risk_after(dam, counted)
 
@@ -99,12 +111,23 @@ pub spec fn cuts_through(dam: Dam, given: [Credit]) -> [Cut] {
   committed_cuts(dam) + given.flat_map(credit => credit.repair.cuts)
 }
 
+// A proof's lists have no limit, and the code's do.
+spec fn fits_in_a_list(cuts: [Cut]) -> Bool { cuts.size <= Size.max_items() }
+
+spec fn beats(dam: Dam, given: [Credit], at: Int, rival: Repair) -> Bool {
+  require dam.is_assessed() and 0 <= at < given.size
+
+  before = cuts_through(dam, given[..at])
+  fits_in_a_list(before) and credit_for(dam, before, rival).value <= given[at].value
+}
+
 // A credit is what its repair takes from the risk that those before it left.
 spec fn is_measured(dam: Dam, given: [Credit], at: Int) -> Bool {
   require dam.is_assessed() and 0 <= at < given.size
 
   before = cuts_through(dam, given[..at])
   credit = given[at]
-  credit.benefit == risk_after(dam, before) - risk_after(dam, before + credit.repair.cuts)
+  fits_in_a_list(before + credit.repair.cuts)
+    and credit.benefit == risk_after(dam, before) - risk_after(dam, before + credit.repair.cuts)
     and credit.value == credit.benefit * 1_000_000 / credit.repair.cost
 }

@@ -36,7 +36,11 @@ pub data Dam { key id: Id, name: Text, about: Text, modes: List<Mode>, repairs: 
 pub Dam is Json
 
 // A repair is open until money has been committed to it.
-pub fn Repair.is_open(self) -> Bool { @stage is :proposed | :studied }
+pub fn Repair.is_open(self) -> Bool {
+  claim result == (Int(@stage) < Int(Stage.funded))
+
+  @stage is :proposed | :studied
+}
 
 pub fn Mode.is_complete(self) -> Bool {
   @score is not none and not @steps.is_empty() and @steps.all(step => step.estimate is not none)
