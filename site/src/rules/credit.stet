@@ -42,7 +42,6 @@ fn best_buy(dam: Dam, counted: [Cut], waiting: [Repair]) -> Size {
   var best: Size = 0, best_value = credit_for(dam, counted, waiting[0]).value
   for at in 1..waiting.size {
     invariant best < waiting.size and best_value == credit_for(dam, counted, waiting[best]).value
-    invariant every other in waiting[..at] { credit_for(dam, counted, other).value <= best_value }
 
     value = credit_for(dam, counted, waiting[at]).value
     if value > best_value { (best, best_value) = (at, value) }

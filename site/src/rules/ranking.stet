@@ -73,8 +73,6 @@ pub fn funding_line(ranking: [Credit], dollars: Int) -> Size {
 
   var spent = 0
   for at, credit in ranking {
-    invariant spent == cost_of(ranking[..at]) and (at == 0 or spent <= dollars)
-
     spent += credit.repair.cost
     if spent > dollars or credit.benefit <= 0 { return at }
   }

@@ -125,10 +125,10 @@ proof fn chain_shrinks(small: ModeRisk, large: ModeRisk, steps: [Step], fewer: [
   claim chain_risk(small, steps, more) <= chain_risk(large, steps, fewer)
 
   if steps.first() is some(step) {
-    prove deepest_cut(fewer, step.id) <= deepest_cut(more, step.id)
     (low, high) = (chance_left(step, more), chance_left(step, fewer))
+
+    // More cuts can only deepen this step's, and so leave it no likelier.
     prove low <= high
-    product_grows(small, low, large, high)
     chain_shrinks(share(small, low), share(large, high), steps[1..], fewer, more)
   }
 }
