@@ -57,3 +57,10 @@ test "a card can be edited where it is" {
   tab.click("Save")
   expect cards(tab, "studied") == ["Boom", "Wall"]
 }
+
+test "the cards of an unassessed dam come first in their column" {
+  var dams = two_dams()
+  dams[1].modes[0].score = none
+  dams[1].repairs[0].stage = :studied
+  expect cards(open_with(dams, "/repairs"), "studied") == ["Drain", "Wall", "Boom"]
+}

@@ -29,7 +29,8 @@ test "a chain shows today's chances, which funding leaves alone and building low
   expect tab.texts(css(".mode strong"))[..4] == ["1%", "50%", "800", "4.00"]
   expect tab.is_visible("25% in the forecast") and tab.is_visible("−50% Boom (funded)")
   expect (stat(tab, "today"), stat(tab, "forecast")) == ("4.50", "2.50")
-  expect tab.attribute(css("svg line:last-of-type"), "y1") == "50"
+  expect tab.attribute(css("figure line:first-of-type"), "y1") == "10"
+  expect tab.attribute(css("figure line:last-of-type"), "y1") == "50"
 
   tab.click("Mark built: Boom")
   expect tab.texts(css(".mode strong"))[..4] == ["1%", "25%", "800", "2.00"]

@@ -1,5 +1,6 @@
 import test_tabs { css }
 import ../helpers { open_with, ranked_names, stat, two_dams }
+import ../rules/samples
 
 with test_tabs
 
@@ -9,6 +10,7 @@ test "dams are listed by today's risk, beside their forecasts" {
   expect tab.texts(css("aside li a")) == ["Alder", "Birch"]
   expect tab.texts(css("aside li strong")) == ["4.50", "3.00"]
   expect tab.attribute(css("aside li:first-child .goes"), "style") == "width: 66.67%;"
+  expect tab.attribute(css("aside li:first-child .stays"), "style") == "width: 33.33%;"
   tab.click("Dams")
   expect tab.texts(css("tbody td")) == [
     "1", "Alder", "", "4.50", "1.50", "Flood", "1", "2", "Birch", "", "3.00", "3.00", "Slide", "1",
@@ -34,4 +36,11 @@ test "an unassessed dam comes before all the rest, and has no place or figure" {
   tab.click("Dams")
   expect tab.texts(css(".unassessed li")) == ["Birch: “Step 9” has no estimate."]
   expect tab.texts(css("tbody a")) == ["Alder"]
+}
+
+// The leak would be the larger risk at 5, but its liner brings it down to 2.5.
+test "the riskiest way to fail allows for built repairs" {
+  var dams = two_dams()
+  dams[0].modes[1].steps = [samples.step(6, 100)]
+  expect open_with(dams, "/dams").texts(css("tbody tr:first-child td")).has("Flood")
 }

@@ -57,3 +57,32 @@ test "a first visit shows the example" {
   tab = open_tab("/")
   expect ["today", "forecast", "unassessed"].map(id => stat(tab, id)) == ["8.57", "7.38", "1 dam"]
 }
+
+test "the bars and the funding line follow the ranking" {
+  tab = open_with(two_dams())
+  expect tab.attribute(css("li:nth-child(1) .track > div"), "style") == "width: 100%;"
+  expect tab.attribute(css("li:nth-child(2) .track > div"), "style") == "width: 60%;"
+  expect tab.texts(css(".is-beyond h3")) == ["Boom"]
+  expect tab.texts(css(".funding-line")) == ["The budget runs out here"]
+  expect tab.is_visible("$500k is funded or built")
+}
+
+test "a repair whose risk has been taken gets no credit, and no money" {
+  var dams = two_dams()
+  dams[0].repairs[0].cuts[0].step = 3
+  dams[0].repairs[0].cost = 100_000
+  tab = open_with(dams)
+  expect ranked_names(tab) == ["Boom", "Drain", "Wall"]
+  tab.click("Fund: Wall")
+  expect tab.texts(css(".entry .value")) == ["1.50", "0"]
+  expect tab.texts(css(".entry .benefit"))
+    == ["Removes 1.50", "Funded or built work already covers it"]
+  expect tab.texts(css(".funding-line")) == ["Nothing below this line adds any benefit"]
+}
+
+test "the example's hint does what it says" {
+  tab = open_tab("/")
+  expect tab.has_text(css(".example"), "Try funding “Armor the crest”")
+  tab.click("Fund: Armor the crest")
+  expect tab.texts(css(".entry:has(.fell) h3")) == ["Install a log boom"]
+}

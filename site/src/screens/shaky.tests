@@ -51,3 +51,14 @@ test "with firm estimates every place holds" {
   tab.click("Shaky estimates")
   expect tab.has_text(css(".empty"), "nothing to try")
 }
+
+// The $2.5M that's left pays for the wall and the boom, or else for the dearer drain alone.
+test "each trial has a funding line of its own" {
+  var dams = with_a_shaky_slide()
+  dams[1].repairs[0].cost = 1_500_000
+  tab = open_with(dams, "/shaky")
+  expect tab.texts(css("#lower .is-paid span")) == ["Wall", "Boom"]
+  expect tab.texts(css("#usual .is-paid span")) == ["Wall"]
+  expect tab.texts(css("#higher .is-paid span")) == ["Drain"]
+  expect tab.is_visible("At 1 in 300, the budget would also reach “Boom”.")
+}
