@@ -36,11 +36,30 @@ hgroup p { max-width: 52rem; overflow-wrap: anywhere; }
 #forecast dd:first-of-type { color: var(--funded); }
 .is-unknown dd:first-of-type { color: var(--unknown); }
 
-.legend { display: flex; flex-wrap: wrap; gap: 0.2rem 1.1rem; color: var(--muted-foreground); font-size: 0.8rem; }
-.legend i { display: inline-block; width: 0.7rem; height: 0.7rem; margin-inline-end: 0.35rem; border-radius: 2px; }
+.legend {
+  display: flex;
+  flex-wrap: wrap;
+  gap: 0.2rem 1.1rem;
+  color: var(--muted-foreground);
+  font-size: 0.8rem;
+}
+
+.legend i {
+  display: inline-block;
+  width: 0.7rem;
+  height: 0.7rem;
+  margin-inline-end: 0.35rem;
+  border-radius: 2px;
+}
 
 /* Whatever is unknown is hatched, so that it can't be taken for a small amount. */
-.unassessed { padding: 1rem 1.2rem; border: 1px dashed var(--unknown); border-radius: var(--radius); background: var(--hatching); }
+.unassessed {
+  padding: 1rem 1.2rem;
+  border: 1px dashed var(--unknown);
+  border-radius: var(--radius);
+  background: var(--hatching);
+}
+
 .unassessed h2 { margin: 0 0 0.3rem; color: var(--unknown); }
 .unassessed p, .unassessed ul { margin-block: 0.3rem 0; overflow-wrap: anywhere; }
 

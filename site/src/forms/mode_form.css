@@ -1,6 +1,14 @@
 fieldset { display: grid; gap: 0.6rem; min-width: 0; }
 fieldset > small { color: var(--muted-foreground); }
-.step { display: grid; flex: 1; grid-template-columns: minmax(0, 1fr) 7.5rem 13rem auto; gap: 0.4rem; min-width: 0; }
+
+.step {
+  display: grid;
+  flex: 1;
+  grid-template-columns: minmax(0, 1fr) 7.5rem 13rem auto;
+  gap: 0.4rem;
+  min-width: 0;
+}
+
 .step input, .step select { width: 100%; min-width: 0; }
 .add { justify-self: start; }
 .score { width: 7.5rem; }

@@ -1,4 +1,10 @@
-.sway { justify-self: start; color: var(--muted-foreground); font-size: 0.8rem; white-space: nowrap; }
+.sway {
+  justify-self: start;
+  color: var(--muted-foreground);
+  font-size: 0.8rem;
+  white-space: nowrap;
+}
+
 .holds { color: var(--built); }
 
 .rests {

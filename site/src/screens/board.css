@@ -1,4 +1,9 @@
-.board { display: grid; grid-template-columns: repeat(4, minmax(15rem, 1fr)); gap: 1rem; overflow-x: auto; }
+.board {
+  display: grid;
+  grid-template-columns: repeat(4, minmax(15rem, 1fr));
+  gap: 1rem;
+  overflow-x: auto;
+}
 
 .column {
   display: grid;
@@ -10,7 +15,13 @@
   background: color-mix(in srgb, var(--stage) 9%, var(--background));
 }
 
-.column header { display: grid; grid-template-columns: 1fr auto; align-items: baseline; padding-inline: 0.2rem; }
+.column header {
+  display: grid;
+  grid-template-columns: 1fr auto;
+  align-items: baseline;
+  padding-inline: 0.2rem;
+}
+
 h2 { margin: 0; color: var(--stage); }
 .total { font-size: 0.85rem; font-weight: 600; }
 .column small { grid-column: 1 / -1; color: var(--muted-foreground); }

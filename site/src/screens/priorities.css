@@ -15,13 +15,28 @@
 .hero hgroup p { max-width: 36rem; }
 .stats { grid-template-columns: repeat(auto-fit, minmax(8rem, 1fr)); margin: 0; }
 
-.scenery { position: absolute; z-index: -1; top: 1.2rem; right: 1.8rem; width: 31rem; mask: linear-gradient(90deg, transparent 8%, #000 45% 88%, transparent); }
+.scenery {
+  position: absolute;
+  z-index: -1;
+  top: 1.2rem;
+  right: 1.8rem;
+  width: 31rem;
+  mask: linear-gradient(90deg, transparent 8%, #000 45% 88%, transparent);
+}
+
 .hills { fill: #ffffff12; }
 .lake { fill: #1688a3; }
 .wall { fill: #c4d2d6; }
 .spill { fill: none; stroke: #7fd3e8; stroke-width: 3; stroke-linecap: round; }
 
-.overview { display: grid; grid-template-columns: minmax(0, 1fr) 22rem; gap: 1.5rem; align-items: start; margin-top: 1rem; }
+.overview {
+  display: grid;
+  grid-template-columns: minmax(0, 1fr) 22rem;
+  gap: 1.5rem;
+  align-items: start;
+  margin-top: 1rem;
+}
+
 aside { display: grid; gap: 1.5rem; }
 
 @media print {
@@ -31,8 +46,19 @@ aside { display: grid; gap: 1.5rem; }
 @media (max-width: 72rem) {
   .scenery { display: none; }
   .overview { grid-template-columns: minmax(0, 1fr); }
-  aside { grid-template-columns: repeat(auto-fit, minmax(min(20rem, 100%), 1fr)); align-items: start; }
+
+  aside {
+    grid-template-columns: repeat(auto-fit, minmax(min(20rem, 100%), 1fr));
+    align-items: start;
+  }
 }
 
-.example { display: flex; flex-wrap: wrap; gap: 0 0.5rem; color: var(--muted-foreground); font-size: 0.9rem; }
+.example {
+  display: flex;
+  flex-wrap: wrap;
+  gap: 0 0.5rem;
+  color: var(--muted-foreground);
+  font-size: 0.9rem;
+}
+
 .example p { max-width: none; margin: 0; }

@@ -24,20 +24,56 @@ li { margin: 0; }
 .is-beyond .place { color: var(--muted-foreground); }
 
 h3 { margin: 0 0 0.15rem; font: 600 1rem/1.3 var(--font-sans); overflow-wrap: anywhere; }
-.what p { display: flex; flex-wrap: wrap; align-items: center; gap: 0 0.6rem; margin: 0; font-size: 0.85rem; }
+
+.what p {
+  display: flex;
+  flex-wrap: wrap;
+  align-items: center;
+  gap: 0 0.6rem;
+  margin: 0;
+  font-size: 0.85rem;
+}
+
 .what a { color: var(--muted-foreground); overflow-wrap: anywhere; }
 
-.gauge { display: grid; grid-template-columns: minmax(3.4rem, auto) 1fr; align-items: center; gap: 0.4rem; }
+.gauge {
+  display: grid;
+  grid-template-columns: minmax(3.4rem, auto) 1fr;
+  align-items: center;
+  gap: 0.4rem;
+}
+
 .value { font-variant-numeric: tabular-nums; }
-.track > div { height: 0.6rem; min-width: 1px; border-radius: 0 3px 3px 0; background: var(--water); transition: width 0.5s; }
+
+.track > div {
+  height: 0.6rem;
+  min-width: 1px;
+  border-radius: 0 3px 3px 0;
+  background: var(--water);
+  transition: width 0.5s;
+}
+
 .is-beyond .track > div { background: var(--stone); }
 .benefit { color: var(--muted-foreground); }
 .act { display: grid; }
-.unit { position: absolute; width: 1px; overflow: hidden; clip-path: inset(50%); white-space: nowrap; }
+
+.unit {
+  position: absolute;
+  width: 1px;
+  overflow: hidden;
+  clip-path: inset(50%);
+  white-space: nowrap;
+}
 
 @container (max-width: 44rem) {
   .headings { display: none; }
-  .entry { grid-template-columns: 1.6rem minmax(0, 1fr) auto; gap: 0.3rem 0.6rem; padding-inline: 0.8rem; }
+
+  .entry {
+    grid-template-columns: 1.6rem minmax(0, 1fr) auto;
+    gap: 0.3rem 0.6rem;
+    padding-inline: 0.8rem;
+  }
+
   li:first-child > .entry:first-child { border-top: 0; }
   .place { grid-row: span 3; align-self: start; }
   .what, .worth { grid-column: span 2; }

@@ -1,4 +1,9 @@
-.sides { display: grid; grid-template-columns: 18rem minmax(0, 1fr); gap: 1.5rem; align-items: start; }
+.sides {
+  display: grid;
+  grid-template-columns: 18rem minmax(0, 1fr);
+  gap: 1.5rem;
+  align-items: start;
+}
 
 .doubts { display: grid; gap: 0.5rem; list-style: none; margin: 0; padding: 0; }
 .doubts li { margin: 0; }
