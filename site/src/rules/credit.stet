@@ -3,7 +3,10 @@ import ./dam { Cost, Cut, Dam, Id, Repair }
 import ./risk { Risk, committed_cuts, more_cuts_never_add_risk, risk_after }
 
 // What a repair adds to those that come before it. `value` is that benefit per million dollars.
-pub data Credit { dam: Id, repair: Repair, benefit: Risk, value: Risk }
+//
+// `turn` counts the dam's repairs that come before it, and `priority` is the lowest value among
+// those and its own. That's its own value, unless rounding has made it worth more than one of them.
+pub data Credit { dam: Id, repair: Repair, benefit: Risk, value: Risk, turn: Size, priority: Risk }
 
 pub fn per_million(benefit: Risk, cost: Cost) -> Risk { benefit * 1_000_000 / cost }
 
@@ -24,11 +27,10 @@ pub fn added_benefit(dam: Dam, counted: [Cut], repair: Repair) -> Risk {
   risk_after(dam, counted) - risk_after(dam, with_repair)
 }
 
-fn credit_for(dam: Dam, counted: [Cut], repair: Repair) -> Credit {
+fn value_of(dam: Dam, counted: [Cut], repair: Repair) -> Risk {
   proved require dam.is_assessed()
 
-  benefit = added_benefit(dam, counted, repair)
-  Credit { dam: dam.id, repair, benefit, value: per_million(benefit, repair.cost) }
+  per_million(added_benefit(dam, counted, repair), repair.cost)
 }
 
 // Returns the position of the best buy. A tie goes to the first.
@@ -36,14 +38,14 @@ fn best_buy(dam: Dam, counted: [Cut], waiting: [Repair]) -> Size {
   proved require dam.is_assessed() and waiting.size > 0
   claim result < waiting.size
   claim every other in waiting {
-    credit_for(dam, counted, other).value <= credit_for(dam, counted, waiting[result]).value
+    value_of(dam, counted, other) <= value_of(dam, counted, waiting[result])
   }
 
-  var best: Size = 0, best_value = credit_for(dam, counted, waiting[0]).value
+  var best: Size = 0, best_value = value_of(dam, counted, waiting[0])
   for at in 1..waiting.size {
-    invariant best < waiting.size and best_value == credit_for(dam, counted, waiting[best]).value
+    invariant best < waiting.size and best_value == value_of(dam, counted, waiting[best])
 
-    value = credit_for(dam, counted, waiting[at]).value
+    value = value_of(dam, counted, waiting[at])
     if value > best_value { (best, best_value) = (at, value) }
   }
 
@@ -70,6 +72,8 @@ pub fn credits(dam: Dam) -> List<Credit> {
     }
   }
 
+  claim every at in 0..result.size { is_in_turn(result, at) }
+
   // Together they're credited with just what doing all of them would remove.
   claim if dam.is_assessed() {
     result.sum(credit => credit.benefit)
@@ -89,6 +93,7 @@ pub fn credits(dam: Dam) -> List<Credit> {
       dam.repairs.filter(it => it.is_open()),
     )
     invariant every at in 0..given.size { is_measured(dam, given, at) }
+    invariant every at in 0..given.size { is_in_turn(given, at) }
     invariant every at in 0..given.size {
       (every later in given[at..] { beats(dam, given, at, later.repair) })
         and every repair in waiting { beats(dam, given, at, repair) }
@@ -98,7 +103,10 @@ pub fn credits(dam: Dam) -> List<Credit> {
       == risk_after(dam, committed_cuts(dam)) - risk_after(dam, counted)
 
     repair = waiting.remove(best_buy(dam, counted, waiting))
-    given.push(credit_for(dam, counted, repair))
+    benefit = added_benefit(dam, counted, repair)
+    value = per_million(benefit, repair.cost)
+    priority = min(value, given.last()?.priority else value)
+    given.push(Credit { dam: dam.id, repair, benefit, value, turn: given.size, priority })
     counted.extend(repair.cuts)
   }
 
@@ -117,7 +125,7 @@ spec fn beats(dam: Dam, given: [Credit], at: Int, rival: Repair) -> Bool {
   require dam.is_assessed() and 0 <= at < given.size
 
   before = cuts_through(dam, given[..at])
-  fits_in_a_list(before) and credit_for(dam, before, rival).value <= given[at].value
+  fits_in_a_list(before) and value_of(dam, before, rival) <= given[at].value
 }
 
 // A credit is what its repair takes from the risk that those before it left.
@@ -129,4 +137,12 @@ spec fn is_measured(dam: Dam, given: [Credit], at: Int) -> Bool {
   fits_in_a_list(before + credit.repair.cuts)
     and credit.benefit == risk_after(dam, before) - risk_after(dam, before + credit.repair.cuts)
     and credit.value == credit.benefit * 1_000_000 / credit.repair.cost
+}
+
+pub spec fn is_in_turn(given: [Credit], at: Int) -> Bool {
+  require 0 <= at < given.size
+
+  credit = given[at]
+  credit.turn == at
+    and credit.priority == if at == 0 { credit.value } else { min(credit.value, given[at - 1].priority) }
 }

@@ -7,7 +7,7 @@ import ./risk { Outlook, outlook }
 // own dam, so each dam's credits can be worked out alone. Ties stay in the order of the dams.
 pub fn rank_repairs(dams: [Dam]) -> List<Credit> {
   claim is_permutation(result, dams.flat_map(dam => credits(dam)))
-  claim every at in 1..result.size { result[at - 1].value >= result[at].value }
+  claim every at in 1..result.size { result[at - 1].priority >= result[at].priority }
   claim every credit in result {
     any dam in dams { dam.id == credit.dam and dam.is_assessed() }
   }
@@ -16,7 +16,7 @@ pub fn rank_repairs(dams: [Dam]) -> List<Credit> {
 }
 
 pub fn merge(by_dam: [List<Credit>]) -> List<Credit> {
-  by_dam.flat_map(given => given).sorted_by(credit => -credit.value)
+  by_dam.flat_map(given => given).sorted_by(credit => -credit.priority)
 }
 
 pub data RatedDam { dam: Dam, risks: Outlook }

@@ -1,5 +1,5 @@
 import ./dam { Cut, Id, Stage }
-import ./samples { alder, birch, hundredths, repair }
+import ./samples { alder, birch, faint, hundredths, repair }
 
 // Repair 10 buys 2 points for $100, 12 buys 1.5 for $100, and 11 would buy 3 for $120 by itself.
 fn two_dams(stage_of_10: Stage, stage_of_11: Stage) -> List<Dam> {
@@ -40,6 +40,13 @@ test "dams are ranked by today's risk, whatever has been funded" {
 test "the funding line stops at the first repair that doesn't fit" {
   ranking = rank_repairs(two_dams(:studied, :studied))
   expect [-5, 119, 120, 219, 220, 999].map(it => funding_line(ranking, it)) == [0, 0, 1, 1, 2, 3]
+}
+
+test "a repair stays below the one that its benefit takes as done, even if it's worth more" {
+  ranking = rank_repairs([faint()] + two_dams(:studied, :studied))
+  expect ranking.map(it => it.repair.id) == [11, 12, 10, 24, 25]
+  expect ranking[3..].map(it => it.benefit) == [0, 1]
+  expect funding_line(ranking, 1_000_000) == 3
 }
 
 // A slow model in floats, which shares no arithmetic with the rules.

@@ -24,4 +24,16 @@ pub fn birch(repairs: List<Repair>) -> Dam {
   Dam { id: 7, name: "Birch", about: "", modes: [slide], repairs }
 }
 
+// Its risk is 2 trillionths of a point. Either repair alone leaves 1.2, which is rounded up to 2,
+// and both leave 0.72, which is rounded up to 1. So the one that comes second is worth more.
+pub fn faint() -> Dam {
+  steps: List<Step> = [step(22, 1_000_000), step(23, 500_000)]
+  repairs: List<Repair> = [
+    repair(24, :studied, 100_000, step: 22, percent: 40),
+    repair(25, :studied, 100_000, step: 23, percent: 40),
+  ]
+  quake = Mode { id: 21, name: "Quake", score: 1, steps }
+  Dam { id: 20, name: "Faint", about: "", modes: [quake], repairs }
+}
+
 pub fn hundredths(count: Int) -> Risk { Risk(count) * one_point / 100 }

@@ -1,5 +1,6 @@
 import test_tabs { css, open_tab }
 import ../helpers { open_with, ranked_names, stat, two_dams }
+import ../rules/samples { faint }
 
 with test_tabs
 
@@ -78,6 +79,14 @@ test "a repair whose risk has been taken gets no credit, and no money" {
   expect tab.texts(css(".entry .benefit"))
     == ["Removes 1.50", "Funded or built work already covers it"]
   expect tab.texts(css(".funding-line")) == ["Nothing below this line adds any benefit"]
+}
+
+test "a benefit that's lost in the rounding isn't put down to other repairs" {
+  tab = open_with([faint()])
+  expect ranked_names(tab) == ["Repair 24", "Repair 25"]
+  expect tab.texts(css(".entry .benefit"))
+    == ["Removes too little to measure", "Removes <0.00001, or 0 if done first"]
+  expect tab.texts(css(".funding-line")) == ["The next repair adds too little to measure"]
 }
 
 test "the example's hint does what it says" {

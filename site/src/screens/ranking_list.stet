@@ -4,7 +4,7 @@ import ../parts/stage { AdvanceButton, StageBadge }
 import ../parts/sway { SwayNote }
 import ../rules/credit { Credit, added_benefit }
 import ../rules/dam { Dam }
-import ../rules/risk { committed_cuts }
+import ../rules/risk { committed_cuts, deepest_cut }
 import ../words/figures
 
 pub view RankingList() {
@@ -27,7 +27,7 @@ pub view RankingList() {
         for at, credit in office.ranked key credit.repair.id {
           dam = office.portfolio.dam(credit.dam) else continue
           <li>
-            if at == office.funding_line { <FundingLine next={credit}/> }
+            if at == office.funding_line { <FundingLine/> }
             <Row place={at + 1} credit={credit} dam={dam}/>
           </li>
         }
@@ -36,10 +36,14 @@ pub view RankingList() {
   </div>
 }
 
-view FundingLine(next: Credit) {
+view FundingLine() {
+  below = office.ranked[office.funding_line..]
+
   <p class="funding-line">
-    if next.benefit == 0 {
+    if below.all(it => it.benefit == 0) {
       "Nothing below this line adds any benefit"
+    } else if below[0].benefit == 0 {
+      "The next repair adds too little to measure"
     } else {
       "The budget runs out here"
     }
@@ -95,8 +99,13 @@ view Row(place: Int, credit: Credit, dam: Dam) {
 fn benefit_note(credit: Credit, dam: Dam) -> Text {
   if credit.repair.cuts.is_empty() or not dam.is_assessed() { return "Cuts no chance yet" }
 
-  alone = added_benefit(dam, committed_cuts(dam), credit.repair)
-  if alone == 0 { return "Funded or built work already covers it" }
+  committed = committed_cuts(dam)
+  if credit.repair.cuts.all(cut => cut.percent <= deepest_cut(committed, cut.step)) {
+    return "Funded or built work already covers it"
+  }
+
+  alone = added_benefit(dam, committed, credit.repair)
+  if alone == 0 and credit.benefit == 0 { return "Removes too little to measure" }
 
   (added, if_first) = (figures.points(credit.benefit), figures.points(alone))
   if added == if_first { "Removes {added}" } else { "Removes {added}, or {if_first} if done first" }
