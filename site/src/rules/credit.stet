@@ -29,6 +29,7 @@ pub fn added_benefit(dam: Dam, counted: [Cut], repair: Repair) -> Risk {
 
 fn value_of(dam: Dam, counted: [Cut], repair: Repair) -> Risk {
   proved require dam.is_assessed()
+  claim result == worth(dam, counted, repair)
 
   per_million(added_benefit(dam, counted, repair), repair.cost)
 }
@@ -38,12 +39,12 @@ fn best_buy(dam: Dam, counted: [Cut], waiting: [Repair]) -> Size {
   proved require dam.is_assessed() and waiting.size > 0
   claim result < waiting.size
   claim every other in waiting {
-    value_of(dam, counted, other) <= value_of(dam, counted, waiting[result])
+    worth(dam, counted, other) <= worth(dam, counted, waiting[result])
   }
 
   var best: Size = 0, best_value = value_of(dam, counted, waiting[0])
   for at in 1..waiting.size {
-    invariant best < waiting.size and best_value == value_of(dam, counted, waiting[best])
+    invariant best < waiting.size and best_value == worth(dam, counted, waiting[best])
 
     value = value_of(dam, counted, waiting[at])
     if value > best_value { (best, best_value) = (at, value) }
@@ -119,17 +120,31 @@ pub spec fn cuts_through(dam: Dam, given: [Credit]) -> [Cut] {
 }
 
 // A proof's lists have no limit, and the code's do.
-spec fn fits_in_a_list(cuts: [Cut]) -> Bool { cuts.size <= Size.max_items() }
+pub spec fn fits_in_a_list(cuts: [Cut]) -> Bool { cuts.size <= Size.max_items() }
 
-spec fn beats(dam: Dam, given: [Credit], at: Int, rival: Repair) -> Bool {
+// What a repair would take from its dam's risk, once some cuts are made.
+pub spec fn gain(dam: Dam, done: [Cut], repair: Repair) -> Int {
+  require dam.is_assessed()
+
+  if not fits_in_a_list(done + repair.cuts) { return 0 }
+  risk_after(dam, done) - risk_after(dam, done + repair.cuts)
+}
+
+// The same for each million dollars.
+pub spec fn worth(dam: Dam, done: [Cut], repair: Repair) -> Int {
+  require dam.is_assessed()
+
+  gain(dam, done, repair) * 1_000_000 / repair.cost
+}
+
+pub spec fn beats(dam: Dam, given: [Credit], at: Int, rival: Repair) -> Bool {
   require dam.is_assessed() and 0 <= at < given.size
 
-  before = cuts_through(dam, given[..at])
-  fits_in_a_list(before) and value_of(dam, before, rival) <= given[at].value
+  worth(dam, cuts_through(dam, given[..at]), rival) <= given[at].value
 }
 
 // A credit is what its repair takes from the risk that those before it left.
-spec fn is_measured(dam: Dam, given: [Credit], at: Int) -> Bool {
+pub spec fn is_measured(dam: Dam, given: [Credit], at: Int) -> Bool {
   require dam.is_assessed() and 0 <= at < given.size
 
   before = cuts_through(dam, given[..at])
@@ -144,5 +159,6 @@ pub spec fn is_in_turn(given: [Credit], at: Int) -> Bool {
 
   credit = given[at]
   credit.turn == at
-    and credit.priority == if at == 0 { credit.value } else { min(credit.value, given[at - 1].priority) }
+    and credit.priority
+      == if at == 0 { credit.value } else { min(credit.value, given[at - 1].priority) }
 }

@@ -1,22 +1,103 @@
 // Puts the whole state's dams and repairs in order.
-import ./credit { Credit, credits }
-import ./dam { Dam }
-import ./risk { Outlook, outlook }
+import ./credit {
+  Credit, beats, credits, cuts_through, fits_in_a_list, is_in_turn, is_measured, gain, worth,
+}
+import ./dam { Cut, Dam, Id }
+import ./risk { Outlook, committed_cuts, outlook, risk_after }
+
+part proofs/ranking
 
 // The open repairs, with the best buy first. A repair only ever changes the worth of others on its
 // own dam, so each dam's credits can be worked out alone. Ties stay in the order of the dams.
 pub fn rank_repairs(dams: [Dam]) -> List<Credit> {
   claim is_permutation(result, dams.flat_map(dam => credits(dam)))
   claim every at in 1..result.size { result[at - 1].priority >= result[at].priority }
+  claim every credit in result { credit.priority <= credit.value }
   claim every credit in result {
     any dam in dams { dam.id == credit.dam and dam.is_assessed() }
   }
 
-  merge(dams.map(dam => credits(dam)))
+  // Each benefit takes the dam's earlier repairs as done, so they have to stay above it.
+  claim if dams.all_distinct(dam => dam.id) {
+    every dam in dams { of_dam(result, dam.id) == credits(dam) }
+  }
+
+  claim if dams.all_distinct(dam => dam.id) { ties_follow(result, dams) }
+
+  by_dam = dams.map(dam => credits(dam))
+  ranking = merge(by_dam)
+  proof merging_keeps_order(dams, by_dam, ranking)
+  ranking
 }
+
+spec fn position(dams: [Dam], id: Id) -> Int { dams.find_where(it => it.id == id) else dams.size }
+
+spec fn ties_follow(ranking: [Credit], dams: [Dam]) -> Bool {
+  every j in 0..ranking.size {
+    every i in 0..j {
+      if ranking[i].priority == ranking[j].priority {
+        position(dams, ranking[i].dam) <= position(dams, ranking[j].dam)
+      }
+    }
+  }
+}
+
+pub spec fn of_dam(ranking: [Credit], dam: Id) -> [Credit] { ranking.filter(it => it.dam == dam) }
 
 pub fn merge(by_dam: [List<Credit>]) -> List<Credit> {
   by_dam.flat_map(given => given).sorted_by(credit => -credit.priority)
+}
+
+// The cuts that a dam has once the top of a ranking is done.
+spec fn cuts_after(top: [Credit], dam: Dam) -> [Cut] { cuts_through(dam, of_dam(top, dam.id)) }
+
+// A benefit takes as done all the repairs above it, and no open repair below it.
+pub proof fn each_benefit_follows_those_above(dams: [Dam], ranking: [Credit], dam: Dam, at: Size) {
+  require dams.all_distinct(it => it.id) and ranking == rank_repairs(dams)
+  require dams.has(dam) and at < ranking.size and ranking[at].dam == dam.id
+  claim dam.is_assessed()
+    and ranking[at].benefit == gain(dam, cuts_after(ranking[..at], dam), ranking[at].repair)
+
+  splits_at(ranking, at, dam.id)
+  turn = of_dam(ranking[..at], dam.id).size
+  prove credits(dam)[turn] == ranking[at]
+  prove is_measured(dam, credits(dam), turn)
+}
+
+// No repair further down, on any dam, would have been a better buy in its place.
+pub proof fn each_place_has_the_best_buy(
+  dams: [Dam],
+  ranking: [Credit],
+  dam: Dam,
+  at: Size,
+  later: Size,
+) {
+  require dams.all_distinct(it => it.id) and ranking == rank_repairs(dams)
+  require dams.has(dam) and at <= later < ranking.size and ranking[later].dam == dam.id
+
+  spec rival = ranking[later].repair
+  claim dam.is_assessed() and worth(dam, cuts_after(ranking[..at], dam), rival) <= ranking[at].value
+
+  splits_at(ranking, at, dam.id)
+  given = credits(dam)
+  turn = of_dam(ranking[..at], dam.id).size
+  prove given[turn..].has(ranking[later])
+  prove beats(dam, given, turn, rival)
+  next_in_turn_is_no_better(dams, ranking, dam, at)
+}
+
+// Wherever the money runs out, the benefits above the line add up to what those repairs remove.
+pub proof fn the_top_delivers_its_benefits(dams: [Dam], ranking: [Credit], dam: Dam, line: Size) {
+  require dams.all_distinct(it => it.id) and ranking == rank_repairs(dams)
+  require dams.has(dam) and dam.is_assessed() and line <= ranking.size
+
+  spec paid = of_dam(ranking[..line], dam.id)
+  claim fits_in_a_list(cuts_through(dam, paid))
+    and paid.sum(it => it.benefit)
+      == risk_after(dam, committed_cuts(dam)) - risk_after(dam, cuts_through(dam, paid))
+
+  splits_at(ranking, line, dam.id)
+  benefits_add_up(dam, credits(dam), paid.size)
 }
 
 pub data RatedDam { dam: Dam, risks: Outlook }
