@@ -1,7 +1,7 @@
 import test_tabs { css, open_tab }
 import ./helpers { open_with, stat }
 import ./rules/dam { Dam, Mode, Step }
-import ./rules/samples { repair, step }
+import ./rules/samples { birch, repair, step }
 
 with test_tabs
 
@@ -27,6 +27,13 @@ test "a state with 100 dams and 300 shaky estimates can be worked through" {
   expect tab.count(css(".entry")) == 300 and stat(tab, "today") == "15.2"
   tab.click("Fund: Repair 1986")
   expect tab.count(css(".entry")) == 299 and stat(tab, "forecast") == "15.1"
+}
+
+// This once ran out of stack. The steps that it adds are certain, so Birch's risk is still 3.
+test "a chain of thousands of steps has a risk" {
+  var dam = birch([])
+  dam.modes[0].steps.append(List.filled_by(9_800, at => step(100 + at, 1)))
+  expect stat(open_with([dam]), "today") == "3.00"
 }
 
 test "clicking and typing at random breaks nothing" {

@@ -2,8 +2,10 @@
 //
 // All the arithmetic is in whole numbers, so credits add up exactly. It always rounds up, so a
 // small risk never turns into none.
-import ./dam { Cut, Dam, Id, Mode, Repair, Stage, Step, max_score }
+import ./dam { Cut, Dam, Id, Mode, Repair, Score, Stage, Step, max_score }
 import ./estimate { Chance, certain }
+
+part proofs/risk
 
 // The consequence points that are expected in a year, in trillionths of a point.
 pub type Risk = i128
@@ -36,13 +38,62 @@ fn share(amount: ModeRisk, chance: Chance) -> ModeRisk {
 
 // The chance that's left after some cuts. Until a step has an estimate, nothing rules it out.
 pub fn chance_left(step: Step, cuts: [Cut]) -> Chance {
+  claim result == exact_chance(step, cuts).ceil_div(100)
+
   chance = step.estimate?.chance else certain
   (chance * (100 - deepest_cut(cuts, step.id))).ceil_div(100)
 }
 
 fn chain_risk(loss: ModeRisk, steps: [Step], cuts: [Cut]) -> ModeRisk {
-  step = steps.first() else return loss
-  chain_risk(share(loss, chance_left(step, cuts)), steps[1..], cuts)
+  claim result == rounded_chain(loss, steps, cuts)
+
+  var risk = loss
+  for at, step in steps {
+    invariant risk == rounded_chain(loss, steps[..at], cuts)
+
+    risk = share(risk, chance_left(step, cuts))
+  }
+
+  risk
+}
+
+// The same by recursion, which suits a lemma, but would run out of stack on a long chain.
+spec fn rounded_chain(loss: ModeRisk, steps: [Step], cuts: [Cut]) -> Int {
+  claim 1 <= result <= loss
+
+  step = steps.last() else return loss
+  (rounded_chain(loss, steps[..steps.size - 1], cuts) * exact_chance(step, cuts).ceil_div(100)).ceil_div(certain)
+}
+
+// A step's chance after its deepest cut, with no rounding, in hundredths of a trillionth.
+spec fn exact_chance(step: Step, cuts: [Cut]) -> Int {
+  claim 1 <= result <= 100 * certain
+
+  deepest = cuts.filter(cut => cut.step == step.id).map(cut => cut.percent).max() else 0
+  (step.estimate?.chance else certain) * (100 - deepest)
+}
+
+// With no rounding, a whole chain happens in `ways(…)` out of `all_ways(…)`.
+spec fn ways(steps: [Step], cuts: [Cut]) -> Int {
+  claim 1 <= result <= all_ways(steps)
+
+  step = steps.last() else return 1
+  ways(steps[..steps.size - 1], cuts) * exact_chance(step, cuts)
+}
+
+spec fn all_ways(steps: [Step]) -> Int {
+  claim result >= 1
+
+  if steps.is_empty() { 1 } else { all_ways(steps[..steps.size - 1]) * 100 * certain }
+}
+
+// The most that rounding may add to a chain's risk, in trillionths of a point.
+pub spec fn rounding(score: Score, steps: [Step]) -> Int { steps.size * (score + 1) }
+
+// A risk is the score times all the chances. It's never less, and is more only by the rounding.
+spec fn is_right_size(risk: Int, score: Score, steps: [Step], cuts: [Cut]) -> Bool {
+  exact = score * one_point * ways(steps, cuts)
+  exact <= risk * all_ways(steps) <= exact + rounding(score, steps) * all_ways(steps)
 }
 
 fn worst_risk(mode: Mode, cuts: [Cut]) -> ModeRisk {
@@ -51,11 +102,19 @@ fn worst_risk(mode: Mode, cuts: [Cut]) -> ModeRisk {
 
 // The risk of one way to fail, or none if it's missing an estimate.
 pub fn mode_risk(mode: Mode, cuts: [Cut]) -> Risk? {
+  claim (result is none) == has_gap(mode)
+  claim if result is some(risk) and mode.score is some(score) { is_right_size(risk, score, mode.steps, cuts) }
+
+  proof rounding_is_slight(mode.score else max_score, mode.steps, cuts)
   if mode.is_complete() { Risk(worst_risk(mode, cuts)) } else { none }
 }
 
 // The chance that a whole chain happens in a year, or none if it's missing an estimate.
 pub fn yearly_chance(mode: Mode, cuts: [Cut]) -> Chance? {
+  claim (result is none) == has_gap(mode)
+  claim if result is some(chance) { is_right_size(chance, 1, mode.steps, cuts) }
+
+  proof rounding_is_slight(1, mode.steps, cuts)
   if mode.is_complete() { Chance.of(chain_risk(certain, mode.steps, cuts)) } else { none }
 }
 
@@ -63,6 +122,7 @@ pub fn yearly_chance(mode: Mode, cuts: [Cut]) -> Chance? {
 pub fn risk_after(dam: Dam, cuts: [Cut]) -> Risk {
   proved require dam.is_assessed()
   claim result > 0
+  claim result == dam.modes.sum(mode => mode_risk(mode, cuts) else 0)
 
   dam.modes.sum(mode => Risk(worst_risk(mode, cuts)))
 }
@@ -80,9 +140,21 @@ fn cuts_from(repairs: [Repair], stage: Stage) -> List<Cut> {
   repairs.filter(repair => Int(repair.stage) >= Int(stage)).flat_map(repair => repair.cuts)
 }
 
-pub fn built_cuts(dam: Dam) -> List<Cut> { cuts_from(dam.repairs, :built) }
+pub fn built_cuts(dam: Dam) -> List<Cut> {
+  claim every cut: Cut {
+    result.has(cut) == any it in dam.repairs { it.stage == :built and it.cuts.has(cut) }
+  }
 
-pub fn committed_cuts(dam: Dam) -> List<Cut> { cuts_from(dam.repairs, :funded) }
+  cuts_from(dam.repairs, :built)
+}
+
+pub fn committed_cuts(dam: Dam) -> List<Cut> {
+  claim every cut: Cut {
+    result.has(cut) == any it in dam.repairs { it.stage is :funded | :built and it.cuts.has(cut) }
+  }
+
+  cuts_from(dam.repairs, :funded)
+}
 
 // A dam's risk with no repairs, with those that are built, and with those that are funded too.
 pub data Outlook { unrepaired: Risk, today: Risk, forecast: Risk }
@@ -91,6 +163,11 @@ pub data Outlook { unrepaired: Risk, today: Risk, forecast: Risk }
 pub fn outlook(dam: Dam) -> Outlook? {
   claim (result is none) == (dam.modes.is_empty() or any mode in dam.modes { has_gap(mode) })
   claim if result is some(risks) { 0 < risks.forecast <= risks.today <= risks.unrepaired }
+  claim if result is some(risks) {
+    risks.unrepaired == risk_after(dam, [])
+      and risks.today == risk_after(dam, built_cuts(dam))
+      and risks.forecast == risk_after(dam, committed_cuts(dam))
+  }
 
   if not dam.is_assessed() { return none }
   proof more_cuts_never_add_risk(dam, [], built_cuts(dam))
@@ -114,21 +191,29 @@ pub proof fn more_cuts_never_add_risk(dam: Dam, fewer: [Cut], more: [Cut]) {
   claim risk_after(dam, more) <= risk_after(dam, fewer)
 
   prove every mode in dam.modes { worst_risk(mode, more) <= worst_risk(mode, fewer) } by {
-    loss = (mode.score else max_score) * one_point
-    chain_shrinks(loss, loss, mode.steps, fewer, more)
+    chain_shrinks((mode.score else max_score) * one_point, mode.steps, fewer, more)
   }
 }
 
-proof fn chain_shrinks(small: ModeRisk, large: ModeRisk, steps: [Step], fewer: [Cut], more: [Cut]) {
-  require small <= large
-  require every cut in fewer { more.has(cut) }
-  claim chain_risk(small, steps, more) <= chain_risk(large, steps, fewer)
+// The cut is the deepest yet to one of a chain's steps, and 1% of that chain's risk is more than its
+// rounding.
+pub spec fn makes_a_difference(cut: Cut, mode: Mode, made: [Cut]) -> Bool {
+  (any step in mode.steps { step.id == cut.step })
+    and (every other in made { other.step != cut.step or other.percent < cut.percent })
+    and mode.score is some(score)
+    and rounded_chain(score * one_point, mode.steps, made) > 100 * rounding(score, mode.steps)
+}
 
-  if steps.first() is some(step) {
-    (low, high) = (chance_left(step, more), chance_left(step, fewer))
+pub proof fn a_deeper_cut_lowers_risk(dam: Dam, fewer: [Cut], more: [Cut], cut: Cut, mode: Mode) {
+  require dam.is_assessed() and dam.modes.has(mode)
+  require every other in fewer { more.has(other) }
+  require more.has(cut) and makes_a_difference(cut, mode, fewer)
+  claim risk_after(dam, more) < risk_after(dam, fewer)
 
-    // More cuts can only deepen this step's, and so leave it no likelier.
-    prove low <= high
-    chain_shrinks(share(small, low), share(large, high), steps[1..], fewer, more)
+  prove every other in dam.modes { worst_risk(other, more) <= worst_risk(other, fewer) } by {
+    chain_shrinks((other.score else max_score) * one_point, other.steps, fewer, more)
   }
+
+  chain_falls(mode.score else max_score, mode.steps, fewer, more, cut)
+  prove worst_risk(mode, more) < worst_risk(mode, fewer)
 }

@@ -1,6 +1,6 @@
 // How a repair's card moves, and what a move may do to its dam's risks.
-import ./dam { Dam, Id, Repair, Stage }
-import ./risk { built_cuts, committed_cuts, more_cuts_never_add_risk, outlook }
+import ./dam { Cut, Dam, Id, Mode, Repair, Stage }
+import ./risk { a_deeper_cut_lowers_risk, built_cuts, committed_cuts, makes_a_difference, more_cuts_never_add_risk, outlook }
 
 pub type Refusal = gone | skips_a_stage
 
@@ -94,4 +94,24 @@ pub proof fn the_forecast_comes_true(now: Dam, later: Dam) {
     more_cuts_never_add_risk(now, committed_cuts(now), built_cuts(later))
     more_cuts_never_add_risk(now, built_cuts(later), committed_cuts(now))
   }
+}
+
+pub proof fn building_lowers_today(before: Dam, after: Dam, at: Size, cut: Cut, mode: Mode) {
+  require before.is_assessed() and at < before.repairs.size and is_moved(before, after, at, :built)
+  require before.repairs[at].cuts.has(cut) and before.modes.has(mode)
+  require makes_a_difference(cut, mode, built_cuts(before))
+  claim outlook(before) is some(was) and outlook(after) is some(now) and now.today < was.today
+
+  prove after.repairs[at].stage == :built and after.repairs[at].cuts.has(cut)
+  a_deeper_cut_lowers_risk(before, built_cuts(before), built_cuts(after), cut, mode)
+}
+
+pub proof fn funding_lowers_the_forecast(before: Dam, after: Dam, at: Size, cut: Cut, mode: Mode) {
+  require before.is_assessed() and at < before.repairs.size and is_moved(before, after, at, :funded)
+  require before.repairs[at].cuts.has(cut) and before.modes.has(mode)
+  require makes_a_difference(cut, mode, committed_cuts(before))
+  claim outlook(before) is some(was) and outlook(after) is some(now) and now.forecast < was.forecast
+
+  prove after.repairs[at].stage == :funded and after.repairs[at].cuts.has(cut)
+  a_deeper_cut_lowers_risk(before, committed_cuts(before), committed_cuts(after), cut, mode)
 }
