@@ -62,7 +62,7 @@ view OpenDialog(on.close) {
     restart if running
 
     text = await Files.read_text(files.first() else return) else ""
-    opened = portfolio.from_json(text)
+    opened = portfolio.from_file(text)
     @is_refused = opened is none
     if opened is some(found) {
       changes.replace_portfolio(

@@ -1,6 +1,7 @@
 import test_tabs { BrowserTab, css, open_tab, role }
 import ../helpers { open_with, ranked_names, stat, two_dams }
-import ../rules/dam { Dam }
+import ../rules/dam { Dam, Dollars, Score, Stage, max_dollars, max_id, max_score }
+import ../rules/estimate { certain }
 import ../rules/samples
 
 with test_tabs
@@ -39,6 +40,49 @@ test "a damaged file is refused" {
   open_file(tab, good.replace(was, now))
   expect tab.has_text(css("dialog .alert"), "Nothing was changed")
   expect tab.stored(:local, "portfolio") == good
+}
+
+fn add_a_dam_at_the_last_id(dams: List<Dam>) -> BrowserTab {
+  tab = open_tab("/dams")
+  open_file(tab, json.encode(Portfolio { budget: 0, dams, next_id: max_id }))
+  tab.click("Add a dam")
+  tab.type("Name", "Cedar")
+  tab.click("Save")
+  tab
+}
+
+test "a dam can be added to a file whose next id is the last" {
+  tab = add_a_dam_at_the_last_id(two_dams())
+  expect tab.address() == "/dams/14" and tab.texts(css("h1")) == ["Cedar"]
+}
+
+test "a board with no ids left refuses a new dam, and can still be worked on" {
+  var dams = two_dams()
+  dams[1].id = max_id - 1
+  tab = add_a_dam_at_the_last_id(dams)
+  expect tab.is_visible("This board has used up its ids, so nothing more can be added to it.")
+  tab.click("Cancel")
+  tab.click("Priorities")
+  tab.click("Fund: Boom")
+  expect stat(tab, "forecast") == "5.50" and stat(tab, "unassessed") == "0 dams"
+}
+
+test "every screen draws a board whose numbers are at the ends of their ranges" {
+  set_time_limit(120s)
+  (score, one_in, today) = each((Score(1), certain, "<0.00001"), (max_score, 1, "1,000"))
+  cost: Dollars = each(1, max_dollars)
+  var dam = samples.birch([samples.repair(10, :studied, cost, step: 9, percent: 99)])
+  dam.modes[0].score = score
+  dam.modes[0].steps = [samples.step(9, one_in, :very_shaky)]
+  tab = open_with([dam])
+  expect stat(tab, "today") == today and tab.count(css("svg .rule")) == 3
+  for address in ["/", "/repairs", "/dams/7", "/shaky"] {
+    tab.visit(address)
+    expect tab.has_text(css("main"), "Repair 10")
+  }
+
+  tab.visit("/dams")
+  expect tab.has_text(css("tbody"), today)
 }
 
 test "the spreadsheet has the ranking, and names the unassessed dams" {

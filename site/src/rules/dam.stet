@@ -2,10 +2,11 @@
 import json { Json }
 import ./estimate { Estimate }
 
+pub const max_id = 1_000_000_000
 pub const max_score = 1_000
 pub const max_dollars = 100_000_000_000
 
-pub type Id = Int where 0 <= it <= 1_000_000_000
+pub type Id = Int where 0 <= it <= max_id
 pub type Score = Int where 1 <= it <= max_score, "must be from 1 to 1,000"
 pub type Dollars = Int where 0 <= it <= max_dollars, "must be from $0 to $100 billion"
 pub type Cost = Int where 1 <= it <= max_dollars, "must be from $1 to $100 billion"

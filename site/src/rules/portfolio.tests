@@ -28,6 +28,30 @@ test "saving a repair can't change its stage" {
   expect office.dams[0].repairs.map(it => (it.stage, it.cost)) == [(:funded, 200), (:proposed, 300)]
 }
 
+test "an edit that needs more ids than are left is refused whole" {
+  var office = Portfolio { ..sample(), next_id: max_id - 2, is_example: true }
+  before = copy office
+  var mode = Mode { id: unsaved, name: "", score: 1, steps: [step(unsaved, 2), step(unsaved, 2)] }
+  expect office.save_mode(1, mode) fails Refusal.out_of_ids
+  expect office == before
+
+  mode.steps.truncate(1)
+  office.save_mode(1, mode)
+  full = copy office
+  expect office.save_dam(unsaved, "Cedar", "") fails Refusal.out_of_ids
+  expect office.save_repair(
+    1,
+    repair(unsaved, :proposed, 1, step: 4, percent: 5),
+  ) fails Refusal.out_of_ids
+  expect office == full and from_json(json.encode(office)) == full
+}
+
+test "two steps that are saved under one id are told apart" {
+  var office = sample()
+  office.save_mode(1, Mode { id: 2, name: "Flood", score: 1, steps: [step(4, 2), step(4, 5)] })
+  expect office.dams[0].modes[0].steps.map(it => it.id) == [4, 11]
+}
+
 test "shared ids and stray cuts are inconsistent" {
   var office = sample()
   match each(0..4) {

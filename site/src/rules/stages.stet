@@ -2,13 +2,14 @@
 import ./dam { Cut, Dam, Id, Mode, Repair, Stage }
 import ./risk { a_deeper_cut_lowers_risk, built_cuts, committed_cuts, makes_a_difference, more_cuts_never_add_risk, outlook }
 
-pub type Refusal = gone | skips_a_stage
+pub type Refusal = gone | skips_a_stage | out_of_ids
 
 pub Refusal is Shown {
   fn text(self) -> LogLine {
     match self {
       :gone => "That has been deleted, perhaps in another tab."
       :skips_a_stage => "A repair moves one stage at a time: proposed, studied, funded, built."
+      :out_of_ids => "This board has used up its ids, so nothing more can be added to it."
     }
   }
 }

@@ -75,7 +75,7 @@ view Curve(stops: List<Stop>) {
     role="img"
     aria-label="The forecast falls as repairs are funded in order"
   >
-    for risk in [top, top / 2, 0] key risk {
+    for at, risk in [top, top / 2, 0] key at {
       <line class="rule" x2={plot_width} y1={y_of(risk, top)} y2={y_of(risk, top)}/>
       <text x="-6" y={y_of(risk, top) + 3.5} text-anchor="end">{figures.points(risk)}</text>
     }
