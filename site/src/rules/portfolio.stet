@@ -1,7 +1,10 @@
 // Everything that the office keeps, and the ways that it can be edited.
 import json { Json }
-import ./dam { Dam, Dollars, Id, Mode, Repair, Stage, Step, max_id }
-import ./stages { Refusal }
+import ./dam { Cut, Dam, Dollars, Id, Mode, Repair, Stage, Step, max_id }
+import ./risk { deepest_cut, outlook }
+import ./stages { Refusal, is_moved }
+
+part proofs/portfolio
 
 // The id of something that's still in a form. It gets its own when it's saved.
 pub const unsaved: Id = 0
@@ -40,7 +43,20 @@ fn new_id(edit next_id: Id) -> Id {
 }
 
 pub fn Portfolio.save_dam(edit self, id: Id, name: Str, about: Str) {
+  spec before = old self
   claim never panics
+  claim succeeds
+    == if id == unsaved { before.next_id < max_id } else { place_of(before, id) is not none }
+  claim if fails { self == before } else { @budget == before.budget }
+
+  // A new dam starts with no estimates, so it's unassessed.
+  claim if succeeds and id == unsaved {
+    @dams == before.dams + [Dam { id: before.next_id, name, about, modes: [], repairs: [] }]
+  }
+
+  claim if succeeds and id != unsaved and place_of(before, id) is some(place) {
+    @dams == before.dams.with_item_at(place, Dam { ..before.dams[place], name, about })
+  }
 
   if id == unsaved {
     dam = Dam { id: new_id(edit @next_id), name, about, modes: [], repairs: [] }
@@ -56,12 +72,16 @@ pub fn Portfolio.save_dam(edit self, id: Id, name: Str, about: Str) {
 
 pub fn Portfolio.remove_dam(edit self, id: Id) {
   claim never panics
+  claim @dams == (old @dams).filter(dam => dam.id != id) and @budget == old @budget
 
   @dams.retain(dam => dam.id != id)
 }
 
 pub fn Portfolio.save_mode(edit self, dam: Id, mode: Mode) {
+  spec before = old self
   claim never panics
+  claim if fails { self == before }
+  claim changes_only(dam, before, self) and moves_no_card(before, self)
 
   at = @position_of(dam)
 
@@ -93,7 +113,10 @@ fn with_ids(entered: [Step], known: [Step], edit next_id: Id) -> List<Step> {
 }
 
 pub fn Portfolio.remove_mode(edit self, dam: Id, mode: Id) {
+  spec before = old self
   claim never panics
+  claim if fails { self == before }
+  claim changes_only(dam, before, self) and moves_no_card(before, self)
 
   at = @position_of(dam)
   @dams[at].modes.retain(it => it.id != mode)
@@ -102,32 +125,110 @@ pub fn Portfolio.remove_mode(edit self, dam: Id, mode: Id) {
 
 // Saving never moves a card. A new one is proposed, and any other stays where it is.
 pub fn Portfolio.save_repair(edit self, dam: Id, repair: Repair) {
+  spec before = old self
   claim never panics
+  claim if fails { self == before }
+  claim changes_only(dam, before, self) and moves_no_card(before, self)
+  claim (repair.id != unsaved and has_reached(before, repair.id, :built))
+    or every place, was in before.dams { outlook(@dams[place])?.today == outlook(was)?.today }
+  claim (repair.id != unsaved and has_reached(before, repair.id, :funded))
+    or every place, was in before.dams { outlook(@dams[place])?.forecast == outlook(was)?.forecast }
 
   at = @position_of(dam)
+  cuts = cuts_that_fit(repair.cuts, step_ids(@dams[at]))
   if repair.id == unsaved {
     id = new_id(edit @next_id)
-    @dams[at].repairs.push(Repair { ..repair, id, stage: :proposed })
+    @dams[at].repairs.push(Repair { ..repair, id, cuts, stage: :proposed })
   } else {
     edit saved = @dams[at].repairs.first_where(it => it.id == repair.id) else fail Refusal.gone
-    saved = Repair { ..repair, stage: saved.stage }
+    saved = Repair { ..repair, cuts, stage: saved.stage }
   }
 
-  drop_stray_cuts(edit @dams[at])
+  proof risks_follow_stages(before.dams[at], @dams[at])
+}
+
+// The deepest cut to each of these steps. Another tab may have deleted a step since the form
+// opened.
+fn cuts_that_fit(cuts: [Cut], steps: [Id]) -> List<Cut> {
+  var kept = List<Cut>()
+  for cut in cuts {
+    if not steps.has(cut.step) or kept.any(it => it.step == cut.step) { continue }
+    if cut.percent == deepest_cut(cuts, cut.step) { kept.push(cut) }
+  }
+
+  kept
 }
 
 pub fn Portfolio.remove_repair(edit self, dam: Id, repair: Id) {
+  spec before = old self
   claim never panics
+  claim if fails { self == before }
+  claim changes_only(dam, before, self)
+  claim has_reached(before, repair, :built)
+    or every place, was in before.dams { outlook(@dams[place])?.today == outlook(was)?.today }
+  claim has_reached(before, repair, :funded)
+    or every place, was in before.dams { outlook(@dams[place])?.forecast == outlook(was)?.forecast }
+  claim if place_of(before, dam) is some(place) {
+    succeeds and @dams[place].repairs == before.dams[place].repairs.filter(it => it.id != repair)
+  }
 
   at = @position_of(dam)
   @dams[at].repairs.retain(it => it.id != repair)
+  proof risks_follow_stages(before.dams[at], @dams[at])
 }
 
 pub fn Portfolio.move_repair(edit self, dam: Id, repair: Id, to: Stage) {
+  spec before = old self
   claim never panics
+  claim if fails { self == before }
+  claim changes_only(dam, before, self)
+  claim to == :built
+    or has_reached(before, repair, :built)
+    or every place, was in before.dams { outlook(@dams[place])?.today == outlook(was)?.today }
+  claim to is :funded | :built
+    or has_reached(before, repair, :funded)
+    or every place, was in before.dams { outlook(@dams[place])?.forecast == outlook(was)?.forecast }
+  claim if place_of(before, dam) is some(place)
+      and before.dams[place].repairs.find_where(it => it.id == repair) is some(card) {
+    succeeds == ((Int(before.dams[place].repairs[card].stage) - Int(to)).abs() == 1)
+      and (fails or is_moved(before.dams[place], @dams[place], card, to))
+  } else {
+    fails
+  }
 
   at = @position_of(dam)
   stages.move_repair(edit @dams[at], repair, to)
+  proof risks_follow_stages(before.dams[at], @dams[at])
+}
+
+spec fn place_of(board: Portfolio, dam: Id) -> Int? { board.dams.find_where(it => it.id == dam) }
+
+// The budget and all the other dams are as they were.
+spec fn changes_only(dam: Id, before: Portfolio, after: Portfolio) -> Bool {
+  after.budget == before.budget
+    and after.dams.size == before.dams.size
+    and every at, was in before.dams {
+      after.dams[at].id == was.id and (was.id == dam or after.dams[at] == was)
+    }
+}
+
+// Every card is still there, at the same stage, and any new one is proposed.
+spec fn moves_no_card(before: Portfolio, after: Portfolio) -> Bool {
+  after.dams.size == before.dams.size and every at, was in before.dams {
+    after.dams[at].repairs.size >= was.repairs.size and every card, now in after.dams[at].repairs {
+      if was.repairs.get(card) is some(it) {
+        now.id == it.id and now.stage == it.stage
+      } else {
+        now.stage == :proposed
+      }
+    }
+  }
+}
+
+spec fn has_reached(board: Portfolio, repair: Id, stage: Stage) -> Bool {
+  any dam in board.dams {
+    any it in dam.repairs { it.id == repair and Int(it.stage) >= Int(stage) }
+  }
 }
 
 fn step_ids(dam: Dam) -> List<Id> { dam.modes.flat_map(mode => mode.steps.map(step => step.id)) }

@@ -1,5 +1,6 @@
 import ../example { example }
-import ./dam { Cut }
+import ./dam { CutPercent, Score }
+import ./model { plain_risk }
 import ./samples { alder, birch, repair, step }
 
 fn sample() -> Portfolio {
@@ -64,37 +65,150 @@ test "shared ids and stray cuts are inconsistent" {
   expect not office.is_consistent()
 }
 
-// These ids are few, so that edits often meet, and often name something that has gone.
-type FewIds = Id where it <= 13
+// An edit names each thing by its position, so that most edits find something to change. The
+// positions after the last stand for something new, and for an id that's gone or is of another
+// kind.
+type Pick = Int where 0 <= it <= 13
+type Picks = List<Pick> where it.size <= 4
+
+fn choose(ids: List<Id>, pick: Pick) -> Id {
+  choices = ids + [unsaved, Id(pick)]
+  choices[pick % choices.size]
+}
 
 type Edit =
-  | save_dam(FewIds)
-  | remove_dam(FewIds)
-  | save_mode(FewIds, Set<FewIds>)
-  | remove_mode(FewIds)
-  | save_repair(FewIds, FewIds)
-  | move(FewIds, Stage)
+  | save_dam
+  | remove_dam
+  | save_mode(mode: Pick, score: Score?, steps: Picks)
+  | remove_mode(Pick)
+  | save_repair(repair: Pick, stage: Stage, steps: Picks, percent: CutPercent)
+  | remove_repair(Pick)
+  | move(Pick, Stage)
+  | advance(Pick)
 
-fn apply(edit office: Portfolio, change: Edit) {
+// Makes an edit, and checks that it's refused only if it should be, and otherwise does what it
+// says. `cards` has the stage that each repair ought to be at.
+fn apply(edit office: Portfolio, edit cards: Map<Id, Stage>, on: Pick, change: Edit) {
+  id = choose(office.dams.map(it => it.id), on)
+  is_there = office.dam(id) is not none
+  was = copy (office.dam(id) else Dam { id, name: "", about: "", modes: [], repairs: [] })
+  (modes, repairs) = (was.modes.map(it => it.id), was.repairs.map(it => it.id))
+  steps = was.modes.flat_map(it => it.steps).map(it => it.id)
+
   match change {
-    :save_dam(id) => office.save_dam(id, "Dam", "")
-    :remove_dam(id) => office.remove_dam(id)
-    :save_mode(id, ids) => {
-      var mode = Mode { id, name: "Mode", score: 1, steps: [] }
-      for it in ids { mode.steps.push(step(it, 2)) }
-      office.save_mode(1, mode)
+    :save_dam => if attempt(
+      edit office,
+      is_there or id == unsaved,
+      (edit it) => it.save_dam(id, "Dam", ""),
+    ) {
+      expect (office.dam(id) else office.dams.last())?.name == "Dam"
     }
-    :remove_mode(id) => office.remove_mode(1, id)
-    :save_repair(id, cut) => office.save_repair(1, repair(id, :built, 1, step: cut, percent: 50))
-    :move(id, to) => office.move_repair(1, id, to)
+    :remove_dam => {
+      office.remove_dam(id)
+      cards.retain((card, _) => not repairs.has(card))
+    }
+    :save_mode(pick, score, links) => {
+      mode = Mode {
+        id: choose(modes, pick),
+        name: "Mode",
+        score,
+        steps: links.map(it => step(choose(steps, it), it + 1)),
+      }
+
+      is_valid = is_there and (mode.id == unsaved or modes.has(mode.id))
+      if not attempt(edit office, is_valid, (edit it) => it.save_mode(id, mode)) { return }
+      saved = dam_in(office, id).modes[modes.find(mode.id) else modes.size]
+      expect saved.score == score
+        and saved.steps.map(it => it.estimate) == mode.steps.map(it => it.estimate)
+      expect_cuts_kept(was, dam_in(office, id))
+    }
+    :remove_mode(pick) => {
+      mode = choose(modes, pick)
+      if not attempt(edit office, is_there, (edit it) => it.remove_mode(id, mode)) { return }
+      expect dam_in(office, id).modes == was.modes.filter(it => it.id != mode)
+      expect_cuts_kept(was, dam_in(office, id))
+    }
+    :save_repair(pick, stage, links, percent) => {
+      cuts = links.map(it => Cut { step: choose(steps, it), percent })
+      entered = Repair { id: choose(repairs, pick), name: "Repair", cost: percent, stage, cuts }
+      is_valid = is_there and (entered.id == unsaved or repairs.has(entered.id))
+      if not attempt(edit office, is_valid, (edit it) => it.save_repair(id, entered)) { return }
+      saved = dam_in(office, id).repairs[repairs.find(entered.id) else repairs.size]
+      expect saved.cost == entered.cost
+        and Set.of(saved.cuts) == Set.of(cuts.filter(it => steps.has(it.step)))
+      if entered.id == unsaved { cards[saved.id] = :proposed }
+    }
+    :remove_repair(pick) => {
+      card = choose(repairs, pick)
+      _ = attempt(edit office, is_there, (edit it) => it.remove_repair(id, card))
+      if repairs.has(card) { _ = cards.swap_remove(card) }
+    }
+    :move(pick, to) => {
+      card = choose(repairs, pick)
+      is_valid = repairs.has(card) and (Int(cards[card]) - Int(to)).abs() == 1
+      if attempt(edit office, is_valid, (edit it) => it.move_repair(id, card, to)) {
+        cards[card] = to
+      }
+    }
+    :advance(pick) => {
+      from = cards.get(choose(repairs, pick)) else return
+      apply(edit office, edit cards, on, :move(pick, Stage.all[min(Int(from) + 1, 3)]))
+    }
   }
 }
 
-test "edits keep a portfolio consistent, and a refused one changes nothing" (changes: List<Edit>) {
-  var office = sample()
-  for change in changes {
-    before = copy office
-    apply(edit office, change) catch _ { expect office == before }
-    expect office.is_consistent()
+// Returns whether the edit was made.
+fn attempt(
+  edit office: Portfolio,
+  is_valid: Bool,
+  change: fn(edit Portfolio) fails Refusal,
+) -> Bool {
+  before = copy office
+  change(edit office) catch _ {
+    expect not is_valid and office == before
+    return false
+  }
+
+  expect is_valid
+  true
+}
+
+fn dam_in(office: Portfolio, id: Id) -> Dam { office.dam(id) else panic("the edit found it") }
+
+// A change to a chain takes away only the cuts to the steps that it removes.
+fn expect_cuts_kept(was: Dam, now: Dam) {
+  steps = now.modes.flat_map(it => it.steps).map(it => it.id)
+  expect now.repairs
+    == was.repairs.map(it => Repair { ..it, cuts: it.cuts.filter(cut => steps.has(cut.step)) })
+}
+
+fn expect_risks(dam: Dam, cards: Map<Id, Stage>) {
+  risks = outlook(dam) else return
+  built = cards.keys().filter(id => cards[id] == :built)
+  funded = cards.keys().filter(id => cards[id] == :funded)
+  expect (F64(risks.today) / 1e12 - plain_risk([dam], built)).abs() < 1e-8
+  expect (F64(risks.forecast) / 1e12 - plain_risk([dam], built + funded)).abs() < 1e-8
+}
+
+test "edits to any dam keep the board consistent, and its risks at a plain model's" (
+  changes: List<(Pick, Edit)>,
+) {
+  dams: List<Dam> = [
+    alder([
+      repair(10, :funded, 100, step: 4, percent: 50),
+      repair(11, :proposed, 100, step: 6, percent: 30),
+    ]),
+    birch([
+      repair(12, :built, 100, step: 9, percent: 20),
+      repair(13, :studied, 100, step: 9, percent: 70),
+    ]),
+  ]
+  var office = Portfolio { budget: 0, dams, next_id: 14 }
+  var cards = Map.of(dams.flat_map(dam => dam.repairs), it => (it.id, it.stage))
+  for (on, change) in changes {
+    apply(edit office, edit cards, on, change)
+    expect office.is_consistent() and from_file(json.encode(office)) == office
+    expect Map.of(office.dams.flat_map(dam => dam.repairs), it => (it.id, it.stage)) == cards
+    for dam in office.dams { expect_risks(dam, cards) }
   }
 }

@@ -1,4 +1,5 @@
 import ./dam { Cut, Id, Stage }
+import ./model { plain_risk }
 import ./samples { alder, birch, faint, hundredths, repair }
 
 // Repair 10 buys 2 points for $100, 12 buys 1.5 for $100, and 11 would buy 3 for $120 by itself.
@@ -47,26 +48,6 @@ test "a repair stays below the one that its benefit takes as done, even if it's 
   expect ranking.map(it => it.repair.id) == [11, 12, 10, 24, 25]
   expect ranking[3..].map(it => it.benefit) == [0, 1]
   expect funding_line(ranking, 1_000_000) == 3
-}
-
-// A slow model in floats, which shares no arithmetic with the rules.
-fn plain_risk(dams: [Dam], done: [Id]) -> F64 {
-  var total = 0.0
-  for dam in dams {
-    cuts = dam.repairs.filter(it => done.has(it.id)).flat_map(it => it.cuts)
-    for mode in dam.modes {
-      var risk = F64(mode.score else panic("the samples are assessed"))
-      for step in mode.steps {
-        deepest = cuts.filter(cut => cut.step == step.id).map(cut => cut.percent).max() else 0
-        chance = step.estimate?.chance else panic("the samples are assessed")
-        risk *= F64(chance) / 1e12 * (1.0 - F64(deepest) / 100.0)
-      }
-
-      total += risk
-    }
-  }
-
-  total
 }
 
 type Tenths = Int where 0 <= it <= 9

@@ -62,7 +62,9 @@ spec fn rounded_chain(loss: ModeRisk, steps: [Step], cuts: [Cut]) -> Int {
   claim 1 <= result <= loss
 
   step = steps.last() else return loss
-  (rounded_chain(loss, steps[..steps.size - 1], cuts) * exact_chance(step, cuts).ceil_div(100)).ceil_div(certain)
+  (
+    rounded_chain(loss, steps[..steps.size - 1], cuts) * exact_chance(step, cuts).ceil_div(100)
+  ).ceil_div(certain)
 }
 
 // A step's chance after its deepest cut, with no rounding, in hundredths of a trillionth.
@@ -103,7 +105,9 @@ fn worst_risk(mode: Mode, cuts: [Cut]) -> ModeRisk {
 // The risk of one way to fail, or none if it's missing an estimate.
 pub fn mode_risk(mode: Mode, cuts: [Cut]) -> Risk? {
   claim (result is none) == has_gap(mode)
-  claim if result is some(risk) and mode.score is some(score) { is_right_size(risk, score, mode.steps, cuts) }
+  claim if result is some(risk) and mode.score is some(score) {
+    is_right_size(risk, score, mode.steps, cuts)
+  }
 
   proof rounding_is_slight(mode.score else max_score, mode.steps, cuts)
   if mode.is_complete() { Risk(worst_risk(mode, cuts)) } else { none }
@@ -195,8 +199,8 @@ pub proof fn more_cuts_never_add_risk(dam: Dam, fewer: [Cut], more: [Cut]) {
   }
 }
 
-// The cut is the deepest yet to one of a chain's steps, and 1% of that chain's risk is more than its
-// rounding.
+// The cut is the deepest yet to one of a chain's steps, and 1% of that chain's risk is more than
+// its rounding.
 pub spec fn makes_a_difference(cut: Cut, mode: Mode, made: [Cut]) -> Bool {
   (any step in mode.steps { step.id == cut.step })
     and (every other in made { other.step != cut.step or other.percent < cut.percent })

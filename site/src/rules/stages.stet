@@ -1,6 +1,9 @@
 // How a repair's card moves, and what a move may do to its dam's risks.
 import ./dam { Cut, Dam, Id, Mode, Repair, Stage }
-import ./risk { a_deeper_cut_lowers_risk, built_cuts, committed_cuts, makes_a_difference, more_cuts_never_add_risk, outlook }
+import ./risk {
+  a_deeper_cut_lowers_risk, built_cuts, committed_cuts, makes_a_difference,
+  more_cuts_never_add_risk, outlook,
+}
 
 pub type Refusal = gone | skips_a_stage | out_of_ids
 
@@ -41,8 +44,8 @@ pub fn move_repair(edit dam: Dam, id: Id, to: Stage) {
 }
 
 // The two are the same but for one repair's stage.
-spec fn is_moved(before: Dam, after: Dam, at: Int, to: Stage) -> Bool {
-  after.modes == before.modes
+pub spec fn is_moved(before: Dam, after: Dam, at: Int, to: Stage) -> Bool {
+  after == Dam { ..before, repairs: after.repairs }
     and after.repairs.size == before.repairs.size
     and every other, repair in before.repairs {
       after.repairs[other] == if other == at { Repair { ..repair, stage: to } } else { repair }
@@ -104,6 +107,7 @@ pub proof fn building_lowers_today(before: Dam, after: Dam, at: Size, cut: Cut, 
   claim outlook(before) is some(was) and outlook(after) is some(now) and now.today < was.today
 
   prove after.repairs[at].stage == :built and after.repairs[at].cuts.has(cut)
+
   a_deeper_cut_lowers_risk(before, built_cuts(before), built_cuts(after), cut, mode)
 }
 
@@ -114,5 +118,6 @@ pub proof fn funding_lowers_the_forecast(before: Dam, after: Dam, at: Size, cut:
   claim outlook(before) is some(was) and outlook(after) is some(now) and now.forecast < was.forecast
 
   prove after.repairs[at].stage == :funded and after.repairs[at].cuts.has(cut)
+
   a_deeper_cut_lowers_risk(before, committed_cuts(before), committed_cuts(after), cut, mode)
 }

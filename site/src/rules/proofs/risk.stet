@@ -24,6 +24,7 @@ proof fn one_more_step(risk: Int, top: Int, bottom: Int, error: Int, score: Int,
   require bottom >= 1 and error >= 0 and 1 <= chance <= 100 * certain
   require 0 <= top <= score * one_point * bottom
   require top <= risk * bottom <= top + error * bottom
+
   spec rounded = chance.ceil_div(100)
   spec next = (risk * rounded).ceil_div(certain)
   claim top * chance <= next * bottom * 100 * certain
@@ -54,7 +55,10 @@ proof fn chain_shrinks(loss: ModeRisk, steps: [Step], fewer: [Cut], more: [Cut])
 // A deeper cut takes at least 1% off the exact chance.
 proof fn ways_fall(steps: [Step], fewer: [Cut], more: [Cut], cut: Cut) {
   require more.has(cut) and any step in steps { step.id == cut.step }
-  require every other in fewer { more.has(other) and (other.step != cut.step or other.percent < cut.percent) }
+  require every other in fewer {
+    more.has(other) and (other.step != cut.step or other.percent < cut.percent)
+  }
+
   claim 100 * ways(steps, more) <= 99 * ways(steps, fewer)
 
   (earlier, step) = (steps[..steps.size - 1], steps[steps.size - 1])
@@ -69,14 +73,20 @@ proof fn ways_fall(steps: [Step], fewer: [Cut], more: [Cut], cut: Cut) {
 
 proof fn chain_falls(score: Score, steps: [Step], fewer: [Cut], more: [Cut], cut: Cut) {
   require more.has(cut) and any step in steps { step.id == cut.step }
-  require every other in fewer { more.has(other) and (other.step != cut.step or other.percent < cut.percent) }
+  require every other in fewer {
+    more.has(other) and (other.step != cut.step or other.percent < cut.percent)
+  }
+
   spec loss = score * one_point
+
   require rounded_chain(loss, steps, fewer) > 100 * rounding(score, steps)
+
   claim rounded_chain(loss, steps, more) < rounded_chain(loss, steps, fewer)
 
   ways_fall(steps, fewer, more, cut)
   rounding_is_slight(score, steps, fewer)
   rounding_is_slight(score, steps, more)
   mul_monotonic(100 * ways(steps, more), 99 * ways(steps, fewer), score)
-  prove (100 * rounded_chain(loss, steps, more)) * all_ways(steps) <= (99 * rounded_chain(loss, steps, fewer) + 100 * rounding(score, steps)) * all_ways(steps)
+  prove (100 * rounded_chain(loss, steps, more)) * all_ways(steps)
+    <= (99 * rounded_chain(loss, steps, fewer) + 100 * rounding(score, steps)) * all_ways(steps)
 }

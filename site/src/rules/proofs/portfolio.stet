@@ -1,0 +1,26 @@
+part of portfolio
+
+// The two rules about stages, for an edit that may meet the conditions of either.
+proof fn risks_follow_stages(a: Dam, b: Dam) {
+  require a.modes == b.modes
+  claim if has_all(a, b, :built) and has_all(b, a, :built) {
+    outlook(a)?.today == outlook(b)?.today
+  }
+
+  claim if has_all(a, b, :funded) and has_all(b, a, :funded) {
+    outlook(a)?.forecast == outlook(b)?.forecast
+  }
+
+  if has_all(a, b, :built) and has_all(b, a, :built) {
+    stages.only_built_repairs_change_today(a, b)
+  }
+
+  if has_all(a, b, :funded) and has_all(b, a, :funded) {
+    stages.open_repairs_never_change_the_forecast(a, b)
+  }
+}
+
+// A dam has each of another's repairs that has got as far as a stage.
+spec fn has_all(dam: Dam, other: Dam, stage: Stage) -> Bool {
+  every repair in other.repairs { Int(repair.stage) < Int(stage) or dam.repairs.has(repair) }
+}
