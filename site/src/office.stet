@@ -47,6 +47,9 @@ pub live has_save_failed = @saved.has_failed
 pub live can_undo = @history.can_undo()
 pub live can_redo = @history.can_redo()
 
+// Each edit in portfolio.stet is proved to keep this. It would catch a change made some other way.
+tested claim @portfolio.is_consistent()
+
 // Every change goes through here, so each is saved and can be undone.
 pub fn change(news: Str, make_change: pure fn(edit Portfolio) fails Refusal) fails Refusal {
   before = @saved.change(it => {

@@ -1,5 +1,6 @@
 // Everything that the office keeps, and the ways that it can be edited.
 import json { Json }
+import ./consistency { all_ids, are_consistent, cuts_fit, has_step, step_ids, uses, uses_in_mode }
 import ./dam { Cut, Dam, Dollars, Id, Mode, Repair, Stage, Step, max_id }
 import ./risk { deepest_cut, outlook }
 import ./stages { Refusal, is_moved }
@@ -16,6 +17,8 @@ pub const blank = Portfolio { budget: 0, dams: [], next_id: 1 }
 
 // Returns none for text that's damaged in any way.
 pub fn from_json(text: Str) -> Portfolio? {
+  claim if result is some(board) { board.is_sound() }
+
   found = try json.try_decode<Portfolio>(text)
   if found.is_consistent() { found } else { none }
 }
@@ -23,8 +26,10 @@ pub fn from_json(text: Str) -> Portfolio? {
 // Someone who writes a file by hand may give it a huge `next_id`, which would leave no room to add
 // anything. A modest one is kept, so that a link to a deleted dam doesn't lead to a new one.
 pub fn from_file(text: Str) -> Portfolio? {
+  claim if result is some(board) { board.is_sound() }
+
   var found = try from_json(text)
-  if found.next_id > max_id / 2 { found.next_id = (found.ids().max() else unsaved) + 1 }
+  if found.next_id > max_id / 2 { found.next_id = (all_ids(found.dams).max() else unsaved) + 1 }
   found
 }
 
@@ -45,6 +50,7 @@ fn new_id(edit next_id: Id) -> Id {
 pub fn Portfolio.save_dam(edit self, id: Id, name: Str, about: Str) {
   spec before = old self
   claim never panics
+  claim if old @is_sound() { @is_sound() }
   claim succeeds
     == if id == unsaved { before.next_id < max_id } else { place_of(before, id) is not none }
   claim if fails { self == before } else { @budget == before.budget }
@@ -72,6 +78,7 @@ pub fn Portfolio.save_dam(edit self, id: Id, name: Str, about: Str) {
 
 pub fn Portfolio.remove_dam(edit self, id: Id) {
   claim never panics
+  claim if old @is_sound() { @is_sound() }
   claim @dams == (old @dams).filter(dam => dam.id != id) and @budget == old @budget
 
   @dams.retain(dam => dam.id != id)
@@ -80,6 +87,7 @@ pub fn Portfolio.remove_dam(edit self, id: Id) {
 pub fn Portfolio.save_mode(edit self, dam: Id, mode: Mode) {
   spec before = old self
   claim never panics
+  claim if old @is_sound() { @is_sound() }
   claim if fails { self == before }
   claim changes_only(dam, before, self) and moves_no_card(before, self)
 
@@ -103,8 +111,21 @@ pub fn Portfolio.save_mode(edit self, dam: Id, mode: Mode) {
 
 // A step that was there before keeps its id, and so the repairs that cut it.
 fn with_ids(entered: [Step], known: [Step], edit next_id: Id) -> List<Step> {
+  spec first = old next_id
+  claim if succeeds {
+    next_id >= first and every id: Id {
+      result.count(it => it.id == id)
+        <= known.count(it => it.id == id) + if first <= id < next_id { 1 } else { 0 }
+    }
+  }
+
   var steps = List<Step>()
   for step in entered {
+    invariant next_id >= first and every id: Id {
+      steps.count(it => it.id == id)
+        <= known.count(it => it.id == id) + if first <= id < next_id { 1 } else { 0 }
+    }
+
     is_kept = known.any(it => it.id == step.id) and not steps.any(it => it.id == step.id)
     steps.push(Step { ..step, id: if is_kept { step.id } else { new_id(edit next_id) } })
   }
@@ -115,6 +136,7 @@ fn with_ids(entered: [Step], known: [Step], edit next_id: Id) -> List<Step> {
 pub fn Portfolio.remove_mode(edit self, dam: Id, mode: Id) {
   spec before = old self
   claim never panics
+  claim if old @is_sound() { @is_sound() }
   claim if fails { self == before }
   claim changes_only(dam, before, self) and moves_no_card(before, self)
 
@@ -127,6 +149,7 @@ pub fn Portfolio.remove_mode(edit self, dam: Id, mode: Id) {
 pub fn Portfolio.save_repair(edit self, dam: Id, repair: Repair) {
   spec before = old self
   claim never panics
+  claim if old @is_sound() { @is_sound() }
   claim if fails { self == before }
   claim changes_only(dam, before, self) and moves_no_card(before, self)
   claim (repair.id != unsaved and has_reached(before, repair.id, :built))
@@ -150,6 +173,8 @@ pub fn Portfolio.save_repair(edit self, dam: Id, repair: Repair) {
 // The deepest cut to each of these steps. Another tab may have deleted a step since the form
 // opened.
 fn cuts_that_fit(cuts: [Cut], steps: [Id]) -> List<Cut> {
+  claim result.all_distinct(cut => cut.step) and every cut in result { steps.has(cut.step) }
+
   var kept = List<Cut>()
   for cut in cuts {
     if not steps.has(cut.step) or kept.any(it => it.step == cut.step) { continue }
@@ -162,6 +187,7 @@ fn cuts_that_fit(cuts: [Cut], steps: [Id]) -> List<Cut> {
 pub fn Portfolio.remove_repair(edit self, dam: Id, repair: Id) {
   spec before = old self
   claim never panics
+  claim if old @is_sound() { @is_sound() }
   claim if fails { self == before }
   claim changes_only(dam, before, self)
   claim has_reached(before, repair, :built)
@@ -180,6 +206,7 @@ pub fn Portfolio.remove_repair(edit self, dam: Id, repair: Id) {
 pub fn Portfolio.move_repair(edit self, dam: Id, repair: Id, to: Stage) {
   spec before = old self
   claim never panics
+  claim if old @is_sound() { @is_sound() }
   claim if fails { self == before }
   claim changes_only(dam, before, self)
   claim to == :built
@@ -231,35 +258,23 @@ spec fn has_reached(board: Portfolio, repair: Id, stage: Stage) -> Bool {
   }
 }
 
-fn step_ids(dam: Dam) -> List<Id> { dam.modes.flat_map(mode => mode.steps.map(step => step.id)) }
-
-fn Portfolio.ids(self) -> List<Id> {
-  @dams.flat_map(
-    dam => step_ids(dam) + dam.modes.map(it => it.id) + dam.repairs.map(it => it.id) + [dam.id]
-  )
-}
-
 fn drop_stray_cuts(edit dam: Dam) {
+  spec was = old dam
+  claim dam == Dam { ..was, repairs: dam.repairs } and dam.repairs.size == was.repairs.size
+  claim every at, it in dam.repairs {
+    it == Repair { ..was.repairs[at], cuts: it.cuts }
+      and it.cuts == was.repairs[at].cuts.filter(cut => has_step(was.modes, cut.step))
+  }
+
   steps = step_ids(dam)
   for edit repair in dam.repairs { repair.cuts.retain(cut => steps.has(cut.step)) }
 }
 
-// Everything has an id of its own, and a repair cuts only its own dam's steps, once each. The edits
-// above keep this true, but a file may have been written by hand.
+// The edits above keep this true, but a file may have been written by hand.
 pub fn Portfolio.is_consistent(self) -> Bool {
-  ids = @ids()
-  @next_id > unsaved
-    and are_distinct(ids)
-    and ids.all(id => unsaved < id < @next_id)
-    and @dams.all(has_sound_cuts)
+  claim result == @is_sound()
+
+  are_consistent(@dams, @next_id)
 }
 
-fn has_sound_cuts(dam: Dam) -> Bool {
-  steps = step_ids(dam)
-  dam.repairs.all(repair => {
-    cut_steps = repair.cuts.map(cut => cut.step)
-    are_distinct(cut_steps) and cut_steps.all(step => steps.has(step))
-  })
-}
-
-fn are_distinct(ids: [Id]) -> Bool { Set.of(ids).size == ids.size }
+spec fn Portfolio.is_sound(self) -> Bool { consistency.is_sound(@dams, @next_id) }
