@@ -1,4 +1,5 @@
-import ./estimate { Confidence }
+import ./dam { Cut }
+import ./estimate { Confidence, certain }
 import ./samples { alder, birch, repair, step }
 
 // Per $100, repair 10 buys 2 points, 12 buys 1.5, 11 buys 0.9 and 13 buys 0.015.
@@ -59,4 +60,73 @@ test "each range is just what ranking every trial afresh gives" (confidences: [C
       expect places.min() == places.max()
     }
   }
+}
+
+// The trials as README.md gives them, with none of the code that moves an estimate.
+fn plain_trials(dams: List<Dam>) -> List<(Id, List<Credit>)> {
+  var trials = List<(Id, List<Credit>)>()
+  for d, dam in dams {
+    for m, mode in dam.modes {
+      for s, link in mode.steps {
+        guess = link.estimate else continue
+        times = match guess.confidence {
+          :firm => continue
+          :shaky => 3.0
+          :very_shaky => 10.0
+        }
+
+        for chance in [(F64(guess.chance) / times).ceil(), F64(guess.chance) * times] {
+          var tried = copy dams
+          tried[d].modes[m].steps[s].estimate = Estimate {
+            chance: chance.to_int_clamped(1, certain),
+          }
+
+          trials.push((link.id, rank_repairs(tried)))
+        }
+      }
+    }
+  }
+
+  trials
+}
+
+type Price = Int where 1 <= it <= 12
+
+test "every label is what plain trials give" (
+  confidences: [Confidence; 4],
+  prices: [Price; 4],
+  has_gap: Bool,
+) {
+  var dams = dams_with(confidences)
+  for at, price in prices { dams[at / 2].repairs[at % 2].cost = price * 100 }
+  dams[0].repairs[1].cuts.push(Cut { step: 3, percent: 20 })
+  if has_gap { dams[1].modes[0].score = none }
+  (trials, found) = (plain_trials(dams), sways(find_doubts(dams)))
+
+  for usual, credit in rank_repairs(dams) {
+    var best = usual, worst = usual, causes = List<(Id, Int)>()
+    for (link, tried) in trials {
+      at = tried.find_where(it => it.repair == credit.repair) else panic("it has been ranked")
+      (best, worst) = (min(best, at), max(worst, at))
+      if at != usual and tried[at].value != credit.value { causes.push((link, (at - usual).abs())) }
+    }
+
+    expect found.has(credit.repair.id) == (best < worst)
+    sway = found.get(credit.repair.id) else continue
+    expect (sway.best, sway.worst) == (best + 1, worst + 1)
+    expect (sway.rests_on is none) == causes.is_empty()
+    if sway.rests_on is some(link) {
+      expect causes.has((link, causes.map(it => it.1).max() else 0))
+    }
+  }
+}
+
+test "an estimate is tried at 3 or 10 times lower and higher, and never at zero" {
+  (confidence, chance, ends) = each(
+    (Confidence.firm, 600, [600, 600]),
+    (:shaky, 600, [200, 1800]),
+    (:very_shaky, 600, [60, 6000]),
+    (:very_shaky, 1, [1, 10]),
+  )
+  expect End.all.map(end => Int(Estimate { chance, confidence }.at(end))) == ends
 }

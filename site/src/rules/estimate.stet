@@ -24,6 +24,11 @@ pub fn Estimate.at(self, end: End) -> Chance {
   claim if end == :lower { result <= @chance } else { result >= @chance }
   claim if @confidence == :firm { result == @chance }
 
+  // A lower chance is rounded up, so it's never zero.
+  spec times = match @confidence { :firm => 1; :shaky => 3; :very_shaky => 10 }
+  claim if end == :lower { (result - 1) * times < @chance <= result * times }
+  claim if end == :higher { result == min(@chance * times, certain) }
+
   match end {
     :lower => @chance.ceil_div(@confidence.spread)
     :higher => min(@chance * @confidence.spread, certain)
