@@ -1,9 +1,12 @@
 // Finds the places in the ranking that depend on shaky estimates. Each such estimate is tried at
 // both ends of its range, one at a time, and the whole ranking is worked out again.
+import ./consistency { has_step, is_sound, no_two_share, uses }
 import ./credit { Credit, credits }
 import ./dam { Dam, Id, Mode, Step }
 import ./estimate { End, Estimate }
 import ./ranking { merge, rank_repairs }
+
+part proofs/doubts
 
 // Where a repair lands in a trial that moves it. Places count from 1. A repair that isn't
 // `is_revalued` is worth what it was, and has only had others go past it.
@@ -54,30 +57,147 @@ pub fn trial(dams: [Dam], step: Id, end: End) -> List<Credit> {
 
 // Every shaky estimate of an assessed dam, with the one that moves a repair the farthest first.
 pub fn find_doubts(dams: [Dam]) -> List<Doubt> {
+  claim every id: Id {
+    (any doubt in result { doubt.step == id }) == any dam in dams { is_doubted(dam, id) }
+  }
+
+  claim if share_no_step(dams) {
+    every doubt in result {
+      lists_moves(
+        doubt.moves,
+        trial(dams, doubt.step, :lower),
+        trial(dams, doubt.step, :higher),
+        places_in(rank_repairs(dams)),
+      )
+    }
+  }
+
   // A trial changes just one dam, so the others' credits are only worked out once.
   var by_dam = dams.map(dam => credits(dam))
+  spec untried = by_dam
   usual = places_in(merge(by_dam))
 
   var doubts = List<Doubt>()
-  for at, dam in dams {
-    if not dam.is_assessed() { continue }
-    for step in dam.modes.flat_map(mode => mode.steps) {
-      estimate = step.estimate else continue
-      if estimate.confidence == :firm { continue }
-
-      var moves = List<Move>()
-      for end in End.all {
-        by_dam[at] = credits(with_step_at(dam, step.id, end))
-        moves.append(moves_in(merge(by_dam), usual))
-      }
-
-      doubts.push(Doubt { step: step.id, dam: dam.id, name: step.name, estimate, moves })
+  for at in 0..dams.size {
+    invariant by_dam == untried
+    invariant every id: Id {
+      (any doubt in doubts { doubt.step == id }) == any dam in dams[..at] { is_doubted(dam, id) }
     }
 
-    by_dam[at] = credits(dam)
+    invariant if share_no_step(dams) {
+      every doubt in doubts {
+        lists_moves(
+          doubt.moves,
+          trial(dams, doubt.step, :lower),
+          trial(dams, doubt.step, :higher),
+          usual,
+        )
+      }
+    }
+
+    doubts.append(doubts_of(dams, at, edit by_dam, usual))
   }
 
   doubts.sorted_by(doubt => -doubt.farthest_move())
+}
+
+// Tries one dam's shaky estimates. It puts each trial's credits in `by_dam`, and then restores it.
+fn doubts_of(
+  dams: [Dam],
+  at: Size,
+  edit by_dam: List<List<Credit>>,
+  usual: Map<Id, Place>,
+) -> List<Doubt> {
+  proved require at < dams.size and by_dam.size == dams.size
+  proved require every other, given in by_dam { given == credits(dams[other]) }
+  spec untried = old by_dam
+  claim by_dam == untried
+  claim every id: Id {
+    (any doubt in result { doubt.step == id }) == is_doubted(dams[at], id)
+  }
+
+  claim if share_no_step(dams) {
+    every doubt in result {
+      lists_moves(
+        doubt.moves,
+        trial(dams, doubt.step, :lower),
+        trial(dams, doubt.step, :higher),
+        usual,
+      )
+    }
+  }
+
+  dam = dams[at]
+  var doubts = List<Doubt>()
+  if not dam.is_assessed() { return doubts }
+
+  steps = dam.modes.flat_map(mode => mode.steps)
+  for count, step in steps {
+    invariant by_dam.size == dams.size and by_dam == untried.with_item_at(at, by_dam[at])
+    invariant every id: Id {
+      (any doubt in doubts { doubt.step == id })
+        == any it in steps[..count] { it.id == id and is_shaky(it) }
+    }
+
+    invariant if share_no_step(dams) {
+      every doubt in doubts {
+        lists_moves(
+          doubt.moves,
+          trial(dams, doubt.step, :lower),
+          trial(dams, doubt.step, :higher),
+          usual,
+        )
+      }
+    }
+
+    estimate = step.estimate else continue
+    if estimate.confidence == :firm { continue }
+
+    by_dam[at] = credits(with_step_at(dam, step.id, :lower))
+    lower = merge(by_dam)
+    proof a_trial_changes_one_dam(dams, by_dam, at, step.id, :lower)
+    by_dam[at] = credits(with_step_at(dam, step.id, :higher))
+    higher = merge(by_dam)
+    proof a_trial_changes_one_dam(dams, by_dam, at, step.id, :higher)
+
+    moves = moves_in(lower, usual) + moves_in(higher, usual)
+    prove lists_moves(moves, lower, higher, usual)
+    doubts.push(Doubt { step: step.id, dam: dam.id, name: step.name, estimate, moves })
+  }
+
+  by_dam[at] = credits(dam)
+  doubts
+}
+
+spec fn is_shaky(step: Step) -> Bool { step.estimate is some(it) and it.confidence != :firm }
+
+spec fn is_doubted(dam: Dam, id: Id) -> Bool {
+  dam.is_assessed() and any mode in dam.modes {
+    any step in mode.steps { step.id == id and is_shaky(step) }
+  }
+}
+
+spec fn share_no_step(dams: [Dam]) -> Bool {
+  every i, one in dams {
+    every j, other in dams {
+      every id: Id {
+        i == j or not (has_step(one.modes, id) and has_step(other.modes, id))
+      }
+    }
+  }
+}
+
+// These are all the moves in the two trials, and no others.
+spec fn lists_moves(
+  moves: [Move],
+  lower: [Credit],
+  higher: [Credit],
+  usual: Map<Id, Place>,
+) -> Bool {
+  opaque
+  every move: Move {
+    moves.has(move) == (is_found(move, lower, usual) or is_found(move, higher, usual))
+  }
 }
 
 pub data Place { number: Int, value: i128 }
@@ -185,9 +305,18 @@ spec fn covers(found: Map<Id, Sway>, move: Move) -> Bool {
 // Some move reaches each end of the range, and the step that's blamed does change the repair's
 // value.
 spec fn is_earned(doubts: [Doubt], repair: Id, sway: Sway) -> Bool {
-  reaches(doubts, repair, sway.best)
+  starts_within(doubts, repair, sway)
+    and reaches(doubts, repair, sway.best)
     and reaches(doubts, repair, sway.worst)
     and if sway.rests_on is some(step) { revalues(doubts, repair, step) }
+}
+
+spec fn starts_within(doubts: [Doubt], repair: Id, sway: Sway) -> Bool {
+  any doubt in doubts {
+    any move in doubt.moves {
+      move.repair == repair and sway.best <= move.from <= sway.worst
+    }
+  }
 }
 
 spec fn reaches(doubts: [Doubt], repair: Id, place: Int) -> Bool {
@@ -201,5 +330,108 @@ spec fn reaches(doubts: [Doubt], repair: Id, place: Int) -> Bool {
 spec fn revalues(doubts: [Doubt], repair: Id, step: Id) -> Bool {
   any doubt in doubts {
     doubt.step == step and any move in doubt.moves { move.repair == repair and move.is_revalued }
+  }
+}
+
+// The lemmas below leave out a board that's too large to work through.
+spec fn can_be_tried(dams: [Dam]) -> Bool {
+  (find_doubts(dams) returns _)
+    and (sways(find_doubts(dams)) returns _)
+    and (rank_repairs(dams) returns _)
+    and (places_in(rank_repairs(dams)) returns _)
+    and every step: Id {
+      (trial(dams, step, :lower) returns _) and (trial(dams, step, :higher) returns _)
+    }
+}
+
+// No label hides a move. Take any trial, and a repair's position without it and with it.
+pub proof fn labels_cover_every_trial(
+  dams: [Dam],
+  next_id: Id,
+  step: Id,
+  end: End,
+  from: Size,
+  to: Size,
+) {
+  require is_sound(dams, next_id) and can_be_tried(dams)
+  require any dam in dams { is_doubted(dam, step) }
+
+  spec usual = rank_repairs(dams)
+  spec tried = trial(dams, step, end)
+
+  require from < usual.size and to < tried.size and usual[from].repair.id == tried[to].repair.id
+
+  claim match sways(find_doubts(dams)).get(usual[from].repair.id) {
+    none => to == from
+    some(sway) => sway.best <= to + 1 <= sway.worst
+      and (to == from or tried[to].value == usual[from].value or sway.rests_on is not none)
+  }
+
+  sound_boards_share_no_id(dams, next_id)
+  (doubts, repair) = (find_doubts(dams), usual[from].repair.id)
+  prove places_in(usual).get(repair) == Place { number: from + 1, value: usual[from].value }
+  move = Move {
+    repair,
+    from: from + 1,
+    to: to + 1,
+    is_revalued: tried[to].value != usual[from].value,
+  }
+
+  if to != from {
+    prove is_found(move, tried, places_in(usual))
+    prove any doubt in doubts { doubt.step == step }
+    if doubts.first_where(it => it.step == step) is some(doubt) {
+      has_just_its_moves(dams, doubt, move)
+      prove doubt.moves.has(move) by { cases end }
+      prove covers(sways(doubts), move)
+    }
+  } else {
+    prove every doubt in doubts {
+      every it in doubt.moves {
+        if it.repair == repair { it.from == from + 1 }
+      }
+    } by {
+      has_just_its_moves(dams, doubt, it)
+    }
+  }
+}
+
+// One of this step's two trials makes the move.
+spec fn causes(dams: [Dam], step: Id, move: Move) -> Bool {
+  opaque
+  usual = places_in(rank_repairs(dams))
+  is_found(move, trial(dams, step, :lower), usual)
+    or is_found(move, trial(dams, step, :higher), usual)
+}
+
+// No label makes one up, either.
+pub proof fn every_label_has_its_trials(dams: [Dam], next_id: Id, repair: Id, sway: Sway) {
+  require is_sound(dams, next_id) and can_be_tried(dams)
+  require sways(find_doubts(dams)).get(repair) == sway
+  claim sway.best < sway.worst
+  claim is_reached(dams, repair, sway.best) and is_reached(dams, repair, sway.worst)
+  claim if sway.rests_on is some(step) {
+    any move: Move {
+      causes(dams, step, move) and move.repair == repair and move.is_revalued
+    }
+  }
+
+  sound_boards_share_no_id(dams, next_id)
+  prove every doubt in find_doubts(dams) {
+    every move in doubt.moves { causes(dams, doubt.step, move) and move.from != move.to }
+  } by {
+    has_just_its_moves(dams, doubt, move)
+  }
+
+  prove is_earned(find_doubts(dams), repair, sway)
+}
+
+spec fn is_reached(dams: [Dam], repair: Id, place: Int) -> Bool {
+  any step: Id {
+    any move: Move {
+      causes(dams, step, move)
+        and move.repair == repair
+        and (move.from == place or move.to == place)
+    }
   }
 }

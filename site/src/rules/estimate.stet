@@ -25,7 +25,12 @@ pub fn Estimate.at(self, end: End) -> Chance {
   claim if @confidence == :firm { result == @chance }
 
   // A lower chance is rounded up, so it's never zero.
-  spec times = match @confidence { :firm => 1; :shaky => 3; :very_shaky => 10 }
+  spec times = match @confidence {
+    :firm => 1
+    :shaky => 3
+    :very_shaky => 10
+  }
+
   claim if end == :lower { (result - 1) * times < @chance <= result * times }
   claim if end == :higher { result == min(@chance * times, certain) }
 
