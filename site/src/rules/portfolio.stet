@@ -27,6 +27,7 @@ pub fn from_json(text: Str) -> Portfolio? {
 // anything. A modest one is kept, so that a link to a deleted dam doesn't lead to a new one.
 pub fn from_file(text: Str) -> Portfolio? {
   claim if result is some(board) { board.is_sound() }
+  claim result?.dams == from_json(text)?.dams and result?.budget == from_json(text)?.budget
 
   var found = try from_json(text)
   if found.next_id > max_id / 2 { found.next_id = (all_ids(found.dams).max() else unsaved) + 1 }
@@ -156,6 +157,14 @@ pub fn Portfolio.save_repair(edit self, dam: Id, repair: Repair) {
     or every place, was in before.dams { outlook(@dams[place])?.today == outlook(was)?.today }
   claim (repair.id != unsaved and has_reached(before, repair.id, :funded))
     or every place, was in before.dams { outlook(@dams[place])?.forecast == outlook(was)?.forecast }
+
+  claim succeeds
+    == (place_of(before, dam) is some(place)
+      and if repair.id == unsaved {
+        before.next_id < max_id
+      } else {
+        any it in before.dams[place].repairs { it.id == repair.id }
+      })
 
   at = @position_of(dam)
   cuts = cuts_that_fit(repair.cuts, step_ids(@dams[at]))

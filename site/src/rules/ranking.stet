@@ -128,6 +128,12 @@ pub fn rank_dams(dams: [Dam]) -> Register {
 
 // The risk of the assessed dams together. With none of them there's no figure, and not a zero.
 pub fn Register.total(self) -> Outlook? {
+  claim (result is none) == @rated.is_empty()
+  claim if result is some(total) {
+    total.today == @rated.sum(it => it.risks.today)
+      and total.forecast == @rated.sum(it => it.risks.forecast)
+  }
+
   if @rated.is_empty() { return none }
 
   Outlook {
@@ -139,6 +145,9 @@ pub fn Register.total(self) -> Outlook? {
 
 // The cost of every funded or built repair, on unassessed dams too.
 pub fn committed_dollars(dams: [Dam]) -> Int {
+  claim result
+    == dams.sum(dam => dam.repairs.filter(it => it.stage is :funded | :built).sum(it => it.cost))
+
   dams.sum(dam => dam.repairs.sum(repair => if repair.is_open() { 0 } else { repair.cost }))
 }
 
