@@ -52,8 +52,6 @@ pub proof fn dams_have_their_own_ids(dams: [Dam], next_id: Id) {
 pub proof fn no_two_share(dams: [Dam], next_id: Id, one: Size, other: Size, id: Id) {
   require is_sound(dams, next_id) and one < dams.size and other < dams.size and one != other
   claim uses(dams[one], id) == 0 or uses(dams[other], id) == 0
-
-  prove uses(dams[one], id) + uses(dams[other], id) <= dams.sum(dam => uses(dam, id))
 }
 
 pub fn are_consistent(dams: [Dam], next_id: Id) -> Bool {
@@ -106,8 +104,6 @@ fn are_distinct(ids: [Id]) -> Bool {
     invariant every other: Id {
       seen.has(other) == ids[..at].has(other) and ids[..at].count_of(other) <= 1
     }
-
-    invariant ids[..at].all_distinct(it => it)
 
     if seen.has(id) { return false }
     seen.add(id)

@@ -234,10 +234,6 @@ fn moves_in(tried: [Credit], usual: Map<Id, Place>) -> List<Move> {
 
   var moves = List<Move>()
   for at, credit in tried {
-    invariant every move: Move {
-      moves.has(move) == (move.to <= at and is_found(move, tried, usual))
-    }
-
     repair = credit.repair.id
     was = usual.get(repair) else panic("a trial ranks the same repairs")
     if was.number == at + 1 { continue }

@@ -122,11 +122,6 @@ fn with_ids(entered: [Step], known: [Step], edit next_id: Id) -> List<Step> {
 
   var steps = List<Step>()
   for step in entered {
-    invariant next_id >= first and every id: Id {
-      steps.count(it => it.id == id)
-        <= known.count(it => it.id == id) + if first <= id < next_id { 1 } else { 0 }
-    }
-
     is_kept = known.any(it => it.id == step.id) and not steps.any(it => it.id == step.id)
     steps.push(Step { ..step, id: if is_kept { step.id } else { new_id(edit next_id) } })
   }

@@ -48,11 +48,7 @@ fn chain_risk(loss: ModeRisk, steps: [Step], cuts: [Cut]) -> ModeRisk {
   claim result == rounded_chain(loss, steps, cuts)
 
   var risk = loss
-  for at, step in steps {
-    invariant risk == rounded_chain(loss, steps[..at], cuts)
-
-    risk = share(risk, chance_left(step, cuts))
-  }
+  for step in steps { risk = share(risk, chance_left(step, cuts)) }
 
   risk
 }
@@ -219,5 +215,4 @@ pub proof fn a_deeper_cut_lowers_risk(dam: Dam, fewer: [Cut], more: [Cut], cut: 
   }
 
   chain_falls(mode.score else max_score, mode.steps, fewer, more, cut)
-  prove worst_risk(mode, more) < worst_risk(mode, fewer)
 }

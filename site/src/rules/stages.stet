@@ -106,8 +106,6 @@ pub proof fn building_lowers_today(before: Dam, after: Dam, at: Size, cut: Cut, 
   require makes_a_difference(cut, mode, built_cuts(before))
   claim outlook(before) is some(was) and outlook(after) is some(now) and now.today < was.today
 
-  prove after.repairs[at].stage == :built and after.repairs[at].cuts.has(cut)
-
   a_deeper_cut_lowers_risk(before, built_cuts(before), built_cuts(after), cut, mode)
 }
 
@@ -116,8 +114,6 @@ pub proof fn funding_lowers_the_forecast(before: Dam, after: Dam, at: Size, cut:
   require before.repairs[at].cuts.has(cut) and before.modes.has(mode)
   require makes_a_difference(cut, mode, committed_cuts(before))
   claim outlook(before) is some(was) and outlook(after) is some(now) and now.forecast < was.forecast
-
-  prove after.repairs[at].stage == :funded and after.repairs[at].cuts.has(cut)
 
   a_deeper_cut_lowers_risk(before, committed_cuts(before), committed_cuts(after), cut, mode)
 }

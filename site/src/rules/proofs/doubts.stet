@@ -1,6 +1,7 @@
+// Why the shortcut in find_doubts finds the same moves as ranking each trial afresh.
 part of doubts
 
-// So merging its new credits with the others' old ones is the same as ranking afresh.
+// The other dams don't have the step, so their credits stay as they were.
 proof fn a_trial_changes_one_dam(
   dams: [Dam],
   by_dam: [List<Credit>],
@@ -16,19 +17,8 @@ proof fn a_trial_changes_one_dam(
   if share_no_step(dams) {
     prove every other, dam in dams {
       if other != at { with_step_at(dam, step, end) == dam }
-    } by {
-      untouched(dam, step, end)
     }
-
-    prove dams.map(dam => with_step_at(dam, step, end)).map(dam => credits(dam)) == by_dam
   }
-}
-
-proof fn untouched(dam: Dam, step: Id, end: End) {
-  require not has_step(dam.modes, step)
-  claim with_step_at(dam, step, end) == dam
-
-  prove every at, mode in dam.modes { with_step_at(dam, step, end).modes[at] == mode }
 }
 
 proof fn sound_boards_share_no_id(dams: [Dam], next_id: Id) {

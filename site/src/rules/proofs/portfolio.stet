@@ -1,3 +1,4 @@
+// Carries the rules of stages.stet over to the board's edits.
 part of portfolio
 
 // The two rules about stages, for an edit that may meet the conditions of either.

@@ -69,8 +69,6 @@ proof fn splits_at(ranking: [Credit], at: Int, dam: Id) {
   spec above = of_dam(ranking[..at], dam)
   claim of_dam(ranking, dam) == above + of_dam(ranking[at..], dam)
   claim of_dam(ranking, dam)[..above.size] == above
-
-  filter_join(ranking[..at], ranking[at..], it => it.dam == dam)
 }
 
 proof fn benefits_add_up(dam: Dam, given: [Credit], count: Int) {
@@ -104,15 +102,6 @@ proof fn merging_keeps_order(dams: [Dam], by_dam: [List<Credit>], ranking: [Cred
     }
 
     joined_in_order(dams, by_dam)
-    prove every j in 0..ranking.size {
-      every i in 0..j {
-        if ranking[i].priority == ranking[j].priority {
-          position(dams, ranking[i].dam) <= position(dams, ranking[j].dam)
-        }
-      }
-    } by {
-      tied_items_kept_order(ranking, all, i, j, (a, b) => -a.priority < -b.priority)
-    }
   }
 }
 
@@ -151,11 +140,4 @@ proof fn next_in_turn_is_no_better(dams: [Dam], ranking: [Credit], dam: Dam, at:
   claim given[turn].value <= ranking[at].value
 
   splits_at(ranking, at, dam.id)
-  prove ranking[at..].has(given[turn])
-  if ranking[at].dam == dam.id {
-    prove given[turn] == ranking[at]
-  } else if turn > 0 {
-    prove ranking[..at].has(given[turn - 1])
-    prove position(dams, ranking[at].dam) != position(dams, dam.id)
-  }
 }

@@ -33,8 +33,6 @@ proof fn one_more_step(risk: Int, top: Int, bottom: Int, error: Int, score: Int,
   mul_monotonic(chance, 100 * rounded, top)
   mul_monotonic(top, risk * bottom, rounded)
   mul_monotonic(risk * rounded, next * certain, bottom)
-  mul_monotonic(next * certain, risk * rounded + certain, bottom)
-  mul_monotonic(risk * bottom, top + error * bottom, rounded)
   mul_monotonic(100 * rounded, chance + 100, top)
   mul_monotonic(rounded, certain, error * bottom)
 }
@@ -47,7 +45,6 @@ proof fn chain_shrinks(loss: ModeRisk, steps: [Step], fewer: [Cut], more: [Cut])
   if steps.last() is some(step) {
     // More cuts can only deepen this step's, and so leave it no likelier.
     prove exact_chance(step, more) <= exact_chance(step, fewer)
-    prove exact_chance(step, more).ceil_div(100) <= exact_chance(step, fewer).ceil_div(100)
     chain_shrinks(loss, steps[..steps.size - 1], fewer, more)
   }
 }
@@ -86,7 +83,8 @@ proof fn chain_falls(score: Score, steps: [Step], fewer: [Cut], more: [Cut], cut
   ways_fall(steps, fewer, more, cut)
   rounding_is_slight(score, steps, fewer)
   rounding_is_slight(score, steps, more)
-  mul_monotonic(100 * ways(steps, more), 99 * ways(steps, fewer), score)
+
+  // So the new risk is at most 99% of the old one, plus the rounding.
   prove (100 * rounded_chain(loss, steps, more)) * all_ways(steps)
     <= (99 * rounded_chain(loss, steps, fewer) + 100 * rounding(score, steps)) * all_ways(steps)
 }
