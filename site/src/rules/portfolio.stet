@@ -1,6 +1,6 @@
 // Everything that the office keeps, and the ways that it can be edited.
 import json { Json }
-import ./consistency { all_ids, are_consistent, cuts_fit, has_step, step_ids, uses, uses_in_mode }
+import ./consistency { all_ids, are_consistent, has_step, step_ids }
 import ./dam { Cut, Dam, Dollars, Id, Mode, Repair, Stage, Step, max_id }
 import ./risk { deepest_cut, outlook }
 import ./stages { Refusal, is_moved }
