@@ -27,3 +27,18 @@ test "two tabs keep each other's changes, and neither can undo over the other" {
   expect ranked_names(first) == ["Drain"] and ranked_names(second) == ["Drain"]
   expect first.is_disabled("Undo") and second.is_enabled("Undo")
 }
+
+test "a reload asks first, just when the board has a change that isn't stored" {
+  (is_first_stored, is_second_stored) = (each(false, true), each(false, true))
+  tab = open_with(two_dams())
+  tab.set_storage_full(not is_first_stored)
+  tab.click("Fund: Boom")
+  tab.set_storage_full(not is_second_stored)
+  tab.click("Fund: Wall")
+
+  // The board stays in memory from one screen to the next.
+  tab.click("Repairs")
+  expect tab.address() == "/repairs"
+  tab.reload()
+  expect tab.browser_messages().size == if is_second_stored { 0 } else { 1 }
+}

@@ -1,13 +1,59 @@
-import test_tabs
+import test_tabs { BrowserTab, css }
 import ../helpers { open_with, two_dams }
 
 with test_tabs
 
+// Every form on the page, with the screen that it's on and the button that opens it.
+table Form   | address: Str | button: Str {
+  new_dam    | "/dams"      | "Add a dam"
+  dam        | "/dams/1"    | "Edit the dam"
+  new_mode   | "/dams/1"    | "Add a way to fail"
+  mode       | "/dams/1"    | "Edit Flood"
+  new_repair | "/dams/1"    | "Propose a repair"
+  repair     | "/dams/1"    | "Edit Boom"
+  card       | "/repairs"   | "Edit Boom"
+}
+
+// It gets there by links, so Back stays within the page.
+fn open_form(form: Form) -> BrowserTab {
+  tab = open_with(two_dams())
+  tab.click(if form == :card { "Repairs" } else { "Dams" })
+  if form.address == "/dams/1" { tab.click("Alder") }
+  tab.click(form.button)
+  tab
+}
+
 test "Back doesn't throw a half-typed chain away unasked" {
-  tab = open_with(two_dams(), "/dams")
-  tab.click("Alder")
-  tab.click("Add a way to fail")
+  tab = open_form(:new_mode)
   tab.type("Name", "Quake")
   tab.back()
   expect tab.address() == "/dams/1" and tab.value("Name") == "Quake"
+
+  tab.set_allowed(:dialogs, true)
+  tab.back()
+  expect tab.address() == "/dams"
+}
+
+type Way = back | reload | other_address
+
+test "leaving a form asks first, just when it has typing that isn't saved" {
+  (form, way, has_typing) = (each(Form.all), each(Way.all), each(false, true))
+  tab = open_form(form)
+  if has_typing { tab.type("Name", "Typed") }
+  match way {
+    :back => tab.back()
+    :reload => tab.reload()
+    :other_address => tab.visit("/method")
+  }
+
+  expect tab.browser_messages().size == if has_typing { 1 } else { 0 }
+}
+
+test "a form that has been saved or canceled doesn't hold the page" {
+  tab = open_form(each(Form.all))
+  tab.type("Name", "Typed")
+  if tab.is_visible("Cost") { tab.type("Cost", "1M") }
+  tab.click(each("Save", "Cancel"))
+  tab.reload()
+  expect tab.count(css("dialog")) == 0 and tab.browser_messages().is_empty()
 }
