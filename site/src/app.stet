@@ -1,4 +1,5 @@
 // The page's frame, and the address of each screen.
+import browser
 import icons { Icon }
 import router
 import widgets/dialog
@@ -66,6 +67,14 @@ view Layout(children: view()) {
 }
 
 view StorageWarnings() {
+  // The board stays in memory from screen to screen, so only leaving the page would lose it.
+  task guard_unsaved_board {
+    run while office.has_save_failed
+
+    window.on_beforeunload(leaving => leaving.prevent_default())
+    await sleep(forever)
+  }
+
   if office.is_unreadable {
     <p class="alert danger" role="alert">
       "The board that was saved here couldn't be read, so this is the example. If you have it in a file, open that from the File menu."

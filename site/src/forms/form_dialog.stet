@@ -1,4 +1,6 @@
-// The dialog round each form. It asks before Escape or a stray click throws any typing away.
+// The dialog round each form. It asks before Escape, a stray click, Back or a reload throws any
+// typing away.
+import router
 import widgets/dialog
 
 pub view FormDialog(
@@ -10,6 +12,12 @@ pub view FormDialog(
   on.delete,
   on.close,
 ) {
+  task guard_typing {
+    run while is_changed
+
+    await router.ask_before_leaving("Discard your changes?")
+  }
+
   action dismiss() {
     skip if running
 
