@@ -1,4 +1,4 @@
-import test_tabs { BrowserTab, css }
+import test_tabs { BrowserTab, css, open_tab }
 import ../helpers { open_with, two_dams }
 
 with test_tabs
@@ -56,4 +56,21 @@ test "a form that has been saved or canceled doesn't hold the page" {
   tab.click(each("Save", "Cancel"))
   tab.reload()
   expect tab.count(css("dialog")) == 0 and tab.browser_messages().is_empty()
+}
+
+fn delete_alder(tab: BrowserTab) {
+  for button in ["Edit the dam", "Delete", "Delete the dam"] { tab.click(button) }
+}
+
+test "a form outlasts its dam, and can be saved once the dam is back" {
+  tab = open_form(:new_mode)
+  tab.type("Name", "Quake")
+  other = open_tab("/dams/1")
+  delete_alder(other)
+  expect tab.count(css("dialog")) == 1 and tab.value("Name") == "Quake"
+  tab.click("Save")
+  expect tab.is_visible("That has been deleted, perhaps in another tab.")
+  other.click("Undo")
+  tab.click("Save")
+  expect tab.texts(css(".mode h3")) == ["Flood", "Leak", "Quake"]
 }
