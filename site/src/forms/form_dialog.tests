@@ -19,7 +19,7 @@ fn open_form(form: Form) -> BrowserTab {
   tab = open_with(two_dams())
   tab.click(if form == :card { "Repairs" } else { "Dams" })
   if form.address == "/dams/1" { tab.click("Alder") }
-  tab.click(form.button)
+  tab.press_in(form.button, "enter")
   tab
 }
 
@@ -73,4 +73,43 @@ test "a form outlasts its dam, and can be saved once the dam is back" {
   other.click("Undo")
   tab.click("Save")
   expect tab.texts(css(".mode h3")) == ["Flood", "Leak", "Quake"]
+}
+
+// All that another tab can do to the things that the forms are opened on.
+type Elsewhere =
+  | rename_dam
+  | add_step
+  | change_chance
+  | change_cost
+  | fund
+  | delete_mode
+  | delete_repair
+  | delete_dam
+  | empty_board
+
+fn do_elsewhere(change: Elsewhere) {
+  other = open_tab("/dams/1")
+  (buttons, field, text): (List<Text>, Text, Text) = match change {
+    :rename_dam => (["Edit the dam"], "Name", "Aspen")
+    :add_step => (["Edit Flood", "Add a step"], "Step 3", "Nobody notices")
+    :change_chance => (["Edit Flood"], "Chance of step 1", "2%")
+    :change_cost => (["Edit Boom"], "Cost", "2M")
+    :fund => (["Fund: Boom"], "", "")
+    :delete_mode => (["Edit Flood", "Delete"], "", "")
+    :delete_repair => (["Edit Boom", "Delete"], "", "")
+    :delete_dam => return delete_alder(other)
+    :empty_board => (["File", "Start an empty board", "Replace"], "", "")
+  }
+
+  for button in buttons { other.click(button) }
+  if field.is_empty() { return }
+  other.type(field, text)
+  other.click("Save")
+}
+
+test "nothing that another tab does takes a form's typing away" {
+  tab = open_form(each(Form.all))
+  tab.type("Name", "Typed")
+  do_elsewhere(each(Elsewhere.all))
+  expect tab.count(css("dialog")) == 1 and tab.value("Name") == "Typed"
 }
