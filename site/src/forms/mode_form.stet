@@ -2,6 +2,7 @@
 import icons { Icon }
 import extra/sortable { Sortable }
 import ../changes
+import ../office
 import ../rules/dam { Dam, Mode }
 import ../rules/estimate { Confidence }
 import ../rules/portfolio { unsaved }
@@ -15,6 +16,7 @@ pub const new_mode = Mode { id: unsaved, name: "", score: none, steps: [] }
 pub view ModeForm(dam: Dam, mode: Mode, on.close) {
   var draft = draft_of(mode)
   var mistake: Mistake? = none
+  live latest = office.portfolio.dam(dam.id) else dam
 
   fn save() {
     entered = @draft.read() catch found {
@@ -50,7 +52,7 @@ pub view ModeForm(dam: Dam, mode: Mode, on.close) {
       />
       <small>"From 1 for minor damage, to 1,000 for many lives lost."</small>
     </label>
-    for at, name in losing_a_cut(dam, mode, @draft) key at {
+    for at, name in losing_a_cut(@latest, mode, @draft) key at {
       <p class="alert warning">
         "“{name}” cuts a step that you've removed, and will lose that cut."
       </p>

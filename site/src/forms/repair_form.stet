@@ -45,9 +45,10 @@ fn RepairDraft.read(self, dam: Dam, original: Repair) -> Repair fails Mistake {
 pub view RepairForm(dam: Dam, repair: Repair, on.close) {
   var draft = draft_of(repair)
   var mistake: Mistake? = none
+  live latest = office.portfolio.dam(dam.id) else dam
 
   fn save() {
-    entered = @draft.read(dam, repair) catch found {
+    entered = @draft.read(@latest, repair) catch found {
       @mistake = found
       return
     }
@@ -73,14 +74,14 @@ pub view RepairForm(dam: Dam, repair: Repair, on.close) {
       <label>"Cost" <input placeholder="e.g. 1.2M" value={edit @draft.cost}/></label>
     </div>
     <p class="muted">
-      if dam.modes.is_empty() {
+      if @latest.modes.is_empty() {
         "Once this dam has a way to fail, you can say which chances the repair would cut."
       } else {
         "By how much would it cut each chance? If two repairs cut the same one, only the deeper cut counts."
       }
     </p>
-    for mode in dam.modes { <CutFields mode={mode} cuts={edit @draft.cuts}/> }
-    <p class="preview" role="status">{preview(office.portfolio, dam, @draft, repair)}</p>
+    for mode in @latest.modes { <CutFields mode={mode} cuts={edit @draft.cuts}/> }
+    <p class="preview" role="status">{preview(office.portfolio, @latest, @draft, repair)}</p>
     <MistakeNote mistake={@mistake}/>
   </FormDialog>
 }

@@ -5,7 +5,7 @@ import ../changes
 import ../forms/repair_form { RepairForm }
 import ../office
 import ../parts/repair_card { RepairCard }
-import ../rules/dam { Id, Repair, Stage }
+import ../rules/dam { Dam, Id, Repair, Stage }
 import ../rules/doubts { places_in }
 import ../words/figures
 
@@ -29,7 +29,8 @@ table meaning(stage: Stage) -> Str {
 }
 
 pub view Board() {
-  var editing: Card? = none
+  // A form keeps the dam that it was opened on, so its typing stays if another tab deletes that.
+  var editing: (Dam, Repair)? = none
   live columns = cards_by_stage()
   live board =
     sortable.board(@columns, card => card.repair.id, card => card.repair.name, on.move: drop(value))
@@ -60,15 +61,15 @@ pub view Board() {
         <sortable.Column board={@board} index={at} label={stage.label} class="cards">
           view row(card) {
             if office.portfolio.dam(card.dam) is some(dam) {
-              <RepairCard dam={dam} repair={card.repair} on.edit={@editing = card}/>
+              <RepairCard dam={dam} repair={card.repair} on.edit={@editing = (dam, card.repair)}/>
             }
           }
         </sortable.Column>
       </div>
     }
   </div>
-  if @editing is some(card) and office.portfolio.dam(card.dam) is some(dam) {
-    <RepairForm key={card.repair.id} dam={dam} repair={card.repair} on.close={@editing = none}/>
+  if @editing is some((dam, repair)) {
+    <RepairForm key={repair.id} dam={dam} repair={repair} on.close={@editing = none}/>
   }
 }
 

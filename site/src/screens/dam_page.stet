@@ -11,26 +11,40 @@ import ../words/gaps { gaps }
 import ./chain { Chain }
 import ./reservoir { Reservoir }
 
+// A form keeps the dam that it was opened on, so its typing stays if another tab deletes that.
+type OpenForm = dam(Dam) | mode(Dam, Mode) | repair(Dam, Repair)
+
 pub view DamPage(id: Id) {
-  var is_editing = false
+  var editing: OpenForm? = none
 
   if office.portfolio.dam(id) is some(dam) {
     <title>"{dam.name} · Dam Repair Priority Board"</title>
     <header>
       <hgroup><h1>{dam.name}</h1><p>{dam.about}</p></hgroup>
-      <button on.click={@is_editing = true}>"Edit the dam"</button>
+      <button on.click={@editing = :dam(dam)}>"Edit the dam"</button>
     </header>
-    if @is_editing {
-      <DamForm id={dam.id} name={dam.name} about={dam.about} on.close={@is_editing = false}/>
-    }
     <Standing dam={dam}/>
-    <Modes dam={dam}/>
-    <Repairs dam={dam}/>
+    <Modes dam={dam} on.edit={@editing = :mode(dam, value)}/>
+    <Repairs dam={dam} on.edit={@editing = :repair(dam, value)}/>
   } else {
     <title>"No such dam"</title>
     <div class="empty">
       <h1>"This dam isn't on the board"</h1><a href="/">"Go to the priorities"</a>
     </div>
+  }
+  if @editing is some(form) { <Form form={form} on.close={@editing = none}/> }
+}
+
+view Form(form: OpenForm, on.close) {
+  match form {
+    :dam(dam) => <DamForm id={dam.id} name={dam.name} about={dam.about} on.close={on.close()}/>
+    :mode(dam, mode) => <ModeForm key={mode.id} dam={dam} mode={mode} on.close={on.close()}/>
+    :repair(dam, repair) => <RepairForm
+      key={repair.id}
+      dam={dam}
+      repair={repair}
+      on.close={on.close()}
+    />
   }
 }
 
@@ -66,44 +80,34 @@ view Standing(dam: Dam) {
   }
 }
 
-view Modes(dam: Dam) {
-  var editing: Mode? = none
-
+view Modes(dam: Dam, on.edit: Mode) {
   <section>
     <header>
       <h2>"Ways it might fail"</h2>
-      <button on.click={@editing = new_mode}>"Add a way to fail"</button>
+      <button on.click={on.edit(new_mode)}>"Add a way to fail"</button>
     </header>
-    if @editing is some(mode) {
-      <ModeForm key={mode.id} dam={dam} mode={mode} on.close={@editing = none}/>
-    }
     if dam.modes.is_empty() {
       <p class="empty">
         "Describe each way as a chain of steps, such as a flood and then a blocked spillway."
       </p>
     }
     for mode in dam.modes {
-      <Chain dam={dam} mode={mode} on.edit={@editing = mode}/>
+      <Chain dam={dam} mode={mode} on.edit={on.edit(mode)}/>
     }
   </section>
 }
 
-view Repairs(dam: Dam) {
-  var editing: Repair? = none
-
+view Repairs(dam: Dam, on.edit: Repair) {
   <section>
     <header>
       <h2>"Repairs"</h2>
-      <button on.click={@editing = new_repair}>"Propose a repair"</button>
+      <button on.click={on.edit(new_repair)}>"Propose a repair"</button>
     </header>
-    if @editing is some(repair) {
-      <RepairForm key={repair.id} dam={dam} repair={repair} on.close={@editing = none}/>
-    }
     if dam.repairs.is_empty() { <p class="empty">"No repair has been proposed."</p> }
     <div class="repairs" tabindex="-1">
       for repair in dam.repairs {
         <div class="card">
-          <RepairCard dam={dam} repair={repair} shows_stage on.edit={@editing = repair}/>
+          <RepairCard dam={dam} repair={repair} shows_stage on.edit={on.edit(repair)}/>
         </div>
       }
     </div>
