@@ -113,3 +113,17 @@ test "nothing that another tab does takes a form's typing away" {
   do_elsewhere(each(Elsewhere.all))
   expect tab.count(css("dialog")) == 1 and tab.value("Name") == "Typed"
 }
+
+test "renaming a chain doesn't erase a step that another tab has added, unless it's told to" {
+  tab = open_form(:mode)
+  tab.type("Name", "Overtopping")
+  do_elsewhere(:add_step)
+  tab.click("Save")
+  expect tab.texts(css(".unassessed li")) == ["“Nobody notices” has no estimate."]
+
+  tab.click("Keep editing")
+  tab.click("Save")
+  tab.click("Replace it")
+  expect tab.count(css("dialog")) == 0 and tab.texts(css(".mode h3")) == ["Overtopping", "Leak"]
+  expect tab.count(css(".unassessed")) == 0
+}
