@@ -1,3 +1,4 @@
+import json
 import test_tabs { css, open_tab }
 import ./helpers { open_with, ranked_names, stat, two_dams }
 
@@ -41,4 +42,22 @@ test "a reload asks first, just when the board has a change that isn't stored" {
   expect tab.address() == "/repairs"
   tab.reload()
   expect tab.browser_messages().size == if is_second_stored { 0 } else { 1 }
+}
+
+// A tab misses the news while it's frozen, or while it holds a change that it couldn't store.
+test "undo and redo don't erase a change that this tab hasn't heard of" {
+  (button, is_frozen) = (each("Undo", "Redo"), each(true, false))
+  tab = open_with(two_dams())
+  tab.set_storage_full(not is_frozen)
+  tab.click("Fund: Boom")
+  if button == "Redo" {
+    tab.click("Fund: Wall")
+    tab.click("Undo")
+  }
+
+  tab.set_storage_full(false)
+  theirs = json.encode(Portfolio { budget: 5, dams: two_dams(), next_id: 9999 })
+  tab.store(:local, "portfolio", theirs, is_heard: not is_frozen)
+  tab.click(button)
+  expect tab.stored(:local, "portfolio") == theirs
 }

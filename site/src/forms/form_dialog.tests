@@ -127,3 +127,30 @@ test "renaming a chain doesn't erase a step that another tab has added, unless i
   expect tab.count(css("dialog")) == 0 and tab.texts(css(".mode h3")) == ["Overtopping", "Leak"]
   expect tab.count(css(".unassessed")) == 0
 }
+
+// Whether the other tab changes something that the form has a field for.
+table clashes(form: Form, change: Elsewhere) -> Bool {
+  :dam             | :rename_dam                  => true
+  :mode            | :add_step or :change_chance  => true
+  :repair or :card | :change_cost or :delete_mode => true
+  _                | _                            => false
+}
+
+fn stored(tab: BrowserTab) -> Text { tab.stored(:local, "portfolio") else panic("one is stored") }
+
+test "a save changes only what was typed, or else asks first" {
+  (form, name) = each((Form.dam, "Alder"), (:mode, "Flood"), (:repair, "Boom"), (:card, "Boom"))
+  change = each(Elsewhere.all)
+  tab = open_form(form)
+  tab.type("Name", "Typed")
+  do_elsewhere(change)
+  theirs = stored(tab)
+  tab.click("Save")
+  if clashes(form, change) {
+    expect stored(tab) == theirs
+    tab.click("Keep editing")
+    expect stored(tab) == theirs and tab.value("Name") == "Typed"
+  } else {
+    expect stored(tab) == theirs.replace(name, "Typed")
+  }
+}
