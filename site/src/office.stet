@@ -75,22 +75,31 @@ pub fn set_budget(dollars: Dollars) {
 pub fn undo() -> Text? {
   news = copy @latest_news
   var version = Version { portfolio: @portfolio, news }
-  if not @history.undo(edit version) { return none }
-  restore(version)
-  news
+  if @history.undo(edit version) and restore(version) { news } else { none }
 }
 
 pub fn redo() -> Text? {
   var version = Version { portfolio: @portfolio, news: @latest_news }
-  if not @history.redo(edit version) { return none }
-  restore(version)
-  version.news
+  if @history.redo(edit version) and restore(version) { version.news } else { none }
 }
 
-fn restore(version: Version) {
-  note_change_from(@portfolio)
-  @saved.set(version.portfolio)
+// Returns false, and leaves the board alone, if it has a change that this tab hadn't heard of.
+fn restore(version: Version) -> Bool {
+  seen = copy @portfolio
+  is_restored = @saved.change(it => {
+    if it != seen { return false }
+    it = version.portfolio
+    true
+  })
+
+  if not is_restored {
+    forget_history()
+    return false
+  }
+
+  note_change_from(seen)
   @latest_news = version.news
+  true
 }
 
 fn note_change_from(before: Portfolio) {

@@ -44,6 +44,7 @@ pub view DamForm(id: Id = unsaved, name: Str = "", about: Str = "", on.close) {
   <FormDialog
     title={if id == unsaved { "Add a dam" } else { "Edit the dam" }}
     is_changed={@new_name != name or @new_about != about}
+    is_outdated={office.portfolio.dam(id) is some(now) and (now.name != name or now.about != about)}
     can_delete={id != unsaved}
     on.save={save()}
     on.delete={delete()}

@@ -1,11 +1,13 @@
 // The dialog round each form. It asks before Escape, a stray click, Back or a reload throws any
-// typing away.
+// typing away, and before a save replaces what another tab has changed.
 import router
 import widgets/dialog
 
+// A form `is_outdated` once the board no longer has what it was opened with.
 pub view FormDialog(
   title: Str,
   is_changed: Bool,
+  is_outdated: Bool,
   can_delete: Bool,
   children: view(),
   on.save,
@@ -16,6 +18,21 @@ pub view FormDialog(
     run while is_changed
 
     await router.ask_before_leaving("Discard your changes?")
+  }
+
+  action submit() {
+    skip if running
+
+    if not is_outdated
+        or await dialog.confirm(
+          "Replace another tab's change?",
+          detail: "This has been changed since you opened the form. To see how, cancel the form and open it again.",
+          accept: "Replace it",
+          decline: "Keep editing",
+          is_destructive: true,
+        ) {
+      await on.save()
+    }
   }
 
   action dismiss() {
@@ -33,7 +50,7 @@ pub view FormDialog(
   }
 
   <dialog.Dialog class="editor" aria-label={title} on.close={dismiss()}>
-    <form on.submit={on.save()}>
+    <form on.submit={submit()}>
       <h2>{title}</h2>
       children()
       <footer>

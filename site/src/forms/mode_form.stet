@@ -17,6 +17,7 @@ pub view ModeForm(dam: Dam, mode: Mode, on.close) {
   var draft = draft_of(mode)
   var mistake: Mistake? = none
   live latest = office.portfolio.dam(dam.id) else dam
+  live saved = @latest.modes.first_where(it => it.id == mode.id) else mode
 
   fn save() {
     entered = @draft.read() catch found {
@@ -30,6 +31,7 @@ pub view ModeForm(dam: Dam, mode: Mode, on.close) {
   <FormDialog
     title={if mode.id == unsaved { "Add a way to fail" } else { "Edit a way to fail" }}
     is_changed={@draft != draft_of(mode)}
+    is_outdated={@saved != mode}
     can_delete={mode.id != unsaved}
     on.save={save()}
     on.delete={
@@ -52,7 +54,7 @@ pub view ModeForm(dam: Dam, mode: Mode, on.close) {
       />
       <small>"From 1 for minor damage, to 1,000 for many lives lost."</small>
     </label>
-    for at, name in losing_a_cut(@latest, mode, @draft) key at {
+    for at, name in losing_a_cut(@latest, @saved, @draft) key at {
       <p class="alert warning">
         "“{name}” cuts a step that you've removed, and will lose that cut."
       </p>

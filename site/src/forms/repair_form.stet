@@ -46,6 +46,7 @@ pub view RepairForm(dam: Dam, repair: Repair, on.close) {
   var draft = draft_of(repair)
   var mistake: Mistake? = none
   live latest = office.portfolio.dam(dam.id) else dam
+  live saved = @latest.repairs.first_where(it => it.id == repair.id) else repair
 
   fn save() {
     entered = @draft.read(@latest, repair) catch found {
@@ -59,6 +60,7 @@ pub view RepairForm(dam: Dam, repair: Repair, on.close) {
   <FormDialog
     title={if repair.id == unsaved { "Propose a repair" } else { "Edit a repair" }}
     is_changed={@draft != draft_of(repair)}
+    is_outdated={draft_of(@saved) != draft_of(repair)}
     can_delete={repair.id != unsaved}
     on.save={save()}
     on.delete={
