@@ -81,3 +81,12 @@ test "a form for something that another tab has deleted says so, and keeps its t
   expect tab.is_visible("That has been deleted, perhaps in another tab.")
   expect tab.count(role(:dialog)) == 1 and tab.value("Name") == "Seep"
 }
+
+// A confidence is saved as part of an estimate, so there's nowhere to keep one by itself.
+test "a confidence can be chosen only once its step has a chance" {
+  tab = open_tab("/dams/700")
+  tab.click("Edit The crib breaks up in a flood")
+  expect tab.is_disabled("Confidence in step 2")
+  tab.type("Chance of step 2", "30%")
+  expect tab.is_enabled("Confidence in step 2")
+}
