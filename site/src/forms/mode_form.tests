@@ -90,3 +90,25 @@ test "a confidence can be chosen only once its step has a chance" {
   tab.type("Chance of step 2", "30%")
   expect tab.is_enabled("Confidence in step 2")
 }
+
+test "whatever a chain's form lets someone enter is there when it's opened again" {
+  entries = [
+    ("Step 1", "Shaking"),
+    ("Chance of step 1", each("", " ", "1 in 250")),
+    ("Confidence in step 1", each("firm", "shaky", "very_shaky")),
+    ("Consequence score", each("", "70")),
+  ]
+  tab = open_with(two_dams(), "/dams/7")
+  tab.click("Add a way to fail")
+  tab.type("Name", "Quake")
+  var entered = List<(Text, Text)>()
+  for (field, text) in entries {
+    if tab.is_disabled(field) { continue }
+    tab.type(field, text)
+    entered.push((field, text.trim()))
+  }
+
+  tab.click("Save")
+  tab.click("Edit Quake")
+  for (field, text) in entered { expect tab.value(field) == text }
+}
