@@ -107,7 +107,11 @@ view StepFields(number: Int, edit step: StepDraft, on.remove) {
       placeholder={if number == 1 { "e.g. 1 in 500" } else { "e.g. 20%" }}
       value={edit @step.chance}
     />
-    <select aria-label="Confidence in step {number}" value={edit @step.confidence}>
+    <select
+      aria-label="Confidence in step {number}"
+      disabled={@step.chance.is_blank()}
+      value={edit @step.confidence}
+    >
       for level in Confidence.all {
         <option value={level.name}>
           if level == :firm { {level.label} } else { "{level.label} (up to {level.spread}× off)" }
