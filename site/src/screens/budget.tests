@@ -1,4 +1,4 @@
-import test_tabs { css }
+import test_tabs { BrowserTab, css }
 import ../helpers { open_with, stat, two_dams }
 
 with test_tabs
@@ -41,4 +41,31 @@ test "sliding the budget can be undone" {
   expect tab.is_visible("No repair is above the funding line.")
   tab.click("Undo")
   expect stat(tab, "money") == "$2.5M"
+}
+
+// The thumb starts at $3M, the nearest notch. Dropped there again, it gets no change event.
+test "the budget that's shown after a drag is the one that's saved" {
+  tab = open_with(two_dams())
+  tab.type(field, "3,020,000")
+  tab.press("enter")
+  drag_budget(tab, [3_000_000, 1_000_000, 3_000_000])
+  expect tab.value("Slide the budget") == "3000000"
+  shown = tab.value(field)
+  tab.reload()
+  expect tab.value(field) == shown
+}
+
+// The slider ends at $3.7M, which would pay for everything, and its thumb is 16 pixels wide.
+fn drag_budget(tab: BrowserTab, stops: [Int]) {
+  box = tab.bounding_box("Slide the budget")
+  for at, dollars in stops {
+    tab.point_at(
+      "Slide the budget",
+      8.0 + (box.width - 16.0) * F64(dollars) / 3.7e6,
+      box.height / 2.0,
+    )
+    if at == 0 { tab.pointer_down() }
+  }
+
+  tab.pointer_up()
 }
