@@ -1,4 +1,4 @@
-import test_tabs { BrowserTab, css }
+import test_tabs { BrowserTab, css, open_tab }
 import ../helpers { open_with, stat, two_dams }
 
 with test_tabs
@@ -68,4 +68,16 @@ fn drag_budget(tab: BrowserTab, stops: [Int]) {
   }
 
   tab.pointer_up()
+}
+
+test "however a drag goes, it ends with one budget, which one Undo takes back" {
+  start = each("$3,000,000", "$3,020,000")
+  tab = open_with(two_dams())
+  tab.type(field, start)
+  tab.press("enter")
+  tab.reload()
+  drag_budget(tab, [each(3_000_000, 500_000), 1_000_000, each(3_000_000, 2_000_000, 3_900_000)])
+  expect open_tab("/").value(field) == tab.value(field)
+  if tab.value(field) != start { tab.click("Undo") }
+  expect tab.value(field) == start and tab.is_disabled("Undo")
 }
