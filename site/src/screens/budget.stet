@@ -29,6 +29,9 @@ view BudgetFields() {
     if valid is some(budget) { office.set_budget(budget) }
   }
 
+  // A thumb that's dropped where it began gets no change event, though it has rounded the budget.
+  fn let_go() { set(office.budget) }
+
   <div>
     <label class="amount">
       "Budget, including what's funded or built"
@@ -44,6 +47,8 @@ view BudgetFields() {
       value={office.budget}
       on.input={office.try_budget(value)}
       on.change={set(value)}
+      on.pointerup={let_go()}
+      on.pointercancel={let_go()}
     />
     if @is_refused {
       <small class="danger" role="alert">

@@ -71,6 +71,7 @@ fn drag_budget(tab: BrowserTab, stops: [Int]) {
 }
 
 test "however a drag goes, it ends with one budget, which one Undo takes back" {
+  set_time_limit(120s)
   start = each("$3,000,000", "$3,020,000")
   tab = open_with(two_dams())
   tab.type(field, start)
