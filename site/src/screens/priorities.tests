@@ -1,6 +1,7 @@
 import test_tabs { css, open_tab }
 import ../helpers { open_with, ranked_names, stat, two_dams }
-import ../rules/samples { faint }
+import ../rules/dam { Repair }
+import ../rules/samples { faint, step }
 
 with test_tabs
 
@@ -94,4 +95,15 @@ test "the example's hint does what it says" {
   expect tab.has_text(css(".example"), "Try funding “Armor the crest”")
   tab.click("Fund: Armor the crest")
   expect tab.texts(css(".entry:has(.fell) h3")) == ["Install a log boom"]
+}
+
+// The drain takes 1.5 billionths of a point off Birch, which is a tiny amount for each of its $2B.
+test "a repair that removes a little risk ranks above one that removes none" {
+  var dams = two_dams()
+  dams[0].repairs = [Repair { ..dams[0].repairs[0], cuts: [] }]
+  dams[1].modes[0].steps = [step(9, 100_000_000_000)]
+  dams[1].repairs[0].cost = 2_000_000_000
+  tab = open_with(dams)
+  expect ranked_names(tab) == ["Drain", "Boom"]
+  expect tab.texts(css(".entry .value")) == ["<0.00001", "0"]
 }
