@@ -75,6 +75,9 @@ pub fn credits(dam: Dam) -> List<Credit> {
 
   claim every at in 0..result.size { is_in_turn(result, at) }
 
+  // However much it costs, a repair that removes any risk is worth more than one that removes none.
+  claim every credit in result { (credit.value > 0) == (credit.benefit > 0) }
+
   // Together they're credited with just what doing all of them would remove.
   claim if dam.is_assessed() {
     result.sum(credit => credit.benefit)
