@@ -8,7 +8,8 @@ import ./risk { Risk, committed_cuts, more_cuts_never_add_risk, risk_after }
 // those and its own. That's its own value, unless rounding has made it worth more than one of them.
 pub data Credit { dam: Id, repair: Repair, benefit: Risk, value: Risk, turn: Size, priority: Risk }
 
-pub fn per_million(benefit: Risk, cost: Cost) -> Risk { benefit * 1_000_000 / cost }
+// It rounds up, as a risk does, so a small benefit is never worth nothing.
+pub fn per_million(benefit: Risk, cost: Cost) -> Risk { (benefit * 1_000_000 + cost - 1) / cost }
 
 // What a repair would remove from the risk that's left once `counted` is in place.
 pub fn added_benefit(dam: Dam, counted: [Cut], repair: Repair) -> Risk {
@@ -137,7 +138,7 @@ pub spec fn gain(dam: Dam, done: [Cut], repair: Repair) -> Int {
 pub spec fn worth(dam: Dam, done: [Cut], repair: Repair) -> Int {
   require dam.is_assessed()
 
-  gain(dam, done, repair) * 1_000_000 / repair.cost
+  (gain(dam, done, repair) * 1_000_000).ceil_div(repair.cost)
 }
 
 pub spec fn beats(dam: Dam, given: [Credit], at: Int, rival: Repair) -> Bool {
@@ -154,7 +155,7 @@ pub spec fn is_measured(dam: Dam, given: [Credit], at: Int) -> Bool {
   credit = given[at]
   fits_in_a_list(before + credit.repair.cuts)
     and credit.benefit == risk_after(dam, before) - risk_after(dam, before + credit.repair.cuts)
-    and credit.value == credit.benefit * 1_000_000 / credit.repair.cost
+    and credit.value == (Int(credit.benefit) * 1_000_000).ceil_div(credit.repair.cost)
 }
 
 pub spec fn is_in_turn(given: [Credit], at: Int) -> Bool {
