@@ -62,3 +62,10 @@ test "each trial has a funding line of its own" {
   expect tab.texts(css("#higher .is-paid span")) == ["Drain"]
   expect tab.is_visible("At 1 in 300, the budget would also reach “Boom”.")
 }
+
+test "two repairs with one name are told apart by their dams" {
+  var dams = with_a_shaky_slide()
+  dams[1].repairs[0].name = "Boom"
+  expect open_with(dams, "/shaky").texts(css(".outcomes li"))[0]
+    == "At 1 in 300, the budget would go to “Boom” (Alder) in place of “Boom” (Birch)."
+}
