@@ -1,4 +1,4 @@
-import test_tabs { css }
+import test_tabs { css, role, wait }
 import ../helpers { open_with, two_dams }
 import ../rules/dam { Dam }
 import ../rules/samples
@@ -68,4 +68,25 @@ test "two repairs with one name are told apart by their dams" {
   dams[1].repairs[0].name = "Boom"
   expect open_with(dams, "/shaky").texts(css(".outcomes li"))[0]
     == "At 1 in 300, the budget would go to “Boom” (Alder) in place of “Boom” (Birch)."
+}
+
+test "every list of the state's repairs says which dam each is for" {
+  (address, rows, expected) = each(
+    ("/", ".entry", "Alder Birch Alder"),
+    ("/repairs", ".repair", "Birch Alder Alder Alder"),
+    ("/shaky", "#lower li", "Alder Alder Birch"),
+    ("/shaky", "#usual li", "Alder Birch Alder"),
+    ("/shaky", "#higher li", "Birch Alder Alder"),
+  )
+  texts = open_with(with_a_shaky_slide(), address).texts(css(rows))
+  named = texts.flat_map(text => ["Alder", "Birch"].filter(dam => text.contains(dam)))
+  expect named.join(" ") == expected
+}
+
+// A long name is cut short, and on a phone the outer lists show none.
+test "the keyboard can bring up the whole name of a row in the chart" {
+  tab = open_with(with_a_shaky_slide(), "/shaky")
+  tab.press_in(css("#lower li:first-child"), "tab")
+  wait(1s)
+  expect tab.texts(role(:tooltip)) == ["“Boom” (Alder)"]
 }
