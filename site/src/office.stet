@@ -3,7 +3,7 @@ import storage
 import extra/undo
 import ./example { example }
 import ./rules/credit { Credit }
-import ./rules/dam { Dollars }
+import ./rules/dam { Dollars, Id }
 import ./rules/doubts
 import ./rules/portfolio { Portfolio, from_json }
 import ./rules/ranking
@@ -49,6 +49,9 @@ pub live can_redo = @history.can_redo()
 
 // Each edit in portfolio.stet is proved to keep this. It would catch a change made some other way.
 tested claim @portfolio.is_consistent()
+
+// For a dam that a ranking or a trial of this board refers to.
+pub fn dam_name(id: Id) -> Text { @portfolio.dam(id)?.name else panic("the dam is on the board") }
 
 // Every change goes through here, so each is saved and can be undone.
 pub fn change(news: Str, make_change: pure fn(edit Portfolio) fails Refusal) fails Refusal {

@@ -7,7 +7,7 @@ import ../rules/doubts { Doubt }
 import ../rules/estimate { End }
 import ../rules/ranking { funding_line }
 import ../words/figures
-import ./trial_chart { TrialChart }
+import ./trial_chart { TrialChart, full_name }
 
 pub view ShakyEstimates(step: Id?) {
   live chosen = office.all_doubts.first_where(it => it.step == step) else office.all_doubts.first()
@@ -37,15 +37,13 @@ pub view ShakyEstimates(step: Id?) {
   }
 }
 
-fn dam_name(doubt: Doubt) -> Text { office.portfolio.dam(doubt.dam)?.name else "" }
-
 view Choice(doubt: Doubt, is_chosen: Bool) {
   live places = doubt.farthest_move()
 
   <li>
     <a href="/shaky?step={doubt.step}" aria-current={if is_chosen { "true" }}>
       <strong>{doubt.name}</strong>
-      <small>"{dam_name(doubt)} · {doubt.estimate.confidence.label}"</small>
+      <small>"{office.dam_name(doubt.dam)} · {doubt.estimate.confidence.label}"</small>
       <small class="reach" class.is-harmless={@places == 0}>
         if @places == 0 {
           "Moves no repair"
@@ -64,7 +62,7 @@ view Trials(doubt: Doubt) {
   <article class="card stack">
     <hgroup>
       <h2>{doubt.name}</h2>
-      <p><a href="/dams/{doubt.dam}">{dam_name(doubt)}</a></p>
+      <p><a href="/dams/{doubt.dam}">{office.dam_name(doubt.dam)}</a></p>
     </hgroup>
     <ul class="outcomes">
       <Outcome doubt={doubt} end={:lower} tried={@lower}/>
@@ -97,6 +95,6 @@ fn paid_for_only_in(ranking: [Credit], other: [Credit]) -> Text? {
   in_other = other[..funding_line(other, office.dollars_left)].map(it => it.repair.id)
   names = ranking[..funding_line(ranking, office.dollars_left)]
     .filter(it => not in_other.has(it.repair.id))
-    .map(it => "“{it.repair.name}”")
+    .map(it => full_name(it))
   if names.is_empty() { none } else { locale.list(names) }
 }

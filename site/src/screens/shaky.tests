@@ -1,4 +1,4 @@
-import test_tabs { css, role, wait }
+import test_tabs { css, open_tab, role, wait }
 import ../helpers { open_with, two_dams }
 import ../rules/dam { Dam }
 import ../rules/samples
@@ -32,7 +32,7 @@ test "the chart has the ranking at each end, and threads between the right rows"
   expect tab.attribute(css("#lower + svg .is-marked"), "d") == "M0 2.5 C1 2.5 1 1.5 2 1.5"
   expect tab.attribute(css("#usual + svg .is-marked"), "d") == "M0 1.5 C1 1.5 1 0.5 2 0.5"
   expect tab.texts(css(".outcomes li")) == [
-    "At 1 in 300, the budget would go to “Boom” in place of “Drain”.",
+    "At 1 in 300, the budget would go to “Boom” (Alder) in place of “Drain” (Birch).",
     "At 3%, the budget would go to the same repairs.",
   ]
 }
@@ -60,7 +60,7 @@ test "each trial has a funding line of its own" {
   expect tab.texts(css("#lower .is-paid span")) == ["Wall", "Boom"]
   expect tab.texts(css("#usual .is-paid span")) == ["Wall"]
   expect tab.texts(css("#higher .is-paid span")) == ["Drain"]
-  expect tab.is_visible("At 1 in 300, the budget would also reach “Boom”.")
+  expect tab.is_visible("At 1 in 300, the budget would also reach “Boom” (Alder).")
 }
 
 test "two repairs with one name are told apart by their dams" {
@@ -89,4 +89,11 @@ test "the keyboard can bring up the whole name of a row in the chart" {
   tab.press_in(css("#lower li:first-child"), "tab")
   wait(1s)
   expect tab.texts(role(:tooltip)) == ["“Boom” (Alder)"]
+}
+
+test "the trials follow another tab that deletes a dam" {
+  tab = open_with(with_a_shaky_slide(), "/shaky")
+  other = open_tab(each("/dams/1", "/dams/7"))
+  for button in ["Edit the dam", "Delete", "Delete the dam"] { other.click(button) }
+  expect tab.texts(css("#usual li small, .empty")).size == 1
 }

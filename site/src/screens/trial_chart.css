@@ -1,7 +1,7 @@
 figure { container-type: inline-size; margin: 0; }
 
 .trials {
-  --row: 2.3rem;
+  --row: 2.9rem;
   display: grid;
   grid-template-columns: minmax(0, 1fr) 9% minmax(0, 1fr) 9% minmax(0, 1fr);
   align-items: end;
@@ -24,7 +24,9 @@ li {
   font-size: 0.85rem;
 }
 
-li span { overflow: hidden; text-overflow: ellipsis; white-space: nowrap; }
+li div { min-width: 0; line-height: 1.25; }
+li div > * { display: block; overflow: hidden; text-overflow: ellipsis; white-space: nowrap; }
+li small { color: inherit; font-size: 0.75rem; font-weight: 400; }
 li b { min-width: 1.1rem; font-variant-numeric: tabular-nums; }
 li.is-paid, .key-paid { background: color-mix(in srgb, var(--water) 24%, var(--card)); }
 li.is-marked { box-shadow: inset 4px 0 var(--doubt), inset -4px 0 var(--doubt); font-weight: 700; }
@@ -37,6 +39,6 @@ path.is-marked { stroke: var(--doubt); stroke-width: 3.5; }
 /* On a phone only the middle list has room for names. */
 @container (max-width: 34rem) {
   .trials { grid-template-columns: 2.8rem 9% minmax(0, 1fr) 9% 2.8rem; }
-  .order:not(#usual) li span { position: absolute; width: 1px; clip-path: inset(50%); }
+  .order:not(#usual) li div { position: absolute; width: 1px; clip-path: inset(50%); }
   h3 small { font-size: 0.9rem; }
 }

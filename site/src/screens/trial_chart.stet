@@ -7,6 +7,11 @@ import ../rules/estimate { Chance }
 import ../rules/ranking { funding_line }
 import ../words/figures
 
+// Many dams may have a repair of the same name.
+pub fn full_name(credit: Credit) -> Text {
+  "“{credit.repair.name}” ({office.dam_name(credit.dam)})"
+}
+
 pub view TrialChart(doubt: Doubt, lower: List<Credit>, higher: List<Credit>) {
   live revalued = Set.of(doubt.moves.filter(it => it.is_revalued).map(it => it.repair))
 
@@ -53,10 +58,11 @@ view Order(id: HtmlName, title: Str, chance: Chance, ranking: List<Credit>, mark
         <li
           class.is-marked={marked.has(credit.repair.id)}
           class.is-paid={at < @line}
-          title={credit.repair.name}
+          tabindex="0"
+          data-tip={full_name(credit)}
         >
           <b>{at + 1}</b>
-          <span>{credit.repair.name}</span>
+          <div><span>{credit.repair.name}</span><small>{office.dam_name(credit.dam)}</small></div>
         </li>
       }
     </ol>
