@@ -107,3 +107,12 @@ test "a repair that removes a little risk ranks above one that removes none" {
   expect ranked_names(tab) == ["Drain", "Boom"]
   expect tab.texts(css(".entry .value")) == ["<0.00001", "0"]
 }
+
+test "the example's dams are still called made up once a real one is added" {
+  tab = open_tab("/dams")
+  tab.click("Add a dam")
+  tab.type("Name", "Cedar")
+  tab.click("Save")
+  tab.click("Priorities")
+  expect tab.count(css(".example"), showing: "made up") == 1
+}
