@@ -1,4 +1,5 @@
 import test_tabs { css, open_tab }
+import ../example { example }
 import ../helpers { open_with, ranked_names, stat, two_dams }
 import ../rules/dam { Repair }
 import ../rules/samples { faint, step }
@@ -115,4 +116,45 @@ test "the example's dams are still called made up once a real one is added" {
   tab.click("Save")
   tab.click("Priorities")
   expect tab.count(css(".example"), showing: "made up") == 1
+}
+
+type DamEdit = add | describe | rename | delete
+
+test "the note covers just the example's dams that are left" {
+  var left = example.dams.map(dam => dam.name), own = 0
+  tab = open_tab("/")
+  for at, change in [each(DamEdit.all), each(DamEdit.all)] {
+    name = example.dams[at].name
+    tab.click("Dams")
+    if change != :add { tab.click(name) }
+    tab.click(if change == :add { "Add a dam" } else { "Edit the dam" })
+    if change == :delete {
+      tab.click("Delete")
+      tab.click("Delete the dam")
+    } else {
+      tab.type(if change == :describe { "Description" } else { "Name" }, "Cedar")
+      tab.click("Save")
+    }
+
+    if change is :add | :rename { own += 1 }
+    if change is :rename | :delete { left.retain(it => it != name) }
+  }
+
+  tab.click("Priorities")
+  expect tab.count(css(".example"), showing: "These dams are made up.")
+    == if own == 0 { 1 } else { 0 }
+  if own > 0 {
+    note = tab.texts(css(".example")).join("")
+    expect example.dams.map(dam => dam.name).filter(name => note.contains(name)) == left
+  }
+}
+
+test "there's no note once the example's last dam has gone" {
+  tab = open_tab("/dams")
+  for dam in example.dams {
+    for button in [dam.name, "Edit the dam", "Delete", "Delete the dam"] { tab.click(button) }
+  }
+
+  tab.click("Priorities")
+  expect tab.count(css(".example")) == 0
 }
