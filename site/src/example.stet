@@ -8,8 +8,10 @@ pub const example = Portfolio {
   budget: 6_000_000,
   dams: [harlow(), cutler(), stillwater(), juniper(), tannery(), osprey(), wickett()],
   next_id: 800,
-  is_example: true,
 }
+
+// A dam that someone has given another name is taken to be their own.
+pub fn is_made_up(dam: Dam) -> Bool { example.dam(dam.id)?.name == dam.name }
 
 fn step(id: Id, name: Str, chance: Str, confidence: Confidence = :firm) -> Step {
   Step {

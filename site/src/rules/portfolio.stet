@@ -10,8 +10,8 @@ part proofs/portfolio
 // The id of something that's still in a form. It gets its own when it's saved.
 pub const unsaved: Id = 0
 
-pub data Portfolio { budget: Dollars, dams: List<Dam>, next_id: Id, is_example: Bool = false }
-pub Portfolio is Json
+pub data Portfolio { budget: Dollars, dams: List<Dam>, next_id: Id }
+pub Portfolio is Json { removed = ["is_example"] }
 
 pub const blank = Portfolio { budget: 0, dams: [], next_id: 1 }
 
@@ -72,9 +72,6 @@ pub fn Portfolio.save_dam(edit self, id: Id, name: Str, about: Str) {
     at = @position_of(id)
     (@dams[at].name, @dams[at].about) = (name, about)
   }
-
-  // Once someone names a dam of their own, the board can't be called made up.
-  @is_example = false
 }
 
 pub fn Portfolio.remove_dam(edit self, id: Id) {

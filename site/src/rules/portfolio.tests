@@ -10,6 +10,9 @@ fn sample() -> Portfolio {
 
 expect example.is_consistent() and blank.is_consistent()
 
+// Earlier releases saved this field.
+expect from_json(`{"budget":0,"dams":[],"next_id":1,"is_example":true}`) == blank
+
 test "a cut follows its step when the chain is reordered, and goes when the step does" {
   var office = sample()
   var flood = copy office.dams[0].modes[0]
@@ -30,7 +33,7 @@ test "saving a repair can't change its stage" {
 }
 
 test "an edit that needs more ids than are left is refused whole" {
-  var office = Portfolio { ..sample(), next_id: max_id - 2, is_example: true }
+  var office = Portfolio { ..sample(), next_id: max_id - 2 }
   before = copy office
   var mode = Mode { id: unsaved, name: "", score: 1, steps: [step(unsaved, 2), step(unsaved, 2)] }
   expect office.save_mode(1, mode) fails Refusal.out_of_ids

@@ -1,4 +1,6 @@
 // The first screen: where the state stands, and what to fund next.
+import locale
+import ../example { is_made_up }
 import ../office
 import ../parts/file_menu { start_empty }
 import ../words/figures
@@ -19,7 +21,7 @@ pub view Priorities() {
     </hgroup>
     <Totals/>
   </div>
-  if office.portfolio.is_example { <ExampleNote/> }
+  <ExampleNote/>
   <div class="overview">
     <RankingList/>
     <aside><Budget/><Riskiest/></aside>
@@ -40,9 +42,17 @@ view Scenery() {
 }
 
 view ExampleNote() {
+  made_up = office.portfolio.dams.filter(dam => is_made_up(dam)).map(dam => dam.name)
+
+  if made_up.is_empty() { return }
+
   <div class="example">
     <p>
-      "These dams are made up."
+      if made_up.size == office.portfolio.dams.size {
+        "These dams are made up."
+      } else {
+        "Some dams are made up, and are counted along with yours: {locale.list(made_up)}."
+      }
       if office.ranked.any(it => it.repair.name == "Armor the crest") {
         " Try funding “Armor the crest”, and watch what becomes of the log boom."
       }
