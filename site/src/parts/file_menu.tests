@@ -1,6 +1,6 @@
 import test_tabs { BrowserTab, css, open_tab, role }
 import ../helpers { open_with, ranked_names, stat, two_dams }
-import ../rules/dam { Dam, Dollars, Score, Stage, max_dollars, max_id, max_score }
+import ../rules/dam { Dam, Dollars, Repair, Score, Stage, max_dollars, max_id, max_score }
 import ../rules/estimate { certain }
 import ../rules/samples
 
@@ -128,4 +128,22 @@ test "a change that can't be stored says so" {
   tab.click("Fund: Boom")
   expect tab.has_text(css("main .alert"), "couldn't save")
   expect ranked_names(tab) == ["Drain", "Wall"]
+}
+
+// Every board counts its ids from the same start, so another's repairs will often share them.
+fn strangers(ids_from: [Dam]) -> List<Dam> {
+  ids_from.map(dam => Dam {
+    ..dam,
+    repairs: dam.repairs.map(it => Repair { ..it, name: "Other {it.id}", cost: it.id * 1000 }),
+  })
+}
+
+fn open_board(tab: BrowserTab, dams: List<Dam>) {
+  open_file(tab, json.encode(Portfolio { budget: 0, dams, next_id: 9999 }))
+}
+
+test "a repair in a file isn't said to have moved from another board's place" {
+  tab = open_with(two_dams())
+  open_board(tab, strangers(two_dams()))
+  expect ranked_names(tab).size == 3 and tab.count(css(".was, .shift")) == 0
 }
