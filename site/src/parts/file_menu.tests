@@ -1,4 +1,5 @@
 import test_tabs { BrowserTab, css, open_tab, role }
+import ../example { example }
 import ../helpers { open_with, ranked_names, stat, two_dams }
 import ../rules/dam { Dam, Dollars, Repair, Score, Stage, max_dollars, max_id, max_score }
 import ../rules/estimate { certain }
@@ -146,4 +147,21 @@ test "a repair in a file isn't said to have moved from another board's place" {
   tab = open_with(two_dams())
   open_board(tab, strangers(two_dams()))
   expect ranked_names(tab).size == 3 and tab.count(css(".was, .shift")) == 0
+}
+
+test "however one board takes another's place, only the repairs that they share can have moved" {
+  is_shared = each(false, true)
+  var dams = strangers(example.dams)
+  if is_shared { dams[4].repairs[0].name = "Plug the sluice" }
+  tab = open_with(dams)
+  if each(false, true) {
+    open_board(tab, example.dams)
+  } else {
+    choose(tab, "Load the example")
+    tab.click("Replace")
+  }
+
+  for button in ["Undo", "Redo"][..each(0..=2)] { tab.click(button) }
+  expect tab.texts(css(".entry:has(.was, .shift) h3")).join("")
+    == if is_shared { "Plug the sluice" } else { "" }
 }
