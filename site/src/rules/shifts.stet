@@ -20,12 +20,14 @@ pub fn between(before: [Credit], after: [Credit]) -> Map<Id, Shift> {
   shifts
 }
 
-// The position and the value of each repair, among those that the other ranking has too.
+// The position and the value of each repair, among those that the other ranking has too. Another
+// board uses the same ids for other repairs, so their names have to match as well.
 fn also_in(ranking: [Credit], other: [Credit]) -> Map<Id, (Int, Risk)> {
-  shared = Set.of(other.map(credit => credit.repair.id))
+  shared = Set.of(other.map(credit => (credit.repair.id, credit.repair.name)))
   var found = Map<Id, (Int, Risk)>()
   for credit in ranking {
-    if shared.has(credit.repair.id) { found[credit.repair.id] = (found.size, credit.value) }
+    (id, name) = (credit.repair.id, credit.repair.name)
+    if shared.has((id, name)) { found[id] = (found.size, credit.value) }
   }
 
   found
