@@ -30,12 +30,15 @@ live saved = storage.slot(
 )
 
 pub live portfolio = @saved.value
-pub live ranked = ranking.rank_repairs(@portfolio.dams)
+
+// What follows reads only this, so a new budget doesn't run every trial again.
+live dams = @portfolio.dams
+pub live ranked = ranking.rank_repairs(@dams)
 pub live latest_shifts = shifts.between(@ranked_before, @ranked)
-pub live all_doubts = doubts.find_doubts(@portfolio.dams)
+pub live all_doubts = doubts.find_doubts(@dams)
 pub live sways = doubts.sways(@all_doubts)
-pub live register = ranking.rank_dams(@portfolio.dams)
-pub live committed = ranking.committed_dollars(@portfolio.dams)
+pub live register = ranking.rank_dams(@dams)
+pub live committed = ranking.committed_dollars(@dams)
 pub live budget = @tried_budget else @portfolio.budget
 
 // This is negative once more has been committed than the budget allows.
@@ -51,7 +54,9 @@ pub live can_redo = @history.can_redo()
 tested claim @portfolio.is_consistent()
 
 // For a dam that a ranking or a trial of this board refers to.
-pub fn dam_name(id: Id) -> Text { @portfolio.dam(id)?.name else panic("the dam is on the board") }
+pub fn dam_name(id: Id) -> Text {
+  @portfolio.dam(id)?.name else panic("the dam is on the board")
+}
 
 // Every change goes through here, so each is saved and can be undone.
 pub fn change(news: Str, make_change: pure fn(edit Portfolio) fails Refusal) fails Refusal {
