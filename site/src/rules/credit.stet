@@ -1,6 +1,6 @@
 // Shares out a dam's forecast risk among its open repairs, so that none of it is removed twice.
 import ./dam { Cost, Cut, Dam, Id, Repair }
-import ./risk { Risk, committed_cuts, more_cuts_never_add_risk, risk_after }
+import ./risk { Risk, committed_cuts, is_covered, more_cuts_never_add_risk, risk_after }
 
 // What a repair adds to those that come before it. `value` is that benefit per million dollars.
 //
@@ -15,11 +15,11 @@ pub fn per_million(benefit: Risk, cost: Cost) -> Risk { (benefit * 1_000_000 + c
 pub fn added_benefit(dam: Dam, counted: [Cut], repair: Repair) -> Risk {
   proved require dam.is_assessed()
   claim 0 <= result < risk_after(dam, counted)
-  claim if every cut in repair.cuts { counted.has(cut) } { result == 0 }
+  claim if is_covered(repair.cuts, counted) { result == 0 }
 
   with_repair = counted + repair.cuts
   proof more_cuts_never_add_risk(dam, counted, with_repair)
-  prove if every cut in repair.cuts { counted.has(cut) } {
+  prove if is_covered(repair.cuts, counted) {
     risk_after(dam, counted) <= risk_after(dam, with_repair)
   } by {
     more_cuts_never_add_risk(dam, with_repair, counted)

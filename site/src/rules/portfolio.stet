@@ -89,6 +89,11 @@ pub fn Portfolio.save_mode(edit self, dam: Id, mode: Mode) {
   claim if fails { self == before }
   claim changes_only(dam, before, self) and moves_no_card(before, self)
 
+  // No gap is filled or dropped on the way, and the dam's other chains stay as they were.
+  claim if succeeds and place_of(before, dam) is some(place) {
+    has_saved(before.dams[place].modes, @dams[place].modes, mode)
+  }
+
   at = @position_of(dam)
 
   // The ids may run out partway, so none is taken until there are enough.
@@ -107,9 +112,31 @@ pub fn Portfolio.save_mode(edit self, dam: Id, mode: Mode) {
   drop_stray_cuts(edit @dams[at])
 }
 
+// The chain takes the place of the one with its id, or else goes at the end.
+spec fn has_saved(before: [Mode], after: [Mode], mode: Mode) -> Bool {
+  at = if mode.id == unsaved {
+    before.size
+  } else {
+    before.find_where(it => it.id == mode.id) else -1
+  }
+
+  after.size == max(before.size, at + 1)
+    and (every other, was in before { other == at or after[other] == was })
+    and after.get(at) is some(saved)
+    and saved.name == mode.name
+    and saved.score == mode.score
+    and differ_only_in_ids(saved.steps, mode.steps)
+}
+
+spec fn differ_only_in_ids(saved: [Step], entered: [Step]) -> Bool {
+  saved.size == entered.size
+    and every at, step in entered { saved[at] == Step { ..step, id: saved[at].id } }
+}
+
 // A step that was there before keeps its id, and so the repairs that cut it.
 fn with_ids(entered: [Step], known: [Step], edit next_id: Id) -> List<Step> {
   spec first = old next_id
+  claim if succeeds { differ_only_in_ids(result, entered) }
   claim if succeeds {
     next_id >= first and every id: Id {
       result.count(it => it.id == id)
@@ -132,6 +159,9 @@ pub fn Portfolio.remove_mode(edit self, dam: Id, mode: Id) {
   claim if old @is_sound() { @is_sound() }
   claim if fails { self == before }
   claim changes_only(dam, before, self) and moves_no_card(before, self)
+  claim if place_of(before, dam) is some(place) {
+    succeeds and @dams[place].modes == before.dams[place].modes.filter(it => it.id != mode)
+  }
 
   at = @position_of(dam)
   @dams[at].modes.retain(it => it.id != mode)

@@ -184,10 +184,17 @@ spec fn has_gap(mode: Mode) -> Bool {
   mode.score is none or mode.steps.size == 0 or any step in mode.steps { step.estimate is none }
 }
 
+// Each of the cuts has been made, to the same depth or deeper.
+pub spec fn is_covered(cuts: [Cut], made: [Cut]) -> Bool {
+  every cut in cuts {
+    any other in made { other.step == cut.step and other.percent >= cut.percent }
+  }
+}
+
 // Whatever order they come in, and however often each is repeated.
 pub proof fn more_cuts_never_add_risk(dam: Dam, fewer: [Cut], more: [Cut]) {
   require dam.is_assessed()
-  require every cut in fewer { more.has(cut) }
+  require is_covered(fewer, more)
   claim risk_after(dam, more) <= risk_after(dam, fewer)
 
   prove every mode in dam.modes { worst_risk(mode, more) <= worst_risk(mode, fewer) } by {

@@ -38,7 +38,7 @@ proof fn one_more_step(risk: Int, top: Int, bottom: Int, error: Int, score: Int,
 }
 
 proof fn chain_shrinks(loss: ModeRisk, steps: [Step], fewer: [Cut], more: [Cut]) {
-  require every cut in fewer { more.has(cut) }
+  require is_covered(fewer, more)
   claim rounded_chain(loss, steps, more) <= rounded_chain(loss, steps, fewer)
   claim ways(steps, more) <= ways(steps, fewer)
 
