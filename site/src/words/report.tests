@@ -1,0 +1,64 @@
+import csv
+import ../rules/curve { buy_down }
+import ../rules/dam { Cost, Cut, CutPercent, Dam, Mode, Repair, Score, Stage, Step }
+import ../rules/estimate { Estimate }
+import ../rules/ledger { ledger }
+import ../rules/ranking { rank_dams }
+import ./figures
+
+data ChainSketch { score: Score, estimates: [Estimate; 2] }
+data RepairSketch { name: Text, cost: Cost, stage: Stage, cuts: [CutPercent?; 4] }
+data DamSketch { chains: [ChainSketch; 2], repairs: [RepairSketch; 4] }
+
+// Its steps have the four ids after its own.
+fn dam_from(id: Int, sketch: DamSketch) -> Dam {
+  var dam = Dam { id, name: "Dam {id}", about: "", modes: [], repairs: [] }
+  for at, chain in sketch.chains {
+    steps = List.filled_by(2, link => Step {
+      id: id + 1 + 2 * at + link,
+      name: "Step",
+      estimate: chain.estimates[link],
+    })
+
+    dam.modes.push(Mode { id: id + 5 + at, name: "Mode", score: chain.score, steps })
+  }
+
+  for at, it in sketch.repairs {
+    var cuts = List<Cut>()
+    for link, depth in it.cuts {
+      if depth is some(percent) { cuts.push(Cut { step: id + 1 + link, percent }) }
+    }
+
+    dam.repairs.push(Repair {
+      id: id + 7 + at,
+      name: it.name,
+      cost: it.cost,
+      stage: it.stage,
+      cuts,
+    })
+  }
+
+  dam
+}
+
+test "with any numbers in range, a board is ranked, and only nothing reads as 0" (
+  sketches: [DamSketch; 2],
+) {
+  dams: List<Dam> = [dam_from(1, sketches[0]), dam_from(21, sketches[1])]
+  board = Portfolio { budget: 0, dams, next_id: 41 }
+  expect board.is_consistent()
+
+  ranked = rank_repairs(dams)
+  total = rank_dams(dams).total() else panic("the sketches have no gaps")
+  for stop in buy_down(total.forecast, ranked) { expect figures.points(stop.risk) != "0" }
+  for credit in ranked {
+    expect (figures.points(credit.value) == "0") == (credit.benefit == 0)
+  }
+
+  for line in dams.flat_map(dam => ledger(dam)) {
+    expect (figures.share(line.amount, total.unrepaired) == "0%") == (line.amount == 0)
+  }
+
+  rows = csv.rows(ranking_csv(board).strip_prefix("\u{feff}") else "", ',')[1..]
+  expect rows.map(row => row[4]) == ranked.map(credit => "{credit.repair.cost}")
+}
