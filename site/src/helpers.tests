@@ -1,15 +1,34 @@
 // What the page tests share.
 import json
-import test_tabs { BrowserTab, css, open_tab }
-import ./rules/dam { Dam, Repair, Stage }
+import test_tabs { BrowserTab, css, open_tab, role }
+import ./rules/dam { Dam, Mode, Repair, Stage }
 import ./rules/portfolio { Portfolio }
-import ./rules/samples { alder, birch, repair }
+import ./rules/samples { alder, birch, repair, step }
 
 pub fn open_with(dams: List<Dam>, address: Str = "/") -> BrowserTab {
   tab = open_tab(address)
-  tab.store(:local, "portfolio", json.encode(Portfolio { budget: 3_000_000, dams, next_id: 9999 }))
+  tab.store(:local, "portfolio", board_text(dams))
   tab.reload()
   tab
+}
+
+pub fn board_text(dams: List<Dam>) -> Text {
+  json.encode(Portfolio { budget: 3_000_000, dams, next_id: 9999 })
+}
+
+pub fn stored(tab: BrowserTab) -> Text {
+  tab.stored(:local, "portfolio") else panic("one is stored")
+}
+
+pub fn choose(tab: BrowserTab, item: Str) {
+  tab.click("File")
+  tab.click(role(:menuitem, item))
+}
+
+pub fn open_file(tab: BrowserTab, text: Str) {
+  tab.add_file("board.json", "application/json", text.bytes)
+  choose(tab, "Open a saved board")
+  tab.drop_files(css(".drop-zone"), ["board.json"])
 }
 
 fn named(name: Str, take made: Repair) -> Repair { Repair { ..made, name } }
@@ -25,6 +44,22 @@ pub fn two_dams() -> List<Dam> {
     ]),
     birch([named("Drain", repair(12, :proposed, 1_000_000, step: 9, percent: 50))]),
   ]
+}
+
+// Its one chain has a risk of 500 / 100 / 2 = 2.5, of which the boom would remove half.
+pub fn one_dam(name: Str = "Alder") -> List<Dam> {
+  flood = Mode { id: 2, name: "Flood", score: 500, steps: [step(3, 100, :very_shaky), step(4, 2)] }
+  boom = named("Boom", repair(5, :studied, 1_000_000, step: 4, percent: 50))
+  [Dam { id: 1, name, about: "", modes: [flood], repairs: [boom] }]
+}
+
+// Fills in the form for a new chain of one step, and leaves it open.
+pub fn begin_chain(tab: BrowserTab, name: Str, chance: Str, score: Str) {
+  tab.click("Add a way to fail")
+  tab.type("Name", name)
+  tab.type("Step 1", "It starts")
+  tab.type("Chance of step 1", chance)
+  tab.type("Consequence score", score)
 }
 
 pub fn stat(tab: BrowserTab, id: Str) -> Text { tab.texts(css("#{id} dd:first-of-type")).join("") }

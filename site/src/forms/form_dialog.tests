@@ -1,5 +1,5 @@
 import test_tabs { BrowserTab, css, open_tab }
-import ../helpers { open_with, two_dams }
+import ../helpers { open_with, stored, two_dams }
 
 with test_tabs
 
@@ -135,8 +135,6 @@ table clashes(form: Form, change: Elsewhere) -> Bool {
   :repair or :card | :change_cost or :delete_mode => true
   _                | _                            => false
 }
-
-fn stored(tab: BrowserTab) -> Text { tab.stored(:local, "portfolio") else panic("one is stored") }
 
 test "a save changes only what was typed, or else asks first" {
   (form, name) = each((Form.dam, "Alder"), (:mode, "Flood"), (:repair, "Boom"), (:card, "Boom"))

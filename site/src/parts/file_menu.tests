@@ -1,22 +1,11 @@
-import test_tabs { BrowserTab, css, open_tab, role }
+import test_tabs { BrowserTab, css, open_tab }
 import ../example { example }
-import ../helpers { open_with, ranked_names, stat, two_dams }
+import ../helpers { choose, open_file, open_with, ranked_names, stat, two_dams }
 import ../rules/dam { Dam, Dollars, Repair, Score, Stage, max_dollars, max_id, max_score }
 import ../rules/estimate { certain }
 import ../rules/samples
 
 with test_tabs
-
-fn choose(tab: BrowserTab, item: Str) {
-  tab.click("File")
-  tab.click(role(:menuitem, item))
-}
-
-fn open_file(tab: BrowserTab, text: Str) {
-  tab.add_file("board.json", "application/json", text.bytes)
-  choose(tab, "Open a saved board")
-  tab.drop_files(css(".drop-zone"), ["board.json"])
-}
 
 test "a saved board opens in another browser" {
   tab = open_with(two_dams())
