@@ -1,14 +1,14 @@
 // What the page tests share.
 import json
-import test_tabs { BrowserTab, css, open_tab, role }
+import test_tabs { BrowserTab, css, open_blank_tab, role }
 import ./rules/dam { Dam, Mode, Repair, Stage }
 import ./rules/portfolio { Portfolio }
 import ./rules/samples { alder, birch, repair, step }
 
 pub fn open_with(dams: List<Dam>, address: Str = "/") -> BrowserTab {
-  tab = open_tab(address)
+  tab = open_blank_tab()
   tab.store(:local, "portfolio", board_text(dams))
-  tab.reload()
+  tab.visit(address)
   tab
 }
 
@@ -25,10 +25,15 @@ pub fn choose(tab: BrowserTab, item: Str) {
   tab.click(role(:menuitem, item))
 }
 
-pub fn open_file(tab: BrowserTab, text: Str) {
+// A drop needs Chromium, which is slower than the simulated browser.
+pub fn open_file(tab: BrowserTab, text: Str, is_dropped: Bool = false) {
   tab.add_file("board.json", "application/json", text.bytes)
   choose(tab, "Open a saved board")
-  tab.drop_files(css(".drop-zone"), ["board.json"])
+  if is_dropped {
+    tab.drop_files(css(".drop-zone"), ["board.json"])
+  } else {
+    tab.type(css("input[type=file]"), "board.json")
+  }
 }
 
 fn named(name: Str, take made: Repair) -> Repair { Repair { ..made, name } }

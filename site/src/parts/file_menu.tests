@@ -12,7 +12,7 @@ test "a saved board opens in another browser" {
   tab.click("Fund: Boom")
   choose(tab, "Save the board to a file")
   other = open_tab("/", browser: "other")
-  open_file(other, tab.downloads()[0].text())
+  open_file(other, tab.downloads()[0].text(), is_dropped: true)
   expect ranked_names(other) == ["Drain", "Wall"] and stat(other, "money") == "$1.5M"
   other.click("Undo")
   expect stat(other, "today") == "8.57"
