@@ -58,6 +58,13 @@ pub fn one_dam(name: Str = "Alder") -> List<Dam> {
   [Dam { id: 1, name, about: "", modes: [flood], repairs: [boom] }]
 }
 
+pub fn add_dam(tab: BrowserTab, name: Str) {
+  tab.click("Dams")
+  tab.click("Add a dam")
+  tab.type("Name", name)
+  tab.click("Save")
+}
+
 // Fills in the form for a new chain of one step, and leaves it open.
 pub fn begin_chain(tab: BrowserTab, name: Str, chance: Str, score: Str) {
   tab.click("Add a way to fail")

@@ -96,7 +96,7 @@ fn restore(version: Version) -> Bool {
   seen = copy @portfolio
   is_restored = @saved.change(it => {
     if it != seen { return false }
-    it = version.portfolio
+    it.restore(version.portfolio)
     true
   })
 

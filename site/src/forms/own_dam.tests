@@ -1,15 +1,10 @@
 // A form acts only on what it was opened on, whatever has become of the board since.
 import test_tabs { BrowserTab, css, open_tab }
-import ../helpers { begin_chain, board_text, choose, one_dam, open_file, open_with, stat, stored }
+import ../helpers {
+  add_dam, begin_chain, board_text, choose, one_dam, open_file, open_with, stat, stored,
+}
 
 with test_tabs
-
-fn add_dam(tab: BrowserTab, name: Str) {
-  tab.click("Dams")
-  tab.click("Add a dam")
-  tab.type("Name", name)
-  tab.click("Save")
-}
 
 fn begin_repair(tab: BrowserTab, name: Str) {
   tab.click("Propose a repair")

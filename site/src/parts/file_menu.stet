@@ -40,7 +40,7 @@ pub fn start_empty() { start_over(blank, "Started an empty board.") }
 action start_over(fresh: Portfolio, news: Text) {
   skip if running
 
-  has_work = office.portfolio != example and not office.portfolio.dams.is_empty()
+  has_work = not office.portfolio.reads_as(example) and not office.portfolio.dams.is_empty()
   detail = "Save it to a file first if you'll want it again."
   if has_work
       and not await dialog.confirm(

@@ -1,7 +1,7 @@
 import test_tabs { BrowserTab, css, open_tab }
 import ../example { example }
-import ../helpers { choose, open_file, open_with, ranked_names, stat, two_dams }
-import ../rules/dam { Dam, Dollars, Repair, Score, Stage, max_dollars, max_id, max_score }
+import ../helpers { add_dam, choose, open_file, open_with, ranked_names, stat, two_dams }
+import ../rules/dam { Dam, Dollars, Id, Repair, Score, Stage, max_dollars, max_id, max_score }
 import ../rules/estimate { certain }
 import ../rules/samples
 
@@ -35,9 +35,7 @@ test "a damaged file is refused" {
 fn add_a_dam_at_the_last_id(dams: List<Dam>) -> BrowserTab {
   tab = open_tab("/dams")
   open_file(tab, json.encode(Portfolio { budget: 0, dams, next_id: max_id }))
-  tab.click("Add a dam")
-  tab.type("Name", "Cedar")
-  tab.click("Save")
+  add_dam(tab, "Cedar")
   tab
 }
 
@@ -55,6 +53,17 @@ test "a board with no ids left refuses a new dam, and can still be worked on" {
   tab.click("Priorities")
   tab.click("Fund: Boom")
   expect stat(tab, "forecast") == "5.50" and stat(tab, "unassessed") == "0 dams"
+}
+
+test "undoing a file leaves its addresses unused, unless it had taken most of the ids" {
+  (id, address) = each((Id(20_000), "/dams/20001"), (max_id - 1, "/dams/9999"))
+  var dams = two_dams()
+  dams[1].id = id
+  tab = open_with(two_dams(), "/dams")
+  open_file(tab, json.encode(Portfolio { budget: 0, dams, next_id: id + 1 }))
+  tab.click("Undo")
+  add_dam(tab, "Cedar")
+  expect tab.address() == address
 }
 
 test "every screen draws a board whose numbers are at the ends of their ranges" {
@@ -101,6 +110,16 @@ test "starting over asks first only if there's work to lose" {
   choose(tab, "Start an empty board")
   tab.click("Replace")
   expect ranked_names(tab).is_empty()
+}
+
+test "the example has no work to lose once a change to it is undone" {
+  tab = open_tab("/")
+  if each(false, true) { choose(tab, "Load the example") }
+  add_dam(tab, "Cedar")
+  tab.click("Undo")
+  choose(tab, "Start an empty board")
+  tab.click("Priorities")
+  expect stat(tab, "today") == "Unknown"
 }
 
 test "a damaged save is reported, and isn't lost at the next change" {

@@ -34,6 +34,25 @@ pub fn from_file(text: Str) -> Portfolio? {
   found
 }
 
+// Undo and redo bring back another version, but not the ids that have been used since, so an old
+// link or form can't lead to something newer. Only a file can leap over half of the ids, and taking
+// that back mustn't leave the board without any.
+pub fn Portfolio.restore(edit self, take version: Portfolio) {
+  spec before = old self
+  spec wanted = old version
+  claim @dams == wanted.dams and @budget == wanted.budget
+  claim if wanted.is_sound() { @is_sound() }
+  claim @next_id >= before.next_id or before.next_id - wanted.next_id > max_id / 2
+
+  if @next_id - version.next_id <= max_id / 2 { version.next_id = max(@next_id, version.next_id) }
+  self = version
+}
+
+// Whether two boards hold the same work, whichever ids they've used up.
+pub fn Portfolio.reads_as(self, other: Portfolio) -> Bool {
+  @budget == other.budget and @dams == other.dams
+}
+
 pub fn Portfolio.dam(self, id: Id) -> read Dam? { @dams.first_where(dam => dam.id == id) }
 
 // Another tab may have deleted the dam.
