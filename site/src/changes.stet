@@ -1,8 +1,9 @@
 // The changes that a person can make. Each tells them how it went.
+import clock
 import widgets/toasts
 import ./office
-import ./rules/dam { Id, Mode, Repair, Stage }
-import ./rules/portfolio { Portfolio }
+import ./rules/dam { Identity, Mode, Repair, Stage }
+import ./rules/portfolio { Portfolio, unsaved }
 import ./rules/stages { Refusal }
 
 // Returns false if the change was refused.
@@ -16,33 +17,40 @@ fn make(news: Str, change: pure fn(edit Portfolio) fails Refusal) -> ignorable B
   true
 }
 
-pub fn move_repair(dam: Id, repair: Repair, to: Stage) {
+pub fn move_repair(dam: Identity, repair: Repair, to: Stage) {
   make("“{repair.name}” is now {to.name}.", it => it.move_repair(dam, repair.id, to))
 }
 
-pub fn save_dam(id: Id, name: Str, about: Str) -> Bool {
-  make("Saved “{name}”.", it => it.save_dam(id, name, about))
+fn new_stamp() -> Int { clock.random_id(1_000_000_000_000_000) }
+
+pub fn save_dam(dam: Identity, name: Str, about: Str) -> Bool {
+  stamped = if dam.id == unsaved { Identity { ..dam, stamp: new_stamp() } } else { dam }
+  make("Saved “{name}”.", it => it.save_dam(stamped, name, about))
 }
 
-pub fn remove_dam(id: Id, name: Str) { make("Deleted “{name}”.", it => it.remove_dam(id)) }
+pub fn remove_dam(dam: Identity, name: Str) { make("Deleted “{name}”.", it => it.remove_dam(dam)) }
 
-pub fn save_mode(dam: Id, mode: Mode) -> Bool {
+pub fn save_mode(dam: Identity, mode: Mode) -> Bool {
   make("Saved “{mode.name}”.", it => it.save_mode(dam, mode))
 }
 
-pub fn remove_mode(dam: Id, mode: Mode) {
+pub fn remove_mode(dam: Identity, mode: Mode) {
   make("Deleted “{mode.name}”.", it => it.remove_mode(dam, mode.id))
 }
 
-pub fn save_repair(dam: Id, repair: Repair) -> Bool {
+pub fn save_repair(dam: Identity, repair: Repair) -> Bool {
   make("Saved “{repair.name}”.", it => it.save_repair(dam, repair))
 }
 
-pub fn remove_repair(dam: Id, repair: Repair) {
+pub fn remove_repair(dam: Identity, repair: Repair) {
   make("Deleted “{repair.name}”.", it => it.remove_repair(dam, repair.id))
 }
 
-pub fn replace_portfolio(fresh: Portfolio, news: Str) { make(news, it => it = fresh) }
+// No dam in the new board is taken for one in the old, however alike they are.
+pub fn replace_portfolio(fresh: Portfolio, news: Str) {
+  stamped = fresh.with_stamp(new_stamp())
+  make(news, it => it = stamped)
+}
 
 pub fn undo() {
   if office.undo() is some(news) { toasts.show("Undone: {news}", duration: 3s) }

@@ -4,21 +4,24 @@ import unicode
 import widgets/dialog
 import ../changes
 import ../office
-import ../rules/dam { Id }
+import ../rules/dam { Dam }
 import ../rules/portfolio { unsaved }
 import ./form_dialog { FormDialog, Mistake, MistakeNote }
 
-pub view DamForm(id: Id = unsaved, name: Str = "", about: Str = "", on.close) {
-  var new_name: Text = name
-  var new_about: Text = about
+pub const new_dam = Dam { id: unsaved, name: "", about: "", modes: [], repairs: [] }
+
+pub view DamForm(dam: Dam, on.close) {
+  var new_name: Text = dam.name
+  var new_about: Text = dam.about
   var mistake: Mistake? = none
+  live latest = office.portfolio.latest(dam) else dam
 
   fn save() {
     (title, words) = (Text(unicode.trim(@new_name)), Text(unicode.trim(@new_about)))
     if title.is_empty() {
       @mistake = Mistake { message: "Give the dam a name." }
-    } else if changes.save_dam(id, title, words) {
-      if id == unsaved and office.portfolio.dams.last() is some(added) {
+    } else if changes.save_dam(dam.identity(), title, words) {
+      if dam.id == unsaved and office.portfolio.dams.last() is some(added) {
         router.push("/dams/{added.id}")
       }
 
@@ -31,21 +34,21 @@ pub view DamForm(id: Id = unsaved, name: Str = "", about: Str = "", on.close) {
 
     detail = "Its estimates and its repairs will go with it."
     if await dialog.confirm(
-      "Delete {name}?",
+      "Delete {dam.name}?",
       detail: detail,
       accept: "Delete the dam",
       is_destructive: true,
     ) {
       router.replace("/dams")
-      changes.remove_dam(id, name)
+      changes.remove_dam(dam.identity(), dam.name)
     }
   }
 
   <FormDialog
-    title={if id == unsaved { "Add a dam" } else { "Edit the dam" }}
-    is_changed={@new_name != name or @new_about != about}
-    is_outdated={office.portfolio.dam(id) is some(now) and (now.name != name or now.about != about)}
-    can_delete={id != unsaved}
+    title={if dam.id == unsaved { "Add a dam" } else { "Edit the dam" }}
+    is_changed={@new_name != dam.name or @new_about != dam.about}
+    is_outdated={@latest.name != dam.name or @latest.about != dam.about}
+    can_delete={dam.id != unsaved}
     on.save={save()}
     on.delete={delete()}
     on.close={on.close()}

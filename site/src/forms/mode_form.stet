@@ -16,7 +16,7 @@ pub const new_mode = Mode { id: unsaved, name: "", score: none, steps: [] }
 pub view ModeForm(dam: Dam, mode: Mode, on.close) {
   var draft = draft_of(mode)
   var mistake: Mistake? = none
-  live latest = office.portfolio.dam(dam.id) else dam
+  live latest = office.portfolio.latest(dam) else dam
   live saved = @latest.modes.first_where(it => it.id == mode.id) else mode
 
   fn save() {
@@ -25,7 +25,7 @@ pub view ModeForm(dam: Dam, mode: Mode, on.close) {
       return
     }
 
-    if changes.save_mode(dam.id, entered) { on.close() }
+    if changes.save_mode(dam.identity(), entered) { on.close() }
   }
 
   <FormDialog
@@ -35,7 +35,7 @@ pub view ModeForm(dam: Dam, mode: Mode, on.close) {
     can_delete={mode.id != unsaved}
     on.save={save()}
     on.delete={
-      changes.remove_mode(dam.id, mode)
+      changes.remove_mode(dam.identity(), mode)
       on.close()
     }
     on.close={on.close()}

@@ -45,7 +45,7 @@ fn RepairDraft.read(self, dam: Dam, original: Repair) -> Repair fails Mistake {
 pub view RepairForm(dam: Dam, repair: Repair, on.close) {
   var draft = draft_of(repair)
   var mistake: Mistake? = none
-  live latest = office.portfolio.dam(dam.id) else dam
+  live latest = office.portfolio.latest(dam) else dam
   live saved = @latest.repairs.first_where(it => it.id == repair.id) else repair
 
   fn save() {
@@ -54,7 +54,7 @@ pub view RepairForm(dam: Dam, repair: Repair, on.close) {
       return
     }
 
-    if changes.save_repair(dam.id, entered) { on.close() }
+    if changes.save_repair(dam.identity(), entered) { on.close() }
   }
 
   <FormDialog
@@ -64,7 +64,7 @@ pub view RepairForm(dam: Dam, repair: Repair, on.close) {
     can_delete={repair.id != unsaved}
     on.save={save()}
     on.delete={
-      changes.remove_repair(dam.id, repair)
+      changes.remove_repair(dam.identity(), repair)
       on.close()
     }
     on.close={on.close()}
@@ -113,7 +113,7 @@ view CutFields(mode: Mode, edit cuts: Map<Id, Text>) {
 // Tries the repair on a copy of the portfolio, to say where it would rank.
 fn preview(take trial: Portfolio, dam: Dam, draft: RepairDraft, original: Repair) -> Text {
   id = if original.id == unsaved { trial.next_id } else { original.id }
-  trial.save_repair(dam.id, draft.read(dam, original)) catch _ { return "" }
+  trial.save_repair(dam.identity(), draft.read(dam, original)) catch _ { return "" }
   ranked = rank_repairs(trial.dams)
   at = ranked.find_where(it => it.repair.id == id) else return ""
   "It would rank #{at + 1} of {ranked.size}, at {figures.points(ranked[at].value)} per $1M."

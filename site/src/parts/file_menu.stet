@@ -18,9 +18,7 @@ pub view FileMenu() {
     view label() {
       <Icon name={icons.folder_open}/><span class="wide-only">"File"</span>
     }
-    <menus.MenuItem on.click={download("dam-board.json", json.encode(office.portfolio))}>
-      "Save the board to a file"
-    </menus.MenuItem>
+    <menus.MenuItem on.click={save_board()}>"Save the board to a file"</menus.MenuItem>
     <menus.MenuItem on.click={@is_opening = true}>"Open a saved board"</menus.MenuItem>
     <menus.MenuItem on.click={download("repair-ranking.csv", ranking_csv(office.portfolio))}>
       "Download the ranking as CSV"
@@ -34,6 +32,11 @@ pub view FileMenu() {
 }
 
 fn download(name: Str, text: Str) { Files.download(File([text], name)) }
+
+// A stamp means nothing outside this browser.
+fn save_board() {
+  download("dam-board.json", json.encode(office.portfolio.with_stamp(none)))
+}
 
 pub fn start_empty() { start_over(blank, "Started an empty board.") }
 

@@ -33,12 +33,14 @@ pub view RepairCard(dam: Dam, repair: Repair, shows_stage: Bool = false, on.edit
           class="ghost icon small"
           aria-label="Move back: {repair.name}"
           data-tip="Back to {earlier.name}"
-          on.click={if event.click_count <= 1 { changes.move_repair(dam.id, repair, earlier) }}
+          on.click={
+            if event.click_count <= 1 { changes.move_repair(dam.identity(), repair, earlier) }
+          }
         >
           <Icon name={icons.arrow_left}/>
         </button>
       }
-      <AdvanceButton dam={dam.id} repair={repair}/>
+      <AdvanceButton dam={dam.identity()} repair={repair}/>
     </footer>
   </div>
 }

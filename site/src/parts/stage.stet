@@ -1,13 +1,13 @@
 // A repair's stage, and the button that moves it on.
 import ../changes
-import ../rules/dam { Id, Repair, Stage }
+import ../rules/dam { Identity, Repair, Stage }
 import ../rules/stages { next_stage }
 
 pub view StageBadge(stage: Stage) {
   <span class="badge stage" data-stage={stage.name}>{stage.label}</span>
 }
 
-pub view AdvanceButton(dam: Id, repair: Repair) {
+pub view AdvanceButton(dam: Identity, repair: Repair) {
   to = next_stage(repair.stage) else return
 
   // The first click of a double one puts another button under the pointer.

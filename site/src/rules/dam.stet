@@ -33,8 +33,27 @@ pub data Cut { step: Id, percent: CutPercent }
 
 pub data Repair { key id: Id, name: Text, cost: Cost, stage: Stage, cuts: List<Cut> }
 
-pub data Dam { key id: Id, name: Text, about: Text, modes: List<Mode>, repairs: List<Repair> }
+// Every board counts its ids from the same start, so a dam is also given a random `stamp` when it
+// comes onto one. Those of a first visit, or of a board that an earlier version stored, have none.
+pub data Dam {
+  key id: Id,
+  name: Text,
+  about: Text,
+  modes: List<Mode>,
+  repairs: List<Repair>,
+  stamp: Int? = none,
+}
+
 pub Dam is Json
+
+// What tells a dam from every other, on this board or any that takes its place.
+pub data Identity { id: Id, stamp: Int? = none }
+
+pub fn Dam.identity(self) -> Identity {
+  claim result.id == @id and result.stamp == @stamp
+
+  Identity { id: @id, stamp: @stamp }
+}
 
 // A repair is open until money has been committed to it.
 pub fn Repair.is_open(self) -> Bool {

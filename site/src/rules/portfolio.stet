@@ -1,7 +1,7 @@
 // Everything that the office keeps, and the ways that it can be edited.
 import json { Json }
 import ./consistency { all_ids, are_consistent, has_step, step_ids }
-import ./dam { Cut, Dam, Dollars, Id, Mode, Repair, Stage, Step, max_id }
+import ./dam { Cut, Dam, Dollars, Id, Identity, Mode, Repair, Stage, Step, max_id }
 import ./risk { deepest_cut, outlook }
 import ./stages { Refusal, is_moved }
 
@@ -48,16 +48,30 @@ pub fn Portfolio.restore(edit self, take version: Portfolio) {
   self = version
 }
 
-// Whether two boards hold the same work, whichever ids they've used up.
+// With a new stamp, none of these dams can be taken for one that was on the board before.
+pub fn Portfolio.with_stamp(self, stamp: Int?) -> Portfolio {
+  claim result.budget == @budget and result.next_id == @next_id and result.dams.size == @dams.size
+  claim every at, dam in @dams { result.dams[at] == Dam { ..dam, stamp } }
+
+  Portfolio { ..self, dams: @dams.map(dam => Dam { ..dam, stamp }) }
+}
+
+// Whether two boards hold the same work, whatever their stamps and whichever ids they've used up.
 pub fn Portfolio.reads_as(self, other: Portfolio) -> Bool {
-  @budget == other.budget and @dams == other.dams
+  @budget == other.budget and @with_stamp(none).dams == other.with_stamp(none).dams
 }
 
 pub fn Portfolio.dam(self, id: Id) -> read Dam? { @dams.first_where(dam => dam.id == id) }
 
-// Another tab may have deleted the dam.
-fn Portfolio.position_of(self, id: Id) -> Size {
-  @dams.find_where(dam => dam.id == id) else fail Refusal.gone
+// A dam that was seen earlier, as it is now.
+pub fn Portfolio.latest(self, seen: Dam) -> read Dam? {
+  @dams.first_where(it => it.identity() == seen.identity())
+}
+
+// Another tab may have deleted the dam, or opened a board that has another with its id.
+fn Portfolio.position_of(self, dam: Identity) -> Size {
+  @dams.find_where(it => it.identity() == dam)
+    else fail if @dam(dam.id) is none { Refusal.gone } else { Refusal.replaced }
 }
 
 // Only a file that was written by hand comes anywhere near the last id.
@@ -67,41 +81,43 @@ fn new_id(edit next_id: Id) -> Id {
   next_id - 1
 }
 
-pub fn Portfolio.save_dam(edit self, id: Id, name: Str, about: Str) {
+pub fn Portfolio.save_dam(edit self, dam: Identity, name: Str, about: Str) {
   spec before = old self
   claim never panics
   claim if old @is_sound() { @is_sound() }
   claim succeeds
-    == if id == unsaved { before.next_id < max_id } else { place_of(before, id) is not none }
+    == if dam.id == unsaved { before.next_id < max_id } else { place_of(before, dam) is not none }
   claim if fails { self == before } else { @budget == before.budget }
 
   // A new dam starts with no estimates, so it's unassessed.
-  claim if succeeds and id == unsaved {
-    @dams == before.dams + [Dam { id: before.next_id, name, about, modes: [], repairs: [] }]
+  claim if succeeds and dam.id == unsaved {
+    @dams
+      == before.dams
+        + [Dam { id: before.next_id, name, about, modes: [], repairs: [], stamp: dam.stamp }]
   }
 
-  claim if succeeds and id != unsaved and place_of(before, id) is some(place) {
+  claim if succeeds and dam.id != unsaved and place_of(before, dam) is some(place) {
     @dams == before.dams.with_item_at(place, Dam { ..before.dams[place], name, about })
   }
 
-  if id == unsaved {
-    dam = Dam { id: new_id(edit @next_id), name, about, modes: [], repairs: [] }
-    @dams.push(dam)
+  if dam.id == unsaved {
+    id = new_id(edit @next_id)
+    @dams.push(Dam { id, name, about, modes: [], repairs: [], stamp: dam.stamp })
   } else {
-    at = @position_of(id)
+    at = @position_of(dam)
     (@dams[at].name, @dams[at].about) = (name, about)
   }
 }
 
-pub fn Portfolio.remove_dam(edit self, id: Id) {
+pub fn Portfolio.remove_dam(edit self, dam: Identity) {
   claim never panics
   claim if old @is_sound() { @is_sound() }
-  claim @dams == (old @dams).filter(dam => dam.id != id) and @budget == old @budget
+  claim @dams == (old @dams).filter(it => it.identity() != dam) and @budget == old @budget
 
-  @dams.retain(dam => dam.id != id)
+  @dams.retain(it => it.identity() != dam)
 }
 
-pub fn Portfolio.save_mode(edit self, dam: Id, mode: Mode) {
+pub fn Portfolio.save_mode(edit self, dam: Identity, mode: Mode) {
   spec before = old self
   claim never panics
   claim if old @is_sound() { @is_sound() }
@@ -172,7 +188,7 @@ fn with_ids(entered: [Step], known: [Step], edit next_id: Id) -> List<Step> {
   steps
 }
 
-pub fn Portfolio.remove_mode(edit self, dam: Id, mode: Id) {
+pub fn Portfolio.remove_mode(edit self, dam: Identity, mode: Id) {
   spec before = old self
   claim never panics
   claim if old @is_sound() { @is_sound() }
@@ -188,7 +204,7 @@ pub fn Portfolio.remove_mode(edit self, dam: Id, mode: Id) {
 }
 
 // Saving never moves a card. A new one is proposed, and any other stays where it is.
-pub fn Portfolio.save_repair(edit self, dam: Id, repair: Repair) {
+pub fn Portfolio.save_repair(edit self, dam: Identity, repair: Repair) {
   spec before = old self
   claim never panics
   claim if old @is_sound() { @is_sound() }
@@ -234,7 +250,7 @@ fn cuts_that_fit(cuts: [Cut], steps: [Id]) -> List<Cut> {
   kept
 }
 
-pub fn Portfolio.remove_repair(edit self, dam: Id, repair: Id) {
+pub fn Portfolio.remove_repair(edit self, dam: Identity, repair: Id) {
   spec before = old self
   claim never panics
   claim if old @is_sound() { @is_sound() }
@@ -253,7 +269,7 @@ pub fn Portfolio.remove_repair(edit self, dam: Id, repair: Id) {
   proof risks_follow_stages(before.dams[at], @dams[at])
 }
 
-pub fn Portfolio.move_repair(edit self, dam: Id, repair: Id, to: Stage) {
+pub fn Portfolio.move_repair(edit self, dam: Identity, repair: Id, to: Stage) {
   spec before = old self
   claim never panics
   claim if old @is_sound() { @is_sound() }
@@ -278,14 +294,17 @@ pub fn Portfolio.move_repair(edit self, dam: Id, repair: Id, to: Stage) {
   proof risks_follow_stages(before.dams[at], @dams[at])
 }
 
-spec fn place_of(board: Portfolio, dam: Id) -> Int? { board.dams.find_where(it => it.id == dam) }
+spec fn place_of(board: Portfolio, dam: Identity) -> Int? {
+  board.dams.find_where(it => it.identity() == dam)
+}
 
 // The budget and all the other dams are as they were.
-spec fn changes_only(dam: Id, before: Portfolio, after: Portfolio) -> Bool {
+spec fn changes_only(dam: Identity, before: Portfolio, after: Portfolio) -> Bool {
   after.budget == before.budget
     and after.dams.size == before.dams.size
     and every at, was in before.dams {
-      after.dams[at].id == was.id and (was.id == dam or after.dams[at] == was)
+      after.dams[at].identity() == was.identity()
+        and (was.identity() == dam or after.dams[at] == was)
     }
 }
 

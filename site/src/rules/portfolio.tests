@@ -3,6 +3,8 @@ import ./dam { CutPercent, Score }
 import ./model { plain_risk }
 import ./samples { alder, birch, repair, step }
 
+const on_alder = Identity { id: 1 }
+
 fn sample() -> Portfolio {
   dams: List<Dam> = [alder([repair(10, :funded, 100, step: 4, percent: 50)]), birch([])]
   Portfolio { budget: 0, dams, next_id: 11 }
@@ -17,18 +19,18 @@ test "a cut follows its step when the chain is reordered, and goes when the step
   var office = sample()
   var flood = copy office.dams[0].modes[0]
   flood.steps = [step(4, 2), step(unsaved, 5), step(3, 100)]
-  office.save_mode(1, flood)
+  office.save_mode(on_alder, flood)
   expect office.dams[0].modes[0].steps.map(it => it.id) == [4, 11, 3]
   expect office.dams[0].repairs[0].cuts == [Cut { step: 4, percent: 50 }]
 
-  office.save_mode(1, Mode { ..flood, steps: [step(3, 100)] })
+  office.save_mode(on_alder, Mode { ..flood, steps: [step(3, 100)] })
   expect office.dams[0].repairs[0].cuts.is_empty()
 }
 
 test "saving a repair can't change its stage" {
   var office = sample()
-  office.save_repair(1, repair(10, :built, 200, step: 4, percent: 50))
-  office.save_repair(1, repair(unsaved, :built, 300, step: 4, percent: 50))
+  office.save_repair(on_alder, repair(10, :built, 200, step: 4, percent: 50))
+  office.save_repair(on_alder, repair(unsaved, :built, 300, step: 4, percent: 50))
   expect office.dams[0].repairs.map(it => (it.stage, it.cost)) == [(:funded, 200), (:proposed, 300)]
 }
 
@@ -36,15 +38,15 @@ test "an edit that needs more ids than are left is refused whole" {
   var office = Portfolio { ..sample(), next_id: max_id - 2 }
   before = copy office
   var mode = Mode { id: unsaved, name: "", score: 1, steps: [step(unsaved, 2), step(unsaved, 2)] }
-  expect office.save_mode(1, mode) fails Refusal.out_of_ids
+  expect office.save_mode(on_alder, mode) fails Refusal.out_of_ids
   expect office == before
 
   mode.steps.truncate(1)
-  office.save_mode(1, mode)
+  office.save_mode(on_alder, mode)
   full = copy office
-  expect office.save_dam(unsaved, "Cedar", "") fails Refusal.out_of_ids
+  expect office.save_dam(Identity { id: unsaved }, "Cedar", "") fails Refusal.out_of_ids
   expect office.save_repair(
-    1,
+    on_alder,
     repair(unsaved, :proposed, 1, step: 4, percent: 5),
   ) fails Refusal.out_of_ids
   expect office == full and from_json(json.encode(office)) == full
@@ -52,7 +54,13 @@ test "an edit that needs more ids than are left is refused whole" {
 
 test "two steps that are saved under one id are told apart" {
   var office = sample()
-  office.save_mode(1, Mode { id: 2, name: "Flood", score: 1, steps: [step(4, 2), step(4, 5)] })
+  office.save_mode(on_alder, Mode {
+    id: 2,
+    name: "Flood",
+    score: 1,
+    steps: [step(4, 2), step(4, 5)],
+  })
+
   expect office.dams[0].modes[0].steps.map(it => it.id) == [4, 11]
 }
 
@@ -93,6 +101,7 @@ type Edit =
 // says. `cards` has the stage that each repair ought to be at.
 fn apply(edit office: Portfolio, edit cards: Map<Id, Stage>, on: Pick, change: Edit) {
   id = choose(office.dams.map(it => it.id), on)
+  dam = Identity { id }
   is_there = office.dam(id) is not none
   was = copy (office.dam(id) else Dam { id, name: "", about: "", modes: [], repairs: [] })
   (modes, repairs) = (was.modes.map(it => it.id), was.repairs.map(it => it.id))
@@ -102,12 +111,12 @@ fn apply(edit office: Portfolio, edit cards: Map<Id, Stage>, on: Pick, change: E
     :save_dam => if attempt(
       edit office,
       is_there or id == unsaved,
-      (edit it) => it.save_dam(id, "Dam", ""),
+      (edit it) => it.save_dam(dam, "Dam", ""),
     ) {
       expect (office.dam(id) else office.dams.last())?.name == "Dam"
     }
     :remove_dam => {
-      office.remove_dam(id)
+      office.remove_dam(dam)
       cards.retain((card, _) => not repairs.has(card))
     }
     :save_mode(pick, score, links) => {
@@ -119,7 +128,7 @@ fn apply(edit office: Portfolio, edit cards: Map<Id, Stage>, on: Pick, change: E
       }
 
       is_valid = is_there and (mode.id == unsaved or modes.has(mode.id))
-      if not attempt(edit office, is_valid, (edit it) => it.save_mode(id, mode)) { return }
+      if not attempt(edit office, is_valid, (edit it) => it.save_mode(dam, mode)) { return }
       saved = dam_in(office, id).modes[modes.find(mode.id) else modes.size]
       expect saved.score == score
         and saved.steps.map(it => it.estimate) == mode.steps.map(it => it.estimate)
@@ -127,7 +136,7 @@ fn apply(edit office: Portfolio, edit cards: Map<Id, Stage>, on: Pick, change: E
     }
     :remove_mode(pick) => {
       mode = choose(modes, pick)
-      if not attempt(edit office, is_there, (edit it) => it.remove_mode(id, mode)) { return }
+      if not attempt(edit office, is_there, (edit it) => it.remove_mode(dam, mode)) { return }
       expect dam_in(office, id).modes == was.modes.filter(it => it.id != mode)
       expect_cuts_kept(was, dam_in(office, id))
     }
@@ -135,7 +144,7 @@ fn apply(edit office: Portfolio, edit cards: Map<Id, Stage>, on: Pick, change: E
       cuts = links.map(it => Cut { step: choose(steps, it), percent })
       entered = Repair { id: choose(repairs, pick), name: "Repair", cost: percent, stage, cuts }
       is_valid = is_there and (entered.id == unsaved or repairs.has(entered.id))
-      if not attempt(edit office, is_valid, (edit it) => it.save_repair(id, entered)) { return }
+      if not attempt(edit office, is_valid, (edit it) => it.save_repair(dam, entered)) { return }
       saved = dam_in(office, id).repairs[repairs.find(entered.id) else repairs.size]
       expect saved.cost == entered.cost
         and Set.of(saved.cuts) == Set.of(cuts.filter(it => steps.has(it.step)))
@@ -143,13 +152,13 @@ fn apply(edit office: Portfolio, edit cards: Map<Id, Stage>, on: Pick, change: E
     }
     :remove_repair(pick) => {
       card = choose(repairs, pick)
-      _ = attempt(edit office, is_there, (edit it) => it.remove_repair(id, card))
+      _ = attempt(edit office, is_there, (edit it) => it.remove_repair(dam, card))
       if repairs.has(card) { _ = cards.swap_remove(card) }
     }
     :move(pick, to) => {
       card = choose(repairs, pick)
       is_valid = repairs.has(card) and (Int(cards[card]) - Int(to)).abs() == 1
-      if attempt(edit office, is_valid, (edit it) => it.move_repair(id, card, to)) {
+      if attempt(edit office, is_valid, (edit it) => it.move_repair(dam, card, to)) {
         cards[card] = to
       }
     }

@@ -5,12 +5,13 @@ import ./risk {
   more_cuts_never_add_risk, outlook,
 }
 
-pub type Refusal = gone | skips_a_stage | out_of_ids
+pub type Refusal = gone | replaced | skips_a_stage | out_of_ids
 
 pub Refusal is Shown {
   fn text(self) -> LogLine {
     match self {
       :gone => "That has been deleted, perhaps in another tab."
+      :replaced => "That dam is no longer on the board. It was replaced, perhaps by a file opened in another tab."
       :skips_a_stage => "A repair moves one stage at a time: proposed, studied, funded, built."
       :out_of_ids => "This board has used up its ids, so nothing more can be added to it."
     }

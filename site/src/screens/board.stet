@@ -5,18 +5,18 @@ import ../changes
 import ../forms/repair_form { RepairForm }
 import ../office
 import ../parts/repair_card { RepairCard }
-import ../rules/dam { Dam, Id, Repair, Stage }
+import ../rules/dam { Dam, Id, Identity, Repair, Stage }
 import ../rules/doubts { places_in }
 import ../words/figures
 
-data Card { dam: Id, repair: Repair }
+data Card { dam: Identity, repair: Repair }
 
 // Cards are in the order of the ranking. Those of unassessed dams come first, since at the bottom
 // they'd look like the least urgent.
 fn cards_by_stage() -> List<List<Card>> {
   places = places_in(office.ranked)
   cards = office.portfolio.dams
-    .flat_map(dam => dam.repairs.map(repair => Card { dam: dam.id, repair }))
+    .flat_map(dam => dam.repairs.map(repair => Card { dam: dam.identity(), repair }))
     .sorted_by(card => places.get(card.repair.id)?.number else 0)
   Stage.all.map(stage => cards.filter(card => card.repair.stage == stage))
 }
@@ -60,7 +60,7 @@ pub view Board() {
         <Heading stage={stage} cards={@columns[at]}/>
         <sortable.Column board={@board} index={at} label={stage.label} class="cards">
           view row(card) {
-            if office.portfolio.dam(card.dam) is some(dam) {
+            if office.portfolio.dam(card.dam.id) is some(dam) {
               <RepairCard dam={dam} repair={card.repair} on.edit={@editing = (dam, card.repair)}/>
             }
           }

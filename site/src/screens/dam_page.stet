@@ -37,7 +37,7 @@ pub view DamPage(id: Id) {
 
 view Form(form: OpenForm, on.close) {
   match form {
-    :dam(dam) => <DamForm id={dam.id} name={dam.name} about={dam.about} on.close={on.close()}/>
+    :dam(dam) => <DamForm key={dam.id} dam={dam} on.close={on.close()}/>
     :mode(dam, mode) => <ModeForm key={mode.id} dam={dam} mode={mode} on.close={on.close()}/>
     :repair(dam, repair) => <RepairForm
       key={repair.id}

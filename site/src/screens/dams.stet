@@ -1,7 +1,7 @@
 // Every dam. The unassessed come first and stay out of the table, where a sort could bury them.
 import fields
 import extra/data_table
-import ../forms/dam_form { DamForm }
+import ../forms/dam_form { DamForm, new_dam }
 import ../office
 import ../parts/risk_bar { RiskBar, RiskLegend }
 import ../rules/dam { Id }
@@ -21,7 +21,9 @@ pub view Dams() {
     </hgroup>
     <button class="primary" on.click={@is_adding = true}>"Add a dam"</button>
   </header>
-  if @is_adding { <DamForm on.close={@is_adding = false}/> }
+  if @is_adding {
+    <DamForm key="new" dam={new_dam} on.close={@is_adding = false}/>
+  }
   if not office.register.unassessed.is_empty() { <Unassessed/> }
   <RatedTable/>
 }

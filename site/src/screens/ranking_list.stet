@@ -91,7 +91,7 @@ view Row(place: Int, credit: Credit, dam: Dam) {
       </small>
     </div>
     <div class="sureness"><SwayNote repair={credit.repair.id}/></div>
-    <div class="act"><AdvanceButton dam={dam.id} repair={credit.repair}/></div>
+    <div class="act"><AdvanceButton dam={dam.identity()} repair={credit.repair}/></div>
   </div>
 }
 
