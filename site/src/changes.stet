@@ -28,13 +28,13 @@ pub fn save_dam(dam: Identity, name: Str, about: Str) -> Bool {
   make("Saved “{name}”.", it => it.save_dam(stamped, name, about))
 }
 
-pub fn remove_dam(dam: Identity, name: Str) { make("Deleted “{name}”.", it => it.remove_dam(dam)) }
+pub fn remove_dam(dam: Identity, name: Str) -> Bool { make("Deleted “{name}”.", it => it.remove_dam(dam)) }
 
 pub fn save_mode(dam: Identity, mode: Mode) -> Bool {
   make("Saved “{mode.name}”.", it => it.save_mode(dam, mode))
 }
 
-pub fn remove_mode(dam: Identity, mode: Mode) {
+pub fn remove_mode(dam: Identity, mode: Mode) -> Bool {
   make("Deleted “{mode.name}”.", it => it.remove_mode(dam, mode.id))
 }
 
@@ -42,7 +42,7 @@ pub fn save_repair(dam: Identity, repair: Repair) -> Bool {
   make("Saved “{repair.name}”.", it => it.save_repair(dam, repair))
 }
 
-pub fn remove_repair(dam: Identity, repair: Repair) {
+pub fn remove_repair(dam: Identity, repair: Repair) -> Bool {
   make("Deleted “{repair.name}”.", it => it.remove_repair(dam, repair.id))
 }
 

@@ -38,9 +38,8 @@ pub view DamForm(dam: Dam, on.close) {
       detail: detail,
       accept: "Delete the dam",
       is_destructive: true,
-    ) {
+    ) and changes.remove_dam(dam.identity(), dam.name) {
       router.replace("/dams")
-      changes.remove_dam(dam.identity(), dam.name)
     }
   }
 

@@ -34,10 +34,7 @@ pub view ModeForm(dam: Dam, mode: Mode, on.close) {
     is_outdated={@saved != mode}
     can_delete={mode.id != unsaved}
     on.save={save()}
-    on.delete={
-      changes.remove_mode(dam.identity(), mode)
-      on.close()
-    }
+    on.delete={if changes.remove_mode(dam.identity(), mode) { on.close() }}
     on.close={on.close()}
   >
     <label>

@@ -63,10 +63,7 @@ pub view RepairForm(dam: Dam, repair: Repair, on.close) {
     is_outdated={draft_of(@saved) != draft_of(repair)}
     can_delete={repair.id != unsaved}
     on.save={save()}
-    on.delete={
-      changes.remove_repair(dam.identity(), repair)
-      on.close()
-    }
+    on.delete={if changes.remove_repair(dam.identity(), repair) { on.close() }}
     on.close={on.close()}
   >
     <div class="basics">

@@ -113,7 +113,10 @@ pub fn Portfolio.remove_dam(edit self, dam: Identity) {
   claim never panics
   claim if old @is_sound() { @is_sound() }
   claim @dams == (old @dams).filter(it => it.identity() != dam) and @budget == old @budget
+  claim succeeds == (place_of(old self, dam) is not none)
+  claim if fails { self == old self }
 
+  _ = @position_of(dam)
   @dams.retain(it => it.identity() != dam)
 }
 
@@ -195,10 +198,14 @@ pub fn Portfolio.remove_mode(edit self, dam: Identity, mode: Id) {
   claim if fails { self == before }
   claim changes_only(dam, before, self) and moves_no_card(before, self)
   claim if place_of(before, dam) is some(place) {
-    succeeds and @dams[place].modes == before.dams[place].modes.filter(it => it.id != mode)
+    succeeds == before.dams[place].modes.any(it => it.id == mode)
+      and @dams[place].modes == before.dams[place].modes.filter(it => it.id != mode)
+  } else {
+    fails
   }
 
   at = @position_of(dam)
+  if not @dams[at].modes.any(it => it.id == mode) { fail Refusal.gone }
   @dams[at].modes.retain(it => it.id != mode)
   drop_stray_cuts(edit @dams[at])
 }
@@ -261,10 +268,14 @@ pub fn Portfolio.remove_repair(edit self, dam: Identity, repair: Id) {
   claim has_reached(before, repair, :funded)
     or every place, was in before.dams { outlook(@dams[place])?.forecast == outlook(was)?.forecast }
   claim if place_of(before, dam) is some(place) {
-    succeeds and @dams[place].repairs == before.dams[place].repairs.filter(it => it.id != repair)
+    succeeds == before.dams[place].repairs.any(it => it.id == repair)
+      and @dams[place].repairs == before.dams[place].repairs.filter(it => it.id != repair)
+  } else {
+    fails
   }
 
   at = @position_of(dam)
+  if not @dams[at].repairs.any(it => it.id == repair) { fail Refusal.gone }
   @dams[at].repairs.retain(it => it.id != repair)
   proof risks_follow_stages(before.dams[at], @dams[at])
 }

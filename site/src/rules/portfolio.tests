@@ -116,7 +116,7 @@ fn apply(edit office: Portfolio, edit cards: Map<Id, Stage>, on: Pick, change: E
       expect (office.dam(id) else office.dams.last())?.name == "Dam"
     }
     :remove_dam => {
-      office.remove_dam(dam)
+      _ = attempt(edit office, is_there, (edit it) => it.remove_dam(dam))
       cards.retain((card, _) => not repairs.has(card))
     }
     :save_mode(pick, score, links) => {
@@ -136,7 +136,10 @@ fn apply(edit office: Portfolio, edit cards: Map<Id, Stage>, on: Pick, change: E
     }
     :remove_mode(pick) => {
       mode = choose(modes, pick)
-      if not attempt(edit office, is_there, (edit it) => it.remove_mode(dam, mode)) { return }
+      if not attempt(edit office, modes.has(mode), (edit it) => it.remove_mode(dam, mode)) {
+        return
+      }
+
       expect dam_in(office, id).modes == was.modes.filter(it => it.id != mode)
       expect_cuts_kept(was, dam_in(office, id))
     }
@@ -152,7 +155,7 @@ fn apply(edit office: Portfolio, edit cards: Map<Id, Stage>, on: Pick, change: E
     }
     :remove_repair(pick) => {
       card = choose(repairs, pick)
-      _ = attempt(edit office, is_there, (edit it) => it.remove_repair(dam, card))
+      _ = attempt(edit office, repairs.has(card), (edit it) => it.remove_repair(dam, card))
       if repairs.has(card) { _ = cards.swap_remove(card) }
     }
     :move(pick, to) => {
