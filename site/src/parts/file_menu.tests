@@ -1,6 +1,8 @@
 import test_tabs { BrowserTab, css, open_tab }
 import ../example { example }
-import ../helpers { add_dam, choose, open_file, open_with, ranked_names, stat, two_dams }
+import ../helpers {
+  add_dam, board_text, choose, one_dam, open_file, open_with, ranked_names, stat, stored, two_dams,
+}
 import ../rules/dam { Dam, Dollars, Id, Repair, Score, Stage, max_dollars, max_id, max_score }
 import ../rules/estimate { certain }
 import ../rules/samples
@@ -30,6 +32,36 @@ test "a damaged file is refused" {
   open_file(tab, good.replace(was, now))
   expect tab.has_text(css("dialog .alert"), "Nothing was changed")
   expect tab.stored(:local, "portfolio") == good
+}
+
+test "a file with a misspelled field or no confidence is refused, and the message says which" {
+  (was, now, words) = each(
+    (`"confidence":"very_shaky"`, `"confidance":"very_shaky"`, "“confidance”"),
+    (`"score"`, `"scor"`, "“scor”"),
+    (`,"confidence":"very_shaky"`, "", "a chance with no confidence"),
+  )
+  tab = open_with(two_dams())
+  before = stored(tab)
+  open_file(tab, board_text(one_dam()).replace(was, now))
+  expect stored(tab) == before and tab.is_disabled("Undo")
+  expect tab.has_text(css("dialog .alert"), words)
+}
+
+test "a file from an earlier version opens, and so does one with no score" {
+  (was, now, today, unassessed) = each(
+    (`"next_id":9999`, `"next_id":9999,"is_example":false`, "2.50", "0 dams"),
+    (`"score":500,`, "", "Unknown", "1 dam"),
+  )
+  tab = open_with(two_dams())
+  open_file(tab, board_text(one_dam()).replace(was, now))
+  expect stat(tab, "today") == today and stat(tab, "unassessed") == unassessed
+}
+
+test "a board that's in the browser opens with an unknown field or no confidence" {
+  tab = open_tab("/")
+  tab.store(:local, "portfolio", board_text(one_dam()).replace("confidence", "confidance"))
+  tab.reload()
+  expect stat(tab, "today") == "2.50" and tab.count(css("main .alert")) == 0
 }
 
 fn add_a_dam_at_the_last_id(dams: List<Dam>) -> BrowserTab {
