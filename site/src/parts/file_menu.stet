@@ -8,6 +8,7 @@ import widgets/menus
 import ../changes
 import ../example { example }
 import ../office
+import ../rules/board_file { Flaw }
 import ../rules/portfolio { Portfolio, blank }
 import ../words/report { ranking_csv }
 
@@ -59,21 +60,22 @@ action start_over(fresh: Portfolio, news: Text) {
 }
 
 view OpenDialog(on.close) {
-  var is_refused = false
+  var flaw: Flaw? = none
 
   action open(files: List<File>) {
     restart if running
 
     text = await Files.read_text(files.first() else return) else ""
-    opened = portfolio.from_file(text)
-    @is_refused = opened is none
-    if opened is some(found) {
-      changes.replace_portfolio(
-        found,
-        "Opened a board of {found.dams.size.with_noun("dam", "dams")}.",
-      )
-      await on.close()
+    opened = portfolio.from_file(text) catch found {
+      @flaw = found
+      return
     }
+
+    changes.replace_portfolio(
+      opened,
+      "Opened a board of {opened.dams.size.with_noun("dam", "dams")}.",
+    )
+    await on.close()
   }
 
   <dialog.Dialog aria-label="Open a saved board" on.close={on.close()}>
@@ -88,12 +90,20 @@ view OpenDialog(on.close) {
           "Choose a file"
         </uploads.FileButton>
       </uploads.DropZone>
-      if @is_refused {
-        <p class="alert danger" role="alert">
-          "That isn't a saved board, or it's damaged. Nothing was changed."
-        </p>
+      if @flaw is some(flaw) {
+        <p class="alert danger" role="alert">"{explain(flaw)} Nothing was changed."</p>
       }
       <button on.click={on.close()}>"Cancel"</button>
     </div>
   </dialog.Dialog>
+}
+
+fn explain(flaw: Flaw) -> Text {
+  match flaw {
+    :unknown_field(name, "") => "That file has a field that the board doesn't know: “{name}”."
+    :unknown_field(name, place) =>
+      "That file has a field that the board doesn't know: “{name}”, in {place}."
+    :no_confidence(place) => "That file has a chance with no confidence, in {place}."
+    :damaged => "That isn't a saved board, or it's damaged."
+  }
 }

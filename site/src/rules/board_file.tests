@@ -1,4 +1,3 @@
-import json
 import ./dam { Dam, Mode, Score, Step }
 import ./estimate { Estimate }
 import ./portfolio { Portfolio, from_file }
@@ -52,9 +51,56 @@ test "a file opens with just what it gives, or is refused" (score: Score?, estim
   for path in paths_in(good) {
     for slip in Slip.all {
       file = with_slip(good, path, slip).json()
-      may_open = slip == :left_out and (path.last() == "score" or path.last() == "estimate")
-      expect from_file(file).map(it => json.sort_keys(json.encode(it)))
-        == if may_open { some(json.sort_keys(file)) } else { none }
+      name = path.last() else panic("a path ends at a field")
+      if slip != :left_out {
+        expect flaw_in(file) is some(:unknown_field(found, _)) and found == "{name}x"
+      } else if name == "score" or name == "estimate" {
+        expect json.sort_keys(json.encode(from_file(file))) == json.sort_keys(file)
+      } else if name == "confidence" {
+        expect flaw_in(file) is some(:no_confidence(_))
+      } else {
+        expect flaw_in(file) == :damaged
+      }
     }
   }
+}
+
+fn flaw_in(file: Str) -> Flaw? {
+  _ = from_file(file) catch flaw { return flaw }
+  none
+}
+
+test "the first unknown field is named, whatever else is wrong before or after it" {
+  file = json.encode(board_with(none, []))
+    .replace(`"budget":0`, `"budget":-1`)
+    .replace(`,"confidence":"firm"`, "")
+    .replace(`"percent"`, `"per_cent"`)
+    .replace(`"next_id"`, `"next"`)
+  expect flaw_in(file) == :unknown_field("per_cent", "dams[0].repairs[0].cuts[0]")
+}
+
+test "a field is known only in its own place, and only once" {
+  good = json.encode(board_with(none, []))
+  (was, now, flaw) = each(
+    (`"about"`, `"is_example":true,"about"`, Flaw.unknown_field("is_example", "dams[0]")),
+    (`"budget"`, `"is_example":{"id":1},"budget"`, :unknown_field("id", "is_example")),
+    (`"budget"`, `"score":null,"budget"`, :unknown_field("score", "")),
+    (`"firm"`, "null", :no_confidence("dams[0].modes[0].steps[0]")),
+    (`"confidence"`, `"confidence":"shaky","confidence"`, :damaged),
+  )
+  expect flaw_in(good.replace(was, now)) == flaw
+}
+
+test "a script may write a whole number with a point, and a gap as null" {
+  board = board_with(none, [none])
+  file = json.encode(board)
+    .replace(`"score":800`, `"score":800.0`)
+    .replace(`"id":11,`, `"id":11,"score":null,`)
+    .replace(`"id":12,`, `"id":12,"estimate":null,`)
+  expect from_file(file) == board
+}
+
+test "the text that the browser stores opens as a file" {
+  board = board_with(none, []).with_stamp(5)
+  expect from_file(json.encode(board)) == board
 }

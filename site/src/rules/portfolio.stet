@@ -1,5 +1,6 @@
 // Everything that the office keeps, and the ways that it can be edited.
 import json { Json }
+import ./board_file { Flaw, find_flaw }
 import ./consistency { all_ids, are_consistent, has_step, step_ids }
 import ./dam { Cut, Dam, Dollars, Id, Identity, Mode, Repair, Stage, Step, max_id }
 import ./risk { deepest_cut, outlook }
@@ -25,11 +26,15 @@ pub fn from_json(text: Str) -> Portfolio? {
 
 // Someone who writes a file by hand may give it a huge `next_id`, which would leave no room to add
 // anything. A modest one is kept, so that a link to a deleted dam doesn't lead to a new one.
-pub fn from_file(text: Str) -> Portfolio? {
-  claim if result is some(board) { board.is_sound() }
-  claim result?.dams == from_json(text)?.dams and result?.budget == from_json(text)?.budget
+pub fn from_file(text: Str) -> Portfolio fails Flaw {
+  claim succeeds == (find_flaw(text) is none and from_json(text) is not none)
+  claim if succeeds { result.is_sound() }
+  claim if succeeds {
+    from_json(text)?.dams == result.dams and from_json(text)?.budget == result.budget
+  }
 
-  var found = try from_json(text)
+  if find_flaw(text) is some(flaw) { fail flaw }
+  var found = from_json(text) else fail Flaw.damaged
   if found.next_id > max_id / 2 { found.next_id = (all_ids(found.dams).max() else unsaved) + 1 }
   found
 }
