@@ -10,12 +10,18 @@ import ./changes
 import ./office
 import ./parts/file_menu { FileMenu }
 import ./rules/dam { Id }
+import ./rules/portfolio { Portfolio }
 import ./screens/board { Board }
 import ./screens/dam_page { DamPage }
 import ./screens/dams { Dams }
 import ./screens/method { Method }
 import ./screens/priorities { Priorities }
 import ./screens/shaky { ShakyEstimates }
+
+// Nothing on any screen deletes a dam, a chain or a repair unless the person has just agreed.
+claim before Portfolio.remove_dam(_, _) { dialog.confirm returned true }
+claim before Portfolio.remove_mode(_, _, _) { dialog.confirm returned true }
+claim before Portfolio.remove_repair(_, _, _) { dialog.confirm returned true }
 
 type Shortcut = undo | redo
 

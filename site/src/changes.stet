@@ -28,7 +28,9 @@ pub fn save_dam(dam: Identity, name: Str, about: Str) -> Bool {
   make("Saved “{name}”.", it => it.save_dam(stamped, name, about))
 }
 
-pub fn remove_dam(dam: Identity, name: Str) -> Bool { make("Deleted “{name}”.", it => it.remove_dam(dam)) }
+pub fn remove_dam(dam: Identity, name: Str) -> Bool {
+  make("Deleted “{name}”.", it => it.remove_dam(dam))
+}
 
 pub fn save_mode(dam: Identity, mode: Mode) -> Bool {
   make("Saved “{mode.name}”.", it => it.save_mode(dam, mode))
