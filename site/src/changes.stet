@@ -1,20 +1,24 @@
 // The changes that a person can make. Each tells them how it went.
 import clock
+import widgets/dialog
 import widgets/toasts
 import ./office
-import ./rules/dam { Identity, Mode, Repair, Stage }
+import ./rules/dam { Dam, Identity, Mode, Repair, Stage }
 import ./rules/portfolio { Portfolio, unsaved }
 import ./rules/stages { Refusal }
+import ./words/deletion { Part, Question, question_for }
 
 // Returns false if the change was refused.
 fn make(news: Str, change: pure fn(edit Portfolio) fails Refusal) -> ignorable Bool {
-  office.change(news, change) catch refusal {
-    toasts.show("{refusal}", kind: :error)
-    return false
-  }
+  office.change(news, change) catch refusal { return refuse(refusal) }
 
   toasts.show(news, duration: 3s)
   true
+}
+
+fn refuse(refusal: Refusal) -> Bool {
+  toasts.show("{refusal}", kind: :error)
+  false
 }
 
 pub fn move_repair(dam: Identity, repair: Repair, to: Stage) {
@@ -28,24 +32,39 @@ pub fn save_dam(dam: Identity, name: Str, about: Str) -> Bool {
   make("Saved “{name}”.", it => it.save_dam(stamped, name, about))
 }
 
-pub fn remove_dam(dam: Identity, name: Str) -> Bool {
-  make("Deleted “{name}”.", it => it.remove_dam(dam))
-}
-
 pub fn save_mode(dam: Identity, mode: Mode) -> Bool {
   make("Saved “{mode.name}”.", it => it.save_mode(dam, mode))
-}
-
-pub fn remove_mode(dam: Identity, mode: Mode) -> Bool {
-  make("Deleted “{mode.name}”.", it => it.remove_mode(dam, mode.id))
 }
 
 pub fn save_repair(dam: Identity, repair: Repair) -> Bool {
   make("Saved “{repair.name}”.", it => it.save_repair(dam, repair))
 }
 
-pub fn remove_repair(dam: Identity, repair: Repair) -> Bool {
-  make("Deleted “{repair.name}”.", it => it.remove_repair(dam, repair.id))
+// Asks first, and returns false if that's declined or there's nothing left to delete.
+pub fn delete(dam: Dam, part: Part) -> Bool {
+  // Another tab may change the board while a question is up, and then it's asked afresh.
+  var agreed: Question? = none
+  loop {
+    question = question_for(office.portfolio, dam, part) catch refusal { return refuse(refusal) }
+    if agreed == question { break }
+    if not await dialog.confirm(
+      question.title,
+      detail: question.detail,
+      accept: question.accept,
+      is_destructive: true,
+    ) {
+      return false
+    }
+
+    agreed = question
+  }
+
+  from = dam.identity()
+  match part {
+    :whole => make("Deleted “{dam.name}”.", it => it.remove_dam(from))
+    :mode(mode) => make("Deleted “{mode.name}”.", it => it.remove_mode(from, mode.id))
+    :repair(repair) => make("Deleted “{repair.name}”.", it => it.remove_repair(from, repair.id))
+  }
 }
 
 // No dam in the new board is taken for one in the old, however alike they are.

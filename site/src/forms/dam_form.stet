@@ -1,7 +1,6 @@
 // Adds a dam, or renames or deletes one.
 import router
 import unicode
-import widgets/dialog
 import ../changes
 import ../office
 import ../rules/dam { Dam }
@@ -29,27 +28,13 @@ pub view DamForm(dam: Dam, on.close) {
     }
   }
 
-  action delete() {
-    skip if running
-
-    detail = "Its estimates and its repairs will go with it."
-    if await dialog.confirm(
-      "Delete {dam.name}?",
-      detail: detail,
-      accept: "Delete the dam",
-      is_destructive: true,
-    ) and changes.remove_dam(dam.identity(), dam.name) {
-      router.replace("/dams")
-    }
-  }
-
   <FormDialog
     title={if dam.id == unsaved { "Add a dam" } else { "Edit the dam" }}
     is_changed={@new_name != dam.name or @new_about != dam.about}
     is_outdated={@latest.name != dam.name or @latest.about != dam.about}
     can_delete={dam.id != unsaved}
     on.save={save()}
-    on.delete={delete()}
+    on.delete={if await changes.delete(dam, :whole) { router.replace("/dams") }}
     on.close={on.close()}
   >
     <label>"Name" <input autofocus value={edit @new_name}/></label>

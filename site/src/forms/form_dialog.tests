@@ -95,8 +95,8 @@ fn do_elsewhere(change: Elsewhere) {
     :change_chance => (["Edit Flood"], "Chance of step 1", "2%")
     :change_cost => (["Edit Boom"], "Cost", "2M")
     :fund => (["Fund: Boom"], "", "")
-    :delete_mode => (["Edit Flood", "Delete"], "", "")
-    :delete_repair => (["Edit Boom", "Delete"], "", "")
+    :delete_mode => (["Edit Flood", "Delete", "Delete the chain"], "", "")
+    :delete_repair => (["Edit Boom", "Delete", "Delete the repair"], "", "")
     :delete_dam => return delete_alder(other)
     :empty_board => (["File", "Start an empty board", "Replace"], "", "")
   }

@@ -34,7 +34,7 @@ pub view ModeForm(dam: Dam, mode: Mode, on.close) {
     is_outdated={@saved != mode}
     can_delete={mode.id != unsaved}
     on.save={save()}
-    on.delete={if changes.remove_mode(dam.identity(), mode) { on.close() }}
+    on.delete={if await changes.delete(dam, :mode(mode)) { await on.close() }}
     on.close={on.close()}
   >
     <label>
@@ -128,7 +128,7 @@ view StepFields(number: Int, edit step: StepDraft, on.remove) {
 
 fn losing_a_cut(dam: Dam, mode: Mode, draft: ModeDraft) -> List<Text> {
   removed = mode.steps.map(step => step.id).filter(id => not draft.steps.any(it => it.id == id))
-  dam.repairs.filter(repair => repair.cuts.any(cut => removed.has(cut.step))).map(it => it.name)
+  dam.repairs_that_cut(removed).map(it => it.name)
 }
 
 fn preview(draft: ModeDraft) -> Text {

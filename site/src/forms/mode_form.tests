@@ -67,6 +67,7 @@ test "deleting a dam's last way to fail leaves it unassessed, and not safe" {
   tab = open_with(two_dams(), "/dams/7")
   tab.click("Edit Slide")
   tab.click("Delete")
+  tab.click("Delete the chain")
   expect tab.is_visible("No way to fail has been entered.")
 }
 
@@ -77,6 +78,7 @@ test "a form for something that another tab has deleted says so, and keeps its t
   other = open_tab("/dams/1")
   other.click("Edit Leak")
   other.click("Delete")
+  other.click("Delete the chain")
   tab.click("Save")
   expect tab.is_visible("That has been deleted, perhaps in another tab.")
   expect tab.count(role(:dialog)) == 1 and tab.value("Name") == "Seep"

@@ -63,7 +63,7 @@ pub view RepairForm(dam: Dam, repair: Repair, on.close) {
     is_outdated={draft_of(@saved) != draft_of(repair)}
     can_delete={repair.id != unsaved}
     on.save={save()}
-    on.delete={if changes.remove_repair(dam.identity(), repair) { on.close() }}
+    on.delete={if await changes.delete(dam, :repair(repair)) { await on.close() }}
     on.close={on.close()}
   >
     <div class="basics">

@@ -49,5 +49,6 @@ test "deleting a built repair gives its risk back" {
   tab = open_with(two_dams(), "/dams/1")
   tab.click("Edit Liner")
   tab.click("Delete")
+  tab.click("Delete the repair")
   expect stat(tab, "today") == "5.00"
 }

@@ -70,3 +70,7 @@ pub fn Mode.is_complete(self) -> Bool {
 pub fn Dam.is_assessed(self) -> Bool {
   not @modes.is_empty() and @modes.all(mode => mode.is_complete())
 }
+
+pub fn Dam.repairs_that_cut(self, steps: [Id]) -> List<Repair> {
+  @repairs.filter(repair => repair.cuts.any(cut => steps.has(cut.step)))
+}

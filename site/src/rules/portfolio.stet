@@ -73,10 +73,13 @@ pub fn Portfolio.latest(self, seen: Dam) -> read Dam? {
   @dams.first_where(it => it.identity() == seen.identity())
 }
 
-// Another tab may have deleted the dam, or opened a board that has another with its id.
+// Another tab may have deleted a dam, or opened a board that has another with its id.
+pub fn Portfolio.why_missing(self, dam: Id) -> Refusal {
+  if @dam(dam) is none { :gone } else { :replaced }
+}
+
 fn Portfolio.position_of(self, dam: Identity) -> Size {
-  @dams.find_where(it => it.identity() == dam)
-    else fail if @dam(dam.id) is none { Refusal.gone } else { Refusal.replaced }
+  @dams.find_where(it => it.identity() == dam) else fail @why_missing(dam.id)
 }
 
 // Only a file that was written by hand comes anywhere near the last id.
