@@ -8,6 +8,7 @@ import widgets/toasts
 import widgets/tooltips
 import ./changes
 import ./office
+import ./parts/damaged_board { DamagedBoards }
 import ./parts/file_menu { FileMenu }
 import ./rules/dam { Id }
 import ./rules/portfolio { Portfolio }
@@ -18,10 +19,12 @@ import ./screens/method { Method }
 import ./screens/priorities { Priorities }
 import ./screens/shaky { ShakyEstimates }
 
-// Nothing on any screen deletes a dam, a chain or a repair unless the person has just agreed.
+// Nothing on any screen deletes a dam, a chain, a repair or a damaged board's text unless the
+// person has just agreed.
 claim before Portfolio.remove_dam(_, _) { dialog.confirm returned true }
 claim before Portfolio.remove_mode(_, _, _) { dialog.confirm returned true }
 claim before Portfolio.remove_repair(_, _, _) { dialog.confirm returned true }
+claim before damaged_board.discard(_) { dialog.confirm returned true }
 
 type Shortcut = undo | redo
 
@@ -81,11 +84,7 @@ view StorageWarnings() {
     await sleep(forever)
   }
 
-  if office.is_unreadable {
-    <p class="alert danger" role="alert">
-      "The board that was saved here couldn't be read, so this is the example. If you have it in a file, open that from the File menu."
-    </p>
-  }
+  <DamagedBoards/>
   if office.has_save_failed {
     <p class="alert danger" role="alert">
       "This browser couldn't save your last change. Save the board to a file before you leave."

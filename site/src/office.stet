@@ -10,6 +10,8 @@ import ./rules/ranking
 import ./rules/shifts
 import ./rules/stages { Refusal }
 
+pub const storage_key = "portfolio"
+
 // A portfolio, and the words for the change that led to it.
 data Version { portfolio: Portfolio, news: Text }
 
@@ -22,7 +24,7 @@ pub var change_count = 0
 var tried_budget: Int? = none
 
 live saved = storage.slot(
-  "portfolio",
+  storage_key,
   example,
   from_text: from_json,
   shows_notice: false,
@@ -70,6 +72,12 @@ pub fn change(news: Str, make_change: pure fn(edit Portfolio) fails Refusal) fai
 
   note_change_from(before)
   @history.record(Version { portfolio: before, news: replace(edit @latest_news, news) })
+}
+
+// For when the stored board has been removed. Until it's told to, the slot won't put a change that
+// it's holding in the place of anything but the text that it read.
+pub fn store_held_change() {
+  if @saved.has_failed { @saved.set(@saved.value) }
 }
 
 pub fn try_budget(dollars: Int) { @tried_budget = dollars }

@@ -1,4 +1,4 @@
-import test_tabs { BrowserTab, css, open_tab }
+import test_tabs { BrowserTab, css, open_blank_tab, open_tab }
 import ../helpers { board_text, one_dam, open_file, ranked_names }
 
 with test_tabs
@@ -9,9 +9,9 @@ fn cut_short() -> Text {
 }
 
 fn open_damaged(text: Str) -> BrowserTab {
-  tab = open_tab("/")
+  tab = open_blank_tab()
   tab.store(:local, "portfolio", text)
-  tab.reload()
+  tab.visit("/")
   tab
 }
 
@@ -26,7 +26,7 @@ fn offered(tab: BrowserTab) -> List<Text> {
   tab.downloads()[earlier..].map(it => it.text())
 }
 
-fn discard(tab: BrowserTab) {
+fn discard_first(tab: BrowserTab) {
   press(tab, "Discard the text")
   tab.click("Discard it for good")
 }
@@ -39,7 +39,7 @@ test "a damaged board is offered after a change and a reload, until it's discard
   tab.click("Download the text")
   expect tab.downloads().map(it => it.text()) == [cut_short()]
 
-  discard(tab)
+  discard_first(tab)
   tab.reload()
   expect tab.count(css("main .alert")) == 0
   expect ranked_names(tab).size == 10 and not ranked_names(tab).has("Plug the sluice")
@@ -68,7 +68,7 @@ test "the page offers just the damaged texts that haven't been discarded" {
         tab.click("Cancel")
       }
       :discard => if offered(tab).first() is some(text) {
-        discard(tab)
+        discard_first(tab)
         kept.retain(it => it != text)
       }
     }
@@ -100,7 +100,7 @@ test "every tab follows the offer, and discards only the text that it asked abou
 test "discarding a text spares the board that another tab has just stored in its place" {
   tab = open_damaged("First")
   tab.store(:local, "portfolio", board_text(one_dam()), is_heard: false)
-  discard(tab)
+  discard_first(tab)
   tab.reload()
   expect ranked_names(tab) == ["Boom"]
 }
@@ -118,8 +118,9 @@ test "with storage full the text is still offered, and discarding it loses no ch
   tab.click("Fund: Plug the sluice")
   expect offered(tab) == ["First"]
   tab.set_storage_full(false)
-  discard(tab)
+  discard_first(tab)
+  expect tab.count(css("main .alert")) == 0
   tab.click("Fund: Armor the crest")
   tab.reload()
-  expect ranked_names(tab).size == 8 and tab.count(css("main .alert")) == 0
+  expect ranked_names(tab).size == 9 and tab.count(css("main .alert")) == 0
 }
