@@ -12,6 +12,9 @@ import ./rules/stages { Refusal }
 
 pub const storage_key = "portfolio"
 
+// What shows while no board can be read. Its stamp tells its dams from an earlier version's.
+const stand_in = example.with_stamp(0)
+
 // A portfolio, and the words for the change that led to it.
 data Version { portfolio: Portfolio, news: Text }
 
@@ -25,7 +28,7 @@ var tried_budget: Int? = none
 
 live saved = storage.slot(
   storage_key,
-  example,
+  stand_in,
   from_text: from_json,
   shows_notice: false,
   on.outside_change: forget_history(),

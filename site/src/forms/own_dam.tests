@@ -184,6 +184,17 @@ test "a form for a dam that couldn't be stored doesn't save to another tab's new
   expect stored(tab) == theirs and tab.texts(css("h1, .repair h3")) == ["Cedar", "Cedar drain"]
 }
 
+test "a form doesn't save to the example when the browser's storage is cleared" {
+  var dams = one_dam()
+  dams[0].id = 100
+  tab = open_with(dams, "/dams/100")
+  begin_chain(tab, "Quake", "1%", "900")
+  tab.store(:local, "portfolio", none)
+  tab.click("Save")
+  expect tab.texts(css("h1")) == ["Harlow Reservoir"] and tab.count(css(".mode")) == 2
+  expect is_refused(tab) and tab.value("Name") == "Quake"
+}
+
 type Move = add | undo | redo | reload
 
 test "no two dams that are added to a board ever have the same address" {

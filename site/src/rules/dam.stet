@@ -34,7 +34,7 @@ pub data Cut { step: Id, percent: CutPercent }
 pub data Repair { key id: Id, name: Text, cost: Cost, stage: Stage, cuts: List<Cut> }
 
 // Every board counts its ids from the same start, so a dam is also given a random `stamp` when it
-// comes onto one. Those of a first visit, or of a board that an earlier version stored, have none.
+// comes onto one. Those that an earlier version stored have none.
 pub data Dam {
   key id: Id,
   name: Text,
