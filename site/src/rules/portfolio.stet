@@ -134,6 +134,10 @@ pub fn Portfolio.save_mode(edit self, dam: Identity, mode: Mode) {
   claim if old @is_sound() { @is_sound() }
   claim if fails { self == before }
   claim changes_only(dam, before, self) and moves_no_card(before, self)
+  claim if place_of(before, dam) is none { fails }
+  claim if succeeds and mode.id != unsaved and place_of(before, dam) is some(place) {
+    before.dams[place].modes.any(it => it.id == mode.id)
+  }
 
   // No gap is filled or dropped on the way, and the dam's other chains stay as they were.
   claim if succeeds and place_of(before, dam) is some(place) {
