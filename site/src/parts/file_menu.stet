@@ -104,6 +104,7 @@ fn explain(flaw: Flaw) -> Text {
     :unknown_field(name, place) =>
       "That file has a field that the board doesn't know: “{name}”, in {place}."
     :no_confidence(place) => "That file has a chance with no confidence, in {place}."
+    :stray_mark(place) => "That file has a mark on a funded or built repair, in {place}."
     :damaged => "That isn't a saved board, or it's damaged."
   }
 }

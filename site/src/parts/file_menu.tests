@@ -34,11 +34,16 @@ test "a damaged file is refused" {
   expect tab.stored(:local, "portfolio") == good
 }
 
-test "a file with a misspelled field or no confidence is refused, and the message says which" {
+test "a file with a misspelled field, no confidence or a stray mark is refused, and the message says which" {
   (was, now, words) = each(
     (`"confidence":"very_shaky"`, `"confidance":"very_shaky"`, "“confidance”"),
     (`"score"`, `"scor"`, "“scor”"),
     (`,"confidence":"very_shaky"`, "", "a chance with no confidence"),
+    (
+      `"stage":"studied"`,
+      `"stage":"funded","mark":"required"`,
+      "a mark on a funded or built repair",
+    ),
   )
   tab = open_with(two_dams())
   before = stored(tab)

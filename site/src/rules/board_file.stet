@@ -3,7 +3,11 @@
 import json
 
 // A `place` is a path such as dams[0].modes[2].
-pub type Flaw = unknown_field(name: Text, place: Text) | no_confidence(place: Text) | damaged
+pub type Flaw =
+  | unknown_field(name: Text, place: Text)
+  | no_confidence(place: Text)
+  | stray_mark(place: Text)
+  | damaged
 
 type Part = board | dam | mode | step | estimate | repair | cut | plain
 
@@ -21,15 +25,18 @@ table held_by(part: Part, field: Str) -> Part? {
   :step     | "estimate"                            => :estimate
   :estimate | "chance" or "confidence"              => :plain
   :repair   | "id" or "name" or "cost" or "stage"   => :plain
+  :repair   | "mark"                                => :plain
   :repair   | "cuts"                                => :cut
   :cut      | "step" or "percent"                   => :plain
   _         | _                                     => none
 }
 
-// An unknown field comes first, since it may be the missing confidence. Values aren't looked at.
+// An unknown field comes first, since it may be the missing confidence.
 pub fn find_flaw(text: Str) -> Flaw? {
   file = json.parse(text) catch _ { return :damaged }
-  first_unknown_field(file.root(), :board) else first_bare_chance(file.root())
+  first_unknown_field(file.root(), :board)
+    else first_bare_chance(file.root())
+    else first_stray_mark(file.root())
 }
 
 fn first_unknown_field(node: json.Node, part: Part) -> Flaw? {
@@ -53,6 +60,20 @@ fn first_bare_chance(board: json.Node) -> Flaw? {
         if estimate.at("chance").has_value() and not estimate.at("confidence").has_value() {
           return :no_confidence(place_of(step))
         }
+      }
+    }
+  }
+
+  none
+}
+
+// Reading the file would refuse this too, but couldn't say what was wrong.
+fn first_stray_mark(board: json.Node) -> Flaw? {
+  for dam in items_of(board.at("dams")) {
+    for repair in items_of(dam.at("repairs")) {
+      if repair.at("mark").has_value()
+          and repair.at("stage").as_text() is some("funded" | "built") {
+        return :stray_mark(place_of(repair))
       }
     }
   }

@@ -1,6 +1,6 @@
-import ./dam { Dam, Mode, Score, Step }
+import ./dam { Dam, Mark, Mode, Score, Stage, Step }
 import ./estimate { Estimate }
-import ./portfolio { Portfolio, from_file }
+import ./portfolio { Portfolio, from_file, from_json }
 import ./samples { alder, birch, repair }
 
 type Estimates = List<Estimate?> where it.size <= 3
@@ -98,6 +98,24 @@ test "a script may write a whole number with a point, and a gap as null" {
     .replace(`"id":11,`, `"id":11,"score":null,`)
     .replace(`"id":12,`, `"id":12,"estimate":null,`)
   expect from_file(file) == board
+}
+
+test "a file may mark only a proposed or studied repair" {
+  (stage, mark) = (each(Stage.all), each(Mark.all))
+  file = json.encode(board_with(none, []))
+    .replace(`"stage":"funded"`, "\"stage\":\"{stage.name}\",\"mark\":\"{mark.name}\"")
+  if stage is :proposed | :studied {
+    expect from_file(file).dams[0].repairs[0].mark == mark
+  } else {
+    expect flaw_in(file) == :stray_mark("dams[0].repairs[0]") and from_json(file) is none
+  }
+}
+
+test "a mark may be null, but not a word that the board doesn't know" {
+  board = board_with(none, [])
+  good = json.encode(board)
+  expect from_file(good.replace(`"stage"`, `"mark":null,"stage"`)) == board
+  expect flaw_in(good.replace(`"stage":"funded"`, `"stage":"studied","mark":"maybe"`)) == :damaged
 }
 
 test "the text that the browser stores opens as a file" {

@@ -31,7 +31,21 @@ pub table Stage | label: Str {
 // How much a repair lowers the chance of one step.
 pub data Cut { step: Id, percent: CutPercent }
 
-pub data Repair { key id: Id, name: Text, cost: Cost, stage: Stage, cuts: List<Cut> }
+// What the plan has to do about a repair, whatever it's worth.
+pub table Mark | label: Str {
+  required     | "Required"
+  ruled_out    | "Ruled out"
+}
+
+// A funded or built repair can't have a mark.
+pub data Repair {
+  key id: Id,
+  name: Text,
+  cost: Cost,
+  stage: Stage,
+  cuts: List<Cut>,
+  mark: Mark? = none,
+} where mark is none or stage is :proposed | :studied
 
 // Every board counts its ids from the same start, so a dam is also given a random `stamp` when it
 // comes onto one. Those that an earlier version stored have none.

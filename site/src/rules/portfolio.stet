@@ -2,7 +2,7 @@
 import json { Json }
 import ./board_file { Flaw, find_flaw }
 import ./consistency { all_ids, are_consistent, has_step, step_ids }
-import ./dam { Cut, Dam, Dollars, Id, Identity, Mode, Repair, Stage, Step, max_id }
+import ./dam { Cut, Dam, Dollars, Id, Identity, Mark, Mode, Repair, Stage, Step, max_id }
 import ./risk { deepest_cut, outlook }
 import ./stages { Refusal, is_moved }
 
@@ -222,7 +222,7 @@ pub fn Portfolio.remove_mode(edit self, dam: Identity, mode: Id) {
   drop_stray_cuts(edit @dams[at])
 }
 
-// Saving never moves a card. A new one is proposed, and any other stays where it is.
+// Saving never moves or marks a card. A new one is proposed, and any other stays as it is.
 pub fn Portfolio.save_repair(edit self, dam: Identity, repair: Repair) {
   spec before = old self
   claim never panics
@@ -246,10 +246,10 @@ pub fn Portfolio.save_repair(edit self, dam: Identity, repair: Repair) {
   cuts = cuts_that_fit(repair.cuts, step_ids(@dams[at]))
   if repair.id == unsaved {
     id = new_id(edit @next_id)
-    @dams[at].repairs.push(Repair { ..repair, id, cuts, stage: :proposed })
+    @dams[at].repairs.push(Repair { ..repair, id, cuts, stage: :proposed, mark: none })
   } else {
     edit saved = @dams[at].repairs.first_where(it => it.id == repair.id) else fail Refusal.gone
-    saved = Repair { ..repair, cuts, stage: saved.stage }
+    saved = Repair { ..repair, cuts, stage: saved.stage, mark: saved.mark }
   }
 
   proof risks_follow_stages(before.dams[at], @dams[at])
@@ -317,6 +317,41 @@ pub fn Portfolio.move_repair(edit self, dam: Identity, repair: Id, to: Stage) {
   proof risks_follow_stages(before.dams[at], @dams[at])
 }
 
+// A mark of none clears the one that's there.
+pub fn Portfolio.mark_repair(edit self, dam: Identity, repair: Id, mark: Mark?) {
+  spec before = old self
+  claim never panics
+  claim if old @is_sound() { @is_sound() }
+  claim if fails { self == before }
+  claim changes_only(dam, before, self)
+  claim every place, was in before.dams {
+    outlook(@dams[place])?.today == outlook(was)?.today
+      and outlook(@dams[place])?.forecast == outlook(was)?.forecast
+  }
+
+  claim if place_of(before, dam) is some(place)
+      and before.dams[place].repairs.find_where(it => it.id == repair) is some(card) {
+    succeeds == before.dams[place].repairs[card].is_open()
+      and (fails or is_marked(before.dams[place], @dams[place], card, mark))
+  } else {
+    fails
+  }
+
+  at = @position_of(dam)
+  card = @dams[at].repairs.find_where(it => it.id == repair) else fail Refusal.gone
+  if not @dams[at].repairs[card].is_open() { fail Refusal.is_committed }
+  @dams[at].repairs[card].mark = mark
+  proof risks_follow_stages(before.dams[at], @dams[at])
+}
+
+// The two are the same but for one open repair's mark.
+spec fn is_marked(before: Dam, after: Dam, at: Int, mark: Mark?) -> Bool {
+  before.repairs.get(at) is some(repair)
+    and repair.is_open()
+    and after == Dam { ..before, repairs: after.repairs }
+    and after.repairs == before.repairs.with_item_at(at, Repair { ..repair, mark })
+}
+
 spec fn place_of(board: Portfolio, dam: Identity) -> Int? {
   board.dams.find_where(it => it.identity() == dam)
 }
@@ -331,14 +366,14 @@ spec fn changes_only(dam: Identity, before: Portfolio, after: Portfolio) -> Bool
     }
 }
 
-// Every card is still there, at the same stage, and any new one is proposed.
+// Every card is still there, with the same stage and mark. A new one is proposed and unmarked.
 spec fn moves_no_card(before: Portfolio, after: Portfolio) -> Bool {
   after.dams.size == before.dams.size and every at, was in before.dams {
     after.dams[at].repairs.size >= was.repairs.size and every card, now in after.dams[at].repairs {
       if was.repairs.get(card) is some(it) {
-        now.id == it.id and now.stage == it.stage
+        now.id == it.id and now.stage == it.stage and now.mark == it.mark
       } else {
-        now.stage == :proposed
+        now.stage == :proposed and now.mark is none
       }
     }
   }

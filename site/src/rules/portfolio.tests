@@ -34,6 +34,33 @@ test "saving a repair can't change its stage" {
   expect office.dams[0].repairs.map(it => (it.stage, it.cost)) == [(:funded, 200), (:proposed, 300)]
 }
 
+test "saving a repair keeps the mark that it has now, and a new one has none" {
+  var office = sample()
+  office.move_repair(on_alder, 10, :studied)
+  in_form = Repair { ..office.dams[0].repairs[0], mark: each(none, some(Mark.required)) }
+  office.mark_repair(on_alder, 10, :ruled_out)
+  office.save_repair(on_alder, in_form)
+  office.save_repair(on_alder, Repair { ..in_form, id: unsaved })
+  expect office.dams[0].repairs.map(it => it.mark) == [some(:ruled_out), none]
+}
+
+test "a mark lasts until its repair is funded, and doesn't come back" {
+  mark = each(Mark.all)
+  var office = sample()
+  expect office.mark_repair(on_alder, 10, mark) fails Refusal.is_committed
+  office.move_repair(on_alder, 10, :studied)
+  office.mark_repair(on_alder, 10, mark)
+  for (stage, is_kept) in [
+    (Stage.proposed, true),
+    (Stage.studied, true),
+    (Stage.funded, false),
+    (Stage.studied, false),
+  ] {
+    office.move_repair(on_alder, 10, stage)
+    expect office.dams[0].repairs[0].mark == if is_kept { mark } else { none }
+  }
+}
+
 test "an edit that needs more ids than are left is refused whole" {
   var office = Portfolio { ..sample(), next_id: max_id - 2 }
   before = copy office
@@ -96,6 +123,7 @@ type Edit =
   | remove_repair(Pick)
   | move(Pick, Stage)
   | advance(Pick)
+  | mark(Pick, Mark?)
 
 // Makes an edit, and checks that it's refused only if it should be, and otherwise does what it
 // says. `cards` has the stage that each repair ought to be at.
@@ -163,6 +191,13 @@ fn apply(edit office: Portfolio, edit cards: Map<Id, Stage>, on: Pick, change: E
       is_valid = repairs.has(card) and (Int(cards[card]) - Int(to)).abs() == 1
       if attempt(edit office, is_valid, (edit it) => it.move_repair(dam, card, to)) {
         cards[card] = to
+      }
+    }
+    :mark(pick, mark) => {
+      card = choose(repairs, pick)
+      is_valid = repairs.has(card) and cards[card] is :proposed | :studied
+      if attempt(edit office, is_valid, (edit it) => it.mark_repair(dam, card, mark)) {
+        expect dam_in(office, id).repairs.first_where(it => it.id == card)?.mark == mark
       }
     }
     :advance(pick) => {

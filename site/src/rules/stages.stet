@@ -5,7 +5,7 @@ import ./risk {
   more_cuts_never_add_risk, outlook,
 }
 
-pub type Refusal = gone | replaced | skips_a_stage | out_of_ids
+pub type Refusal = gone | replaced | skips_a_stage | is_committed | out_of_ids
 
 pub Refusal is Shown {
   fn text(self) -> LogLine {
@@ -13,6 +13,8 @@ pub Refusal is Shown {
       :gone => "That has been deleted, perhaps in another tab."
       :replaced => "That dam is no longer on the board. It was replaced, perhaps by a file opened in another tab."
       :skips_a_stage => "A repair moves one stage at a time: proposed, studied, funded, built."
+      :is_committed =>
+        "That repair has been funded, perhaps in another tab, so it can't have a mark."
       :out_of_ids => "This board has used up its ids, so nothing more can be added to it."
     }
   }
@@ -41,15 +43,24 @@ pub fn move_repair(edit dam: Dam, id: Id, to: Stage) {
   position = dam.repairs.find_where(it => it.id == id) else fail Refusal.gone
   from = dam.repairs[position].stage
   if next_stage(from) != to and next_stage(to) != from { fail Refusal.skips_a_stage }
-  dam.repairs[position].stage = to
+  dam.repairs[position] = at_stage(dam.repairs[position], to)
 }
 
-// The two are the same but for one repair's stage.
+// Funding a repair clears its mark, and nothing remembers what that was.
+pub fn at_stage(repair: Repair, stage: Stage) -> Repair {
+  claim result.stage == stage
+  claim result.mark == if result.is_open() { repair.mark } else { none }
+  claim Repair { ..result, stage: repair.stage, mark: repair.mark } == repair
+
+  Repair { ..repair, stage, mark: if stage is :funded | :built { none } else { repair.mark } }
+}
+
+// The two are the same but for one repair's stage, and the mark that funding clears.
 pub spec fn is_moved(before: Dam, after: Dam, at: Int, to: Stage) -> Bool {
   after == Dam { ..before, repairs: after.repairs }
     and after.repairs.size == before.repairs.size
     and every other, repair in before.repairs {
-      after.repairs[other] == if other == at { Repair { ..repair, stage: to } } else { repair }
+      after.repairs[other] == if other == at { at_stage(repair, to) } else { repair }
     }
 }
 
