@@ -36,4 +36,17 @@ pub fn faint() -> Dam {
   Dam { id: 20, name: "Faint", about: "", modes: [quake], repairs }
 }
 
+// Each has a risk of 1 point. A patch would cut 40% of it for $300k, and a rebuild 90% for $1M.
+pub fn patch_or_rebuild(dam_count: Int) -> List<Dam> {
+  List.filled_by(dam_count, at => {
+    id = 1 + at * 5
+    flood = Mode { id: id + 1, name: "Flood", score: 100, steps: [step(id + 2, 100)] }
+    repairs: List<Repair> = [
+      Repair { ..repair(id + 3, :studied, 300_000, step: id + 2, percent: 40), name: "Patch" },
+      Repair { ..repair(id + 4, :studied, 1_000_000, step: id + 2, percent: 90), name: "Rebuild" },
+    ]
+    Dam { id, name: "Dam {at + 1}", about: "", modes: [flood], repairs }
+  })
+}
+
 pub fn hundredths(count: Int) -> Risk { Risk(count) * one_point / 100 }

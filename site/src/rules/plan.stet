@@ -1,0 +1,77 @@
+// The best use of the money that's left.
+import ./dam { Dam, Id, Identity, Repair }
+import ./front { Point }
+import ./options { allowance_for, options_for }
+import ./ranking { funding_line, rank_repairs }
+import ./risk { Risk }
+import ./search { search }
+import ./selection { cost_on, narrowed, risk_on, taken }
+
+// This takes about five seconds.
+const max_tries = 40_000_000
+
+// A repair on an unassessed dam has no `benefit`.
+pub data Entry { dam: Identity, repair: Repair, benefit: Risk? }
+
+// `entries` are the repairs of the set that was `picked`. `forecast` is that of the assessed dams.
+pub data Plan { picked: List<Id>, entries: List<Entry>, cost: Int, forecast: Risk, is_best: Bool }
+
+// How much more it would take to pay for the required repairs. It's above zero if there's no plan.
+pub fn shortfall(dams: [Dam], dollars: Int) -> Int { dams.sum(dam => cost_on(dam, [])) - dollars }
+
+// `dollars` is what's left to spend, which may be less than nothing.
+pub fn best_plan(dams: [Dam], dollars: Int, tries: Int = max_tries) -> Plan? {
+  if shortfall(dams, dollars) > 0 { return none }
+
+  // The search only proposes. Each set is measured here, and taken if it fits and is better.
+  (found, least) = propose(dams, dollars, tries)
+  var picked = List<Id>(), total = measure(dams, [])
+  for other in [found, above_the_line(dams, dollars)] {
+    rival = measure(dams, other)
+    if rival.cost <= dollars and (rival.risk, rival.cost) < (total.risk, total.cost) {
+      (picked, total) = (other, rival)
+    }
+  }
+
+  entries = entries_for(dams, picked)
+  Plan { picked, entries, cost: total.cost, forecast: total.risk, is_best: least == total }
+}
+
+fn measure(dams: [Dam], picked: [Id]) -> Point {
+  Point { cost: dams.sum(dam => cost_on(dam, picked)), risk: dams.sum(dam => risk_on(dam, picked)) }
+}
+
+fn above_the_line(dams: [Dam], dollars: Int) -> List<Id> {
+  ranked = rank_repairs(dams)
+  ranked[..funding_line(ranked, dollars)].map(credit => credit.repair.id)
+}
+
+// Returns some picks, and the best that any set can do, if the search was able to tell.
+fn propose(dams: [Dam], dollars: Int, tries: Int) -> (List<Id>, Point?) {
+  required = dams.sum(dam => cost_on(dam, []))
+  (money, allowance) = (dollars - required, allowance_for(dams))
+
+  // Until the dear repairs are settled, little can be said about the money for the cheap ones.
+  all = dams
+    .sorted_by(dam => -(dam.repairs.map(it => it.cost).max() else 0))
+    .map(dam => options_for(dam, money, allowance))
+  choice = search(all.map(it => it.points), money, tries)
+
+  var picked = List<Id>()
+  for at, pick in choice.picks { picked.extend(all[at].sets[pick]) }
+
+  if not choice.is_best or not all.all(it => it.is_complete) { return (picked, none) }
+  (picked, Point { cost: required + choice.total.cost, risk: choice.total.risk })
+}
+
+// The set's repairs as they'd be ranked by themselves, and then those that can't be ranked.
+fn entries_for(dams: [Dam], picked: [Id]) -> List<Entry> {
+  identities = Map.of(dams, dam => (dam.id, dam.identity()))
+  known = rank_repairs(dams.map(dam => narrowed(dam, picked)))
+    .map(it => Entry { dam: identities[it.dam], repair: it.repair, benefit: it.benefit })
+  unknown = dams
+    .filter(dam => not dam.is_assessed())
+    .flat_map(dam => taken(dam, picked)
+      .map(repair => Entry { dam: dam.identity(), repair, benefit: none }))
+  known + unknown
+}

@@ -1,0 +1,52 @@
+// What a set of open repairs would cost, and the forecast that it would leave.
+//
+// A set is given by the ids that were *picked* for it. It has the required repairs whether they
+// were picked or not, and picking one that isn't optional adds nothing, so no set breaks a mark.
+import ./dam { Cut, Dam, Id, Repair }
+import ./risk { Risk, risk_after }
+
+// A plan is free to take this repair or leave it. An unassessed dam's has no benefit to weigh.
+pub fn is_optional(dam: Dam, repair: Repair) -> Bool {
+  repair.is_open() and repair.mark is none and dam.is_assessed()
+}
+
+pub fn is_taken(dam: Dam, repair: Repair, picked: [Id]) -> Bool {
+  claim result == match repair.mark {
+    some(:required) => true
+    some(:ruled_out) => false
+    none => repair.stage is :proposed | :studied and dam.is_assessed() and picked.has(repair.id)
+  }
+
+  repair.mark == :required or (picked.has(repair.id) and is_optional(dam, repair))
+}
+
+pub fn taken(dam: Dam, picked: [Id]) -> List<Repair> {
+  dam.repairs.filter(repair => is_taken(dam, repair, picked))
+}
+
+pub fn cost_on(dam: Dam, picked: [Id]) -> Int {
+  dam.repairs.sum(repair => if is_taken(dam, repair, picked) { repair.cost } else { 0 })
+}
+
+// An unassessed dam is left out of every forecast, so it adds nothing to one.
+pub fn risk_on(dam: Dam, picked: [Id]) -> Risk {
+  if not dam.is_assessed() { return 0 }
+
+  counted = dam.repairs.filter(repair => not repair.is_open() or is_taken(dam, repair, picked))
+  risk_after(dam, counted.flat_map(repair => repair.cuts))
+}
+
+// The dam as it would be if the set's were its only open repairs.
+pub fn narrowed(dam: Dam, picked: [Id]) -> Dam {
+  Dam {
+    ..dam,
+    repairs: dam.repairs.filter(repair => not repair.is_open() or is_taken(dam, repair, picked)),
+  }
+}
+
+pub fn without_marks(dams: [Dam]) -> List<Dam> {
+  dams.map(dam => Dam {
+    ..dam,
+    repairs: dam.repairs.map(repair => Repair { ..repair, mark: none }),
+  })
+}
