@@ -16,6 +16,7 @@ import ./screens/board { Board }
 import ./screens/dam_page { DamPage }
 import ./screens/dams { Dams }
 import ./screens/method { Method }
+import ./screens/plan { PlanScreen }
 import ./screens/priorities { Priorities }
 import ./screens/shaky { ShakyEstimates }
 
@@ -55,6 +56,7 @@ view Layout(children: view()) {
       </a>
       <nav aria-label="Screens">
         <a href="/" aria-current={current("")}><Icon name={icons.list_ordered}/>"Priorities"</a>
+        <a href="/plan" aria-current={current("plan")}><Icon name={icons.clipboard_check}/>"Plan"</a>
         <a href="/repairs" aria-current={current("repairs")}>
           <Icon name={icons.hard_hat}/>"Repairs"
         </a>
@@ -118,6 +120,8 @@ fn current(section: Str) -> Literal? {
 }
 
 view Home() at "/" in Layout { <Priorities/> }
+
+view BestPlan() at "/plan" in Layout { <PlanScreen/> }
 
 view Repairs() at "/repairs" in Layout { <Board/> }
 

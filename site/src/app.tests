@@ -38,7 +38,7 @@ test "a chain of thousands of steps has a risk" {
 
 test "clicking and typing at random breaks nothing" {
   set_time_limit(5m)
-  tab = open_tab(each("/", "/repairs", "/dams", "/dams/100", "/dams/700", "/shaky"))
+  tab = open_tab(each("/", "/plan", "/repairs", "/dams", "/dams/100", "/dams/700", "/shaky"))
   tab.run_random_steps(60)
   tab.visit("/")
   expect tab.count(css("main .alert")) == 0
@@ -54,7 +54,7 @@ test "every screen fits a phone" {
   set_time_limit(120s)
   tab = open_tab("/")
   tab.resize(360, 740)
-  for address in ["/", "/repairs", "/dams", "/dams/100", "/dams/700", "/shaky", "/method"] {
+  for address in ["/", "/plan", "/repairs", "/dams", "/dams/100", "/dams/700", "/shaky", "/method"] {
     tab.visit(address)
     expect not tab.overflows_horizontally(css("html"))
   }

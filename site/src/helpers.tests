@@ -1,7 +1,8 @@
 // What the page tests share.
 import json
 import test_tabs { BrowserTab, css, open_blank_tab, role }
-import ./rules/dam { Dam, Mode, Repair, Stage }
+import ./example { example }
+import ./rules/dam { Dam, Dollars, Mode, Repair, Stage }
 import ./rules/portfolio { Portfolio }
 import ./rules/samples { alder, birch, repair, step }
 
@@ -12,8 +13,15 @@ pub fn open_with(dams: List<Dam>, address: Str = "/") -> BrowserTab {
   tab
 }
 
-pub fn board_text(dams: List<Dam>) -> Text {
-  json.encode(Portfolio { budget: 3_000_000, dams, next_id: 9999 })
+pub fn open_plan(dams: List<Dam> = example.dams, budget: Dollars = example.budget) -> BrowserTab {
+  tab = open_blank_tab()
+  tab.store(:local, "portfolio", board_text(dams, budget))
+  tab.visit("/plan")
+  tab
+}
+
+pub fn board_text(dams: List<Dam>, budget: Dollars = 3_000_000) -> Text {
+  json.encode(Portfolio { budget, dams, next_id: 9999 })
 }
 
 pub fn stored(tab: BrowserTab) -> Text {
@@ -77,3 +85,5 @@ pub fn begin_chain(tab: BrowserTab, name: Str, chance: Str, score: Str) {
 pub fn stat(tab: BrowserTab, id: Str) -> Text { tab.texts(css("#{id} dd:first-of-type")).join("") }
 
 pub fn ranked_names(tab: BrowserTab) -> List<Text> { tab.texts(css(".entry h3")) }
+
+pub fn planned(tab: BrowserTab) -> List<Text> { tab.texts(css(".planned .name")) }

@@ -5,6 +5,7 @@ import ./example { example }
 import ./rules/credit { Credit }
 import ./rules/dam { Dollars, Id }
 import ./rules/doubts
+import ./rules/plan
 import ./rules/portfolio { Portfolio, from_json }
 import ./rules/ranking
 import ./rules/shifts
@@ -49,6 +50,12 @@ pub live budget = @tried_budget else @portfolio.budget
 // This is negative once more has been committed than the budget allows.
 pub live dollars_left = @budget - @committed
 pub live funding_line = ranking.funding_line(@ranked, @dollars_left)
+
+// A live value is only worked out when it's read, so these cost the other screens nothing. A plan
+// can be funded, so it goes by the budget that's saved.
+pub live dollars_to_plan = @portfolio.budget - @committed
+pub live best_plan = plan.best_plan(@dams, @dollars_to_plan)
+pub live shortfall = plan.shortfall(@dams, @dollars_to_plan)
 
 pub live is_unreadable = @saved.is_unreadable
 pub live has_save_failed = @saved.has_failed

@@ -49,4 +49,10 @@ pub fn patch_or_rebuild(dam_count: Int) -> List<Dam> {
   })
 }
 
+// Birch with 30 repairs that can all be afforded, which is too many to try in every mix. The last
+// takes 90% off its risk.
+pub fn crowded() -> List<Dam> {
+  [birch(List.filled_by(30, at => repair(10 + at, :studied, 100_000, step: 9, percent: 61 + at)))]
+}
+
 pub fn hundredths(count: Int) -> Risk { Risk(count) * one_point / 100 }

@@ -1,0 +1,7 @@
+h2 { margin: 0; }
+.stats { grid-template-columns: repeat(auto-fit, minmax(8rem, 1fr)); margin: 0; }
+#after dd:first-of-type { color: var(--funded); }
+.alert { display: block; max-width: none; }
+.unassessed { padding-block: 0.6rem; }
+.unassessed p { max-width: none; margin: 0; font-size: 0.9rem; }
+.unassessed strong { color: var(--unknown); }

@@ -1,0 +1,109 @@
+// The best use of the money that's left, and how it compares.
+import ../office
+import ../rules/curve { buy_down }
+import ../rules/plan { Plan }
+import ../rules/ranking { funding_line }
+import ../rules/risk { Risk }
+import ../words/empty_plan { why_empty }
+import ../words/figures
+import ./plan_list { PlanList }
+
+pub view PlanScreen() {
+  <title>"Plan · Dam Repair Priority Board"</title>
+  <header>
+    <hgroup>
+      <h1>"What's the best use of the money?"</h1>
+      <p>
+        "The plan is the mix of proposed and studied repairs that gives the lowest forecast for what's left of the "
+        <a href="/">"budget"</a>"."
+      </p>
+    </hgroup>
+  </header>
+  if office.best_plan is some(best) { <Figures best={best}/> } else { <Shortfall/> }
+  <LeftOut/>
+  if office.best_plan is some(best) { <Repairs best={best}/> }
+}
+
+view Shortfall() {
+  required = office.shortfall + office.dollars_to_plan
+
+  <p id="shortfall" class="alert danger" role="status">
+    <strong>"There's no plan: the budget is {figures.dollars(office.shortfall)} short."</strong>
+    " It's {figures.dollars(office.portfolio.budget)}, and {figures.dollars(office.committed)} is funded or built"
+    if required > 0 { ", with {figures.dollars(required)} more required." } else { "." }
+  </p>
+}
+
+view Figures(best: Plan) {
+  if not best.is_best {
+    <p id="settled" class="alert warning" role="status">
+      <strong>"This plan may not be the best."</strong>
+      " There were too many mixes to search, so it's the best that was found."
+    </p>
+  }
+  <div class="card">
+    <dl class="stats">
+      <div id="cost">
+        <dt>"Total cost"</dt>
+        <dd>{figures.dollars(best.cost)}</dd>
+        <dd>"for {best.entries.size.with_noun("repair", "repairs")}"</dd>
+      </div>
+      <div id="left-over">
+        <dt>"Left over"</dt>
+        <dd>{figures.dollars(office.dollars_to_plan - best.cost)}</dd>
+        <dd>"of {figures.dollars(office.dollars_to_plan)} to spend"</dd>
+      </div>
+      if office.register.total() is some(risks) {
+        <Forecasts before={risks.forecast} after={best.forecast}/>
+      } else {
+        <div id="before" class="is-unknown">
+          <dt>"Forecast"</dt><dd>"Unknown"</dd><dd>"No dam is assessed"</dd>
+        </div>
+      }
+    </dl>
+  </div>
+}
+
+view Forecasts(before: Risk, after: Risk) {
+  live line = buy_down(before, office.ranked)[funding_line(office.ranked, office.dollars_to_plan)]
+
+  <div id="before">
+    <dt>"Forecast before"</dt><dd>{figures.points(before)}</dd><dd>"points a year"</dd>
+  </div>
+  <div id="after">
+    <dt>"Forecast after"</dt><dd>{figures.points(after)}</dd><dd>"once the plan is funded"</dd>
+  </div>
+  <div id="line">
+    <dt>"The funding line"</dt>
+    <dd>{figures.points(@line.risk)}</dd>
+    <dd>"for {figures.dollars(@line.spent)}"</dd>
+  </div>
+}
+
+view LeftOut() {
+  if office.register.unassessed.is_empty() { return }
+
+  <div class="unassessed">
+    <p>
+      <strong>"Unassessed, and left out of the forecasts and benefits: "</strong>
+      for at, dam in office.register.unassessed key dam.id {
+        if at > 0 { ", " }
+        <a href="/dams/{dam.id}">{dam.name}</a>
+      }
+      ". An unassessed dam's risk is unknown, so its repairs are in the plan only if they're required."
+    </p>
+  </div>
+}
+
+view Repairs(best: Plan) {
+  <div class="card stack">
+    <h2>"The plan"</h2>
+    if best.entries.is_empty() {
+      <p id="why-empty" class="empty">
+        "The plan is empty. {why_empty(office.portfolio.dams, office.dollars_to_plan, best.is_best)}"
+      </p>
+    } else {
+      <PlanList entries={best.entries}/>
+    }
+  </div>
+}
