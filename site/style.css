@@ -23,14 +23,19 @@ hgroup p { max-width: 52rem; overflow-wrap: anywhere; }
 .shell > header { padding-inline: max(clamp(1rem, 4vw, 2.5rem), 50% - 39.5rem); }
 .tools { --gap: 0.1rem; flex-wrap: nowrap; }
 
-@media (width < 60rem) { .full-name { display: none; } }
-@media (width >= 60rem) { .short-name { display: none; } }
+@media (width < 66rem) { .full-name { display: none; } }
+@media (width >= 66rem) { .short-name { display: none; } }
+@media (48rem <= width < 56rem) { .shell > header nav svg { display: none; } }
 
 [data-stage="proposed"] { --stage: var(--muted-foreground); }
 [data-stage="studied"] { --stage: var(--primary-text); }
 [data-stage="funded"] { --stage: var(--funded); }
 [data-stage="built"] { --stage: var(--built); }
 .badge.stage { color: var(--stage); background: color-mix(in srgb, var(--stage) 11%, transparent); }
+
+[data-mark="required"] { --mark: var(--primary-text); }
+[data-mark="ruled_out"] { --mark: var(--foreground); }
+.badge.mark { color: var(--mark); background: none; box-shadow: inset 0 0 0 1px var(--mark); }
 
 #today dd:first-of-type, .is-over dd:first-of-type { color: var(--hazard); }
 #forecast dd:first-of-type { color: var(--funded); }

@@ -3,7 +3,7 @@ import clock
 import widgets/dialog
 import widgets/toasts
 import ./office
-import ./rules/dam { Dam, Identity, Mode, Repair, Stage }
+import ./rules/dam { Dam, Id, Identity, Mark, Mode, Repair, Stage }
 import ./rules/portfolio { Portfolio, unsaved }
 import ./rules/stages { Refusal }
 import ./words/deletion { Part, Question, question_for }
@@ -23,6 +23,11 @@ fn refuse(refusal: Refusal) -> Bool {
 
 pub fn move_repair(dam: Identity, repair: Repair, to: Stage) {
   make("“{repair.name}” is now {to.name}.", it => it.move_repair(dam, repair.id, to))
+}
+
+pub fn mark_repair(dam: Identity, repair: Id, name: Str, mark: Mark?) {
+  state = mark.map(it => "is now {it.label.lower_ascii()}") else "now has no mark"
+  make("“{name}” {state}.", it => it.mark_repair(dam, repair, mark))
 }
 
 fn new_stamp() -> Int { clock.random_id(1_000_000_000_000_000) }

@@ -8,6 +8,7 @@ import ./rules/doubts
 import ./rules/plan
 import ./rules/portfolio { Portfolio, from_json }
 import ./rules/ranking
+import ./rules/selection { without_marks }
 import ./rules/shifts
 import ./rules/stages { Refusal }
 
@@ -56,6 +57,11 @@ pub live funding_line = ranking.funding_line(@ranked, @dollars_left)
 pub live dollars_to_plan = @portfolio.budget - @committed
 pub live best_plan = plan.best_plan(@dams, @dollars_to_plan)
 pub live shortfall = plan.shortfall(@dams, @dollars_to_plan)
+pub live has_marks = @dams.any(dam => dam.repairs.any(it => it.mark is not none))
+
+// This stays the same as marks come and go, so its plan isn't searched for again.
+live unmarked_dams = without_marks(@dams)
+pub live unmarked_plan = plan.best_plan(@unmarked_dams, @dollars_to_plan)
 
 pub live is_unreadable = @saved.is_unreadable
 pub live has_save_failed = @saved.has_failed

@@ -5,6 +5,7 @@ import ../office
 import ../rules/dam { Dam, Repair }
 import ../rules/stages { previous_stage }
 import ../words/figures
+import ./mark { MarkBadge }
 import ./stage { AdvanceButton, StageBadge }
 
 pub view RepairCard(dam: Dam, repair: Repair, shows_stage: Bool = false, on.edit) {
@@ -17,6 +18,7 @@ pub view RepairCard(dam: Dam, repair: Repair, shows_stage: Bool = false, on.edit
         <a href="/dams/{dam.id}">{dam.name}</a>
       }
       <span>{figures.dollars(repair.cost)}</span>
+      <MarkBadge mark={repair.mark}/>
     </p>
     <p class="effect" class.is-unknown={not dam.is_assessed()}>{effect(dam, repair)}</p>
     <footer>

@@ -5,3 +5,10 @@ h2 { margin: 0; }
 .unassessed { padding-block: 0.6rem; }
 .unassessed p { max-width: none; margin: 0; font-size: 0.9rem; }
 .unassessed strong { color: var(--unknown); }
+
+.halves {
+  display: grid;
+  grid-template-columns: repeat(auto-fit, minmax(min(34rem, 100%), 1fr));
+  gap: 1.5rem;
+  align-items: start;
+}

@@ -6,6 +6,7 @@ import ../rules/ranking { funding_line }
 import ../rules/risk { Risk }
 import ../words/empty_plan { why_empty }
 import ../words/figures
+import ./marks { Marks }
 import ./plan_list { PlanList }
 
 pub view PlanScreen() {
@@ -21,7 +22,10 @@ pub view PlanScreen() {
   </header>
   if office.best_plan is some(best) { <Figures best={best}/> } else { <Shortfall/> }
   <LeftOut/>
-  if office.best_plan is some(best) { <Repairs best={best}/> }
+  <div class="halves">
+    if office.best_plan is some(best) { <Repairs best={best}/> }
+    <Marks/>
+  </div>
 }
 
 view Shortfall() {
@@ -74,10 +78,20 @@ view Forecasts(before: Risk, after: Risk) {
     <dt>"Forecast after"</dt><dd>{figures.points(after)}</dd><dd>"once the plan is funded"</dd>
   </div>
   <div id="line">
-    <dt>"The funding line"</dt>
+    <dt>"Funding line reaches"</dt>
     <dd>{figures.points(@line.risk)}</dd>
     <dd>"for {figures.dollars(@line.spent)}"</dd>
   </div>
+  if office.has_marks and office.unmarked_plan is some(unmarked) {
+    <div id="unmarked">
+      <dt>"Without marks"</dt>
+      <dd>{figures.points(unmarked.forecast)}</dd>
+      <dd>
+        "for {figures.dollars(unmarked.cost)}"
+        if not unmarked.is_best { ", and may not be the best" }
+      </dd>
+    </div>
+  }
 }
 
 view LeftOut() {

@@ -2,13 +2,14 @@
 import fields
 import extra/data_table
 import ../office
+import ../parts/mark { MarkBadge }
 import ../parts/stage { StageBadge }
-import ../rules/dam { Id, Stage }
+import ../rules/dam { Id, Mark, Stage }
 import ../rules/plan { Entry }
 import ../rules/risk { Risk }
 import ../words/figures
 
-data Row { id: Id, place: Int, name: Text, dam: Id, stage: Stage, cost: Int, benefit: Risk? }
+data Row { id: Id, place: Int, name: Text, dam: Id, stage: Stage, mark: Mark?, cost: Int, benefit: Risk? }
 Row is fields.Fields
 
 fn row_for(at: Int, entry: Entry) -> Row {
@@ -19,6 +20,7 @@ fn row_for(at: Int, entry: Entry) -> Row {
     name: repair.name,
     dam: entry.dam.id,
     stage: repair.stage,
+    mark: repair.mark,
     cost: repair.cost,
     benefit: entry.benefit,
   }
@@ -27,19 +29,20 @@ fn row_for(at: Int, entry: Entry) -> Row {
 pub view PlanList(entries: List<Entry>) {
   live rows = List.filled_by(entries.size, at => row_for(at, entries[at]))
   live columns = [
-    data_table.column("place", "#", sortable: false),
+    data_table.column("place", "#", sortable: false, cell_class: "wide-only"),
     data_table.column("name", "Repair", sortable: false, cell_class: "card-top wrap"),
     data_table.column("stage", "Stage", sortable: false),
     data_table.column("cost", "Cost", sortable: false),
     data_table.column("benefit", "Benefit", sortable: false, numeric: true),
   ]
-  live table = data_table.table(@rows, row => "{row.id}", @columns, is_paged: false)
+  live table = data_table.table(@rows, row => "{row.id}", @columns)
 
   <data_table.Table table={@table} label="The plan's repairs" class="planned">
     view cell(row, field) {
       match field {
         "name" => <div>
           <strong class="name">{row.name}</strong>
+          <MarkBadge mark={row.mark}/>
           if office.portfolio.dam(row.dam) is some(dam) { <a class="dam" href="/dams/{dam.id}">{dam.name}</a> }
         </div>
         "stage" => <StageBadge stage={row.stage}/>
@@ -51,4 +54,5 @@ pub view PlanList(entries: List<Entry>) {
       }
     }
   </data_table.Table>
+  if @table.page_count > 1 { <data_table.Footer table={@table} label="Pages of the plan"/> }
 }
