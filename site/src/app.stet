@@ -27,6 +27,9 @@ claim before Portfolio.remove_mode(_, _, _) { dialog.confirm returned true }
 claim before Portfolio.remove_repair(_, _, _) { dialog.confirm returned true }
 claim before damaged_board.discard(_) { dialog.confirm returned true }
 
+// Nor is a plan funded without a yes.
+claim before Portfolio.fund(_, _) { dialog.confirm returned true }
+
 type Shortcut = undo | redo
 
 const commands = [
@@ -56,7 +59,9 @@ view Layout(children: view()) {
       </a>
       <nav aria-label="Screens">
         <a href="/" aria-current={current("")}><Icon name={icons.list_ordered}/>"Priorities"</a>
-        <a href="/plan" aria-current={current("plan")}><Icon name={icons.clipboard_check}/>"Plan"</a>
+        <a href="/plan" aria-current={current("plan")}>
+          <Icon name={icons.clipboard_check}/>"Plan"
+        </a>
         <a href="/repairs" aria-current={current("repairs")}>
           <Icon name={icons.hard_hat}/>"Repairs"
         </a>

@@ -54,7 +54,9 @@ test "every screen fits a phone" {
   set_time_limit(120s)
   tab = open_tab("/")
   tab.resize(360, 740)
-  for address in ["/", "/plan", "/repairs", "/dams", "/dams/100", "/dams/700", "/shaky", "/method"] {
+  for address in [
+    "/", "/plan", "/repairs", "/dams", "/dams/100", "/dams/700", "/shaky", "/method",
+  ] {
     tab.visit(address)
     expect not tab.overflows_horizontally(css("html"))
   }

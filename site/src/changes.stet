@@ -4,9 +4,11 @@ import widgets/dialog
 import widgets/toasts
 import ./office
 import ./rules/dam { Dam, Id, Identity, Mark, Mode, Repair, Stage }
+import ./rules/plan { Plan }
 import ./rules/portfolio { Portfolio, unsaved }
 import ./rules/stages { Refusal }
 import ./words/deletion { Part, Question, question_for }
+import ./words/funding { can_fund, funding_question, to_be_funded }
 
 // Returns false if the change was refused.
 fn make(news: Str, change: pure fn(edit Portfolio) fails Refusal) -> ignorable Bool {
@@ -69,6 +71,34 @@ pub fn delete(dam: Dam, part: Part) -> Bool {
     :whole => make("Deleted “{dam.name}”.", it => it.remove_dam(from))
     :mode(mode) => make("Deleted “{mode.name}”.", it => it.remove_mode(from, mode.id))
     :repair(repair) => make("Deleted “{repair.name}”.", it => it.remove_repair(from, repair.id))
+  }
+}
+
+// Asks first, and asks again if another tab has changed the plan by the time of the yes.
+pub fn fund_plan() -> ignorable Bool {
+  var agreed: Plan? = none
+  loop {
+    plan = copy (office.best_plan else return refuse(:nothing_to_fund))
+    if not can_fund(plan) { return refuse(:nothing_to_fund) }
+
+    if agreed == plan {
+      news = "Funded {to_be_funded(plan)}."
+      if not office.fund(plan.picked, news) { continue }
+      toasts.show(news, duration: 3s)
+      return true
+    }
+
+    question = funding_question(office.portfolio, plan)
+    why = if agreed is none { "" } else { "The plan has changed in another tab. " }
+    if not await dialog.confirm(
+      question.title,
+      detail: "{why}{question.detail}",
+      accept: question.accept,
+    ) {
+      return false
+    }
+
+    agreed = plan
   }
 }
 

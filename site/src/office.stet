@@ -90,6 +90,14 @@ pub fn change(news: Str, make_change: pure fn(edit Portfolio) fails Refusal) fai
   @history.record(Version { portfolio: before, news: replace(edit @latest_news, news) })
 }
 
+// Returns false, and funds nothing, if the board has a change that this tab hadn't heard of. The
+// plan is then brought up to date.
+pub fn fund(picked: [Id], news: Str) -> Bool {
+  (seen, count) = (copy @portfolio, @change_count)
+  change(news, it => if it == seen { it.fund(picked) })
+  @change_count > count
+}
+
 // For when the stored board has been removed. Until it's told to, the slot won't put a change that
 // it's holding in the place of anything but the text that it read.
 pub fn store_held_change() {

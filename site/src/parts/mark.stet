@@ -2,5 +2,7 @@
 import ../rules/dam { Mark }
 
 pub view MarkBadge(mark: Mark?) {
-  if mark is some(it) { <span class="badge mark" data-mark={it.name}>{it.label}</span> }
+  if mark is some(it) {
+    <span class="badge mark" data-mark={it.name}>{it.label}</span>
+  }
 }

@@ -4,6 +4,7 @@ import ./board_file { Flaw, find_flaw }
 import ./consistency { all_ids, are_consistent, has_step, step_ids }
 import ./dam { Cut, Dam, Dollars, Id, Identity, Mark, Mode, Repair, Stage, Step, max_id }
 import ./risk { deepest_cut, outlook }
+import ./selection { funded }
 import ./stages { Refusal, is_moved }
 
 part proofs/portfolio
@@ -351,6 +352,9 @@ spec fn is_marked(before: Dam, after: Dam, at: Int, mark: Mark?) -> Bool {
     and after == Dam { ..before, repairs: after.repairs }
     and after.repairs == before.repairs.with_item_at(at, Repair { ..repair, mark })
 }
+
+// Funds the studied repairs of a plan that was made for this board.
+pub fn Portfolio.fund(edit self, picked: [Id]) { @dams = @dams.map(dam => funded(dam, picked)) }
 
 spec fn place_of(board: Portfolio, dam: Identity) -> Int? {
   board.dams.find_where(it => it.identity() == dam)

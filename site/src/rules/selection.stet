@@ -4,6 +4,7 @@
 // were picked or not, and picking one that isn't optional adds nothing, so no set breaks a mark.
 import ./dam { Cut, Dam, Id, Repair }
 import ./risk { Risk, risk_after }
+import ./stages { at_stage }
 
 // A plan is free to take this repair or leave it. An unassessed dam's has no benefit to weigh.
 pub fn is_optional(dam: Dam, repair: Repair) -> Bool {
@@ -42,6 +43,19 @@ pub fn narrowed(dam: Dam, picked: [Id]) -> Dam {
     ..dam,
     repairs: dam.repairs.filter(repair => not repair.is_open() or is_taken(dam, repair, picked)),
   }
+}
+
+// The dam once the set's studied repairs are funded.
+pub fn funded(dam: Dam, picked: [Id]) -> Dam {
+  repairs = dam.repairs.map(repair => {
+    if repair.stage == :studied and is_taken(dam, repair, picked) {
+      at_stage(repair, :funded)
+    } else {
+      repair
+    }
+  })
+
+  Dam { ..dam, repairs }
 }
 
 pub fn without_marks(dams: [Dam]) -> List<Dam> {

@@ -5,7 +5,7 @@ import ./risk {
   more_cuts_never_add_risk, outlook,
 }
 
-pub type Refusal = gone | replaced | skips_a_stage | is_committed | out_of_ids
+pub type Refusal = gone | replaced | skips_a_stage | is_committed | nothing_to_fund | out_of_ids
 
 pub Refusal is Shown {
   fn text(self) -> LogLine {
@@ -15,6 +15,7 @@ pub Refusal is Shown {
       :skips_a_stage => "A repair moves one stage at a time: proposed, studied, funded, built."
       :is_committed =>
         "That repair has been funded, perhaps in another tab, so it can't have a mark."
+      :nothing_to_fund => "The plan no longer has a studied repair, so nothing was funded."
       :out_of_ids => "This board has used up its ids, so nothing more can be added to it."
     }
   }

@@ -1,4 +1,5 @@
 // The best use of the money that's left, and how it compares.
+import ../changes
 import ../office
 import ../rules/curve { buy_down }
 import ../rules/plan { Plan }
@@ -6,6 +7,7 @@ import ../rules/ranking { funding_line }
 import ../rules/risk { Risk }
 import ../words/empty_plan { why_empty }
 import ../words/figures
+import ../words/funding { can_fund }
 import ./marks { Marks }
 import ./plan_list { PlanList }
 
@@ -23,7 +25,7 @@ pub view PlanScreen() {
   if office.best_plan is some(best) { <Figures best={best}/> } else { <Shortfall/> }
   <LeftOut/>
   <div class="halves">
-    if office.best_plan is some(best) { <Repairs best={best}/> }
+    <Repairs/>
     <Marks/>
   </div>
 }
@@ -109,15 +111,27 @@ view LeftOut() {
   </div>
 }
 
-view Repairs(best: Plan) {
+view Repairs() {
+  live is_fundable = office.best_plan is some(best) and can_fund(best)
+
   <div class="card stack">
-    <h2>"The plan"</h2>
-    if best.entries.is_empty() {
-      <p id="why-empty" class="empty">
+    <div class="row">
+      <h2>"The plan"</h2>
+      <button class="primary end" disabled={not @is_fundable} on.click={await changes.fund_plan()}>
+        "Fund the plan"
+      </button>
+    </div>
+    match office.best_plan {
+      none => <p class="empty">
+        "There can be no plan until the budget covers what's funded, built and required."
+      </p>
+      some(best) if best.entries.is_empty() => <p id="why-empty" class="empty">
         "The plan is empty. {why_empty(office.portfolio.dams, office.dollars_to_plan, best.is_best)}"
       </p>
-    } else {
-      <PlanList entries={best.entries}/>
+      some(best) => <PlanList entries={best.entries}/>
+    }
+    if not @is_fundable and office.best_plan?.entries.is_empty() == false {
+      <small class="muted">"Nothing here can be funded until it has been studied."</small>
     }
   </div>
 }

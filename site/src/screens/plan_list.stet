@@ -9,7 +9,17 @@ import ../rules/plan { Entry }
 import ../rules/risk { Risk }
 import ../words/figures
 
-data Row { id: Id, place: Int, name: Text, dam: Id, stage: Stage, mark: Mark?, cost: Int, benefit: Risk? }
+data Row {
+  id: Id,
+  place: Int,
+  name: Text,
+  dam: Id,
+  stage: Stage,
+  mark: Mark?,
+  cost: Int,
+  benefit: Risk?,
+}
+
 Row is fields.Fields
 
 fn row_for(at: Int, entry: Entry) -> Row {
@@ -43,7 +53,9 @@ pub view PlanList(entries: List<Entry>) {
         "name" => <div>
           <strong class="name">{row.name}</strong>
           <MarkBadge mark={row.mark}/>
-          if office.portfolio.dam(row.dam) is some(dam) { <a class="dam" href="/dams/{dam.id}">{dam.name}</a> }
+          if office.portfolio.dam(row.dam) is some(dam) {
+            <a class="dam" href="/dams/{dam.id}">{dam.name}</a>
+          }
         </div>
         "stage" => <StageBadge stage={row.stage}/>
         "cost" => <span class="cost">{figures.dollars(row.cost)}</span>
@@ -54,5 +66,7 @@ pub view PlanList(entries: List<Entry>) {
       }
     }
   </data_table.Table>
-  if @table.page_count > 1 { <data_table.Footer table={@table} label="Pages of the plan"/> }
+  if @table.page_count > 1 {
+    <data_table.Footer table={@table} label="Pages of the plan"/>
+  }
 }

@@ -1,0 +1,31 @@
+// What's asked before a plan is funded.
+import ../rules/plan { Entry, Plan }
+import ../rules/portfolio { Portfolio }
+import ./deletion { Question }
+import ./figures
+
+fn studied(plan: Plan) -> List<Entry> { plan.entries.filter(it => it.repair.stage == :studied) }
+
+pub fn can_fund(plan: Plan) -> Bool { not studied(plan).is_empty() }
+
+// Such as "3 repairs for $2.37M".
+pub fn to_be_funded(plan: Plan) -> Text {
+  cost = studied(plan).sum(it => it.repair.cost)
+  "{studied(plan).size.with_noun("repair", "repairs")} for {figures.dollars(cost)}"
+}
+
+pub fn funding_question(board: Portfolio, plan: Plan) -> Question {
+  var detail = "The plan's studied repairs will be funded, and one Undo reverses that."
+  if not plan.is_best { detail.add(" This plan may not be the best.") }
+
+  proposed = plan.entries.filter(it => it.repair.stage == :proposed).map(it => {
+    "“{it.repair.name}” at {board.dam(it.dam.id)?.name else panic("the plan is this board's")}"
+  })
+
+  if not proposed.is_empty() {
+    need = proposed.size.with_noun("repair still needs", "repairs still need")
+    detail.add(" {need} study, and will stay proposed: {proposed.join(", ")}.")
+  }
+
+  Question { title: "Fund {to_be_funded(plan)}?", detail, accept: "Fund" }
+}
