@@ -32,7 +32,7 @@ pub view FileMenu() {
   if @is_opening { <OpenDialog on.close={@is_opening = false}/> }
 }
 
-fn download(name: Str, text: Str) { Files.download(File([text], name)) }
+pub fn download(name: Str, text: Str) { Files.download(File([text], name)) }
 
 // A stamp means nothing outside this browser.
 fn save_board() {

@@ -1,6 +1,7 @@
 // The best use of the money that's left, and how it compares.
 import ../changes
 import ../office
+import ../parts/file_menu { download }
 import ../rules/curve { buy_down }
 import ../rules/plan { Plan }
 import ../rules/ranking { funding_line }
@@ -8,6 +9,7 @@ import ../rules/risk { Risk }
 import ../words/empty_plan { why_empty }
 import ../words/figures
 import ../words/funding { can_fund }
+import ../words/report { plan_csv }
 import ./marks { Marks }
 import ./plan_list { PlanList }
 
@@ -113,11 +115,19 @@ view LeftOut() {
 
 view Repairs() {
   live is_fundable = office.best_plan is some(best) and can_fund(best)
+  live has_repairs = office.best_plan is some(best) and not best.entries.is_empty()
+
+  fn download_csv() {
+    download("repair-plan.csv", plan_csv(office.portfolio, office.best_plan else return))
+  }
 
   <div class="card stack">
     <div class="row">
       <h2>"The plan"</h2>
-      <button class="primary end" disabled={not @is_fundable} on.click={await changes.fund_plan()}>
+      <button class="end" disabled={not @has_repairs} on.click={download_csv()}>
+        "Download as CSV"
+      </button>
+      <button class="primary" disabled={not @is_fundable} on.click={await changes.fund_plan()}>
         "Fund the plan"
       </button>
     </div>
@@ -130,7 +140,7 @@ view Repairs() {
       </p>
       some(best) => <PlanList entries={best.entries}/>
     }
-    if not @is_fundable and office.best_plan?.entries.is_empty() == false {
+    if @has_repairs and not @is_fundable {
       <small class="muted">"Nothing here can be funded until it has been studied."</small>
     }
   </div>

@@ -1,3 +1,4 @@
+import csv
 import test_tabs { BrowserTab, css, open_tab }
 import ../helpers { open_plan, open_with, planned, stat, two_dams }
 import ../rules/dam { Dam }
@@ -35,6 +36,7 @@ test "with too little money there's no plan, or an empty one" {
   expect short.texts(css("#shortfall"))
     == ["There's no plan: the budget is $500k short. It's $1M, and $1.5M is funded or built."]
   expect short.count(css(".stats")) == 0 and planned(short).is_empty()
+  expect short.is_disabled("Download as CSV")
 
   tab = open_plan(budget: 1_600_000)
   expect tab.texts(css("#why-empty"))
@@ -55,11 +57,34 @@ test "with no assessed dam, the forecast is unknown and not zero" {
   expect tab.has_text(css("#why-empty"), "No repair is proposed or studied.")
 }
 
+fn download_rows(tab: BrowserTab) -> List<List<Text>> {
+  tab.click("Download as CSV")
+  text = tab.downloads()[0].text()
+  csv.rows(text.strip_prefix("\u{feff}") else text, ',')
+}
+
+test "the CSV has the list's exact figures, and no zero for an unknown benefit" {
+  tab = open_tab("/plan")
+  tab.click("Required: Buttress the crib with rock")
+  expect download_rows(tab).map(row => row.join("|")) == [
+    "Place|Dam|Repair|Stage|Cost|Added benefit|Note",
+    "1|Tannery Pond|Plug the sluice|Studied|120000|0.684|",
+    "2|Cutler Falls|Replace the gate hoists|Studied|750000|1.2|",
+    "3|Harlow Reservoir|Widen the spillway|Studied|2400000|2.592|",
+    "4|Stillwater Lake|Lower the lake by six feet|Proposed|450000|0.387|",
+    "5|Wickett Mill|Buttress the crib with rock|Proposed|500000|Unknown|Required. Its dam is unassessed",
+  ]
+}
+
 test "400 dams get the best plan, with no warning" {
   set_time_limit(120s)
   tab = open_plan(patch_or_rebuild(400), budget: 200_000_000)
   expect stats(tab) == ["$200M", "$200k", "400", "183", "200"]
   expect tab.is_visible("for 400 repairs") and tab.count(css("main .alert")) == 0
+  rows = download_rows(tab)[1..]
+  expect rows.count(row => row[2] == "Rebuild") == 114
+    and rows.count(row => row[2] == "Patch") == 286
+  expect Set.of(rows.map(row => row[1])).size == 400
 }
 
 test "a plan that may not be the best says so" {
@@ -67,4 +92,5 @@ test "a plan that may not be the best says so" {
   tab = open_plan(crowded(), budget: 10_000_000)
   expect tab.has_text(css("#settled"), "This plan may not be the best.")
   expect stat(tab, "after") == "0.300" and stat(tab, "line") == "0.300"
+  expect download_rows(tab)[1].last() == "This plan may not be the best"
 }

@@ -1,6 +1,7 @@
-// The ranking as a spreadsheet, to take to a meeting.
+// The ranking and the plan as spreadsheets, to take to a meeting.
 import csv
 import ../rules/doubts { Sway, find_doubts, sways }
+import ../rules/plan { Plan }
 import ../rules/portfolio { Portfolio }
 import ../rules/ranking { rank_repairs }
 import ../rules/risk { Risk, one_point }
@@ -48,6 +49,34 @@ pub fn ranking_csv(portfolio: Portfolio) -> Text {
     ])
   }
 
-  // Excel needs this mark to read the text as UTF-8.
-  "\u{feff}{sheet.take_text()}"
+  for_excel(sheet.take_text())
 }
+
+const plan_headings: List<Text> = [
+  "Place", "Dam", "Repair", "Stage", "Cost", "Added benefit", "Note",
+]
+
+pub fn plan_csv(portfolio: Portfolio, plan: Plan) -> Text {
+  var sheet = csv.Writer.for_people(',')
+  sheet.write_row(plan_headings)
+  for at, entry in plan.entries {
+    var notes = List<Text>()
+    if entry.repair.mark == :required { notes.push("Required") }
+    if entry.benefit is none { notes.push("Its dam is unassessed") }
+    if not plan.is_best { notes.push("This plan may not be the best") }
+    sheet.write_row([
+      "{at + 1}",
+      portfolio.dam(entry.dam.id)?.name else panic("the plan is this board's"),
+      entry.repair.name,
+      entry.repair.stage.label,
+      "{entry.repair.cost}",
+      entry.benefit.map(in_full) else "Unknown",
+      notes.join(". "),
+    ])
+  }
+
+  for_excel(sheet.take_text())
+}
+
+// Excel needs this mark to read the text as UTF-8.
+fn for_excel(text: Str) -> Text { "\u{feff}{text}" }
