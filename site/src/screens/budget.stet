@@ -61,6 +61,9 @@ view BudgetFields() {
 const plot_width = 280.0
 const plot_height = 150.0
 
+// More dots than this would run together, so then only the funding line gets one.
+const max_dots = 25
+
 fn x_of(spent: Int, whole: Int) -> F64 { (plot_width * F64(spent) / F64(whole)).round_to(1) }
 
 fn y_of(risk: Risk, top: Risk) -> F64 { (plot_height * (1.0 - F64(risk) / F64(top))).round_to(1) }
@@ -88,6 +91,7 @@ view Curve(stops: List<Stop>) {
     <polyline class="all" points={outline(stops, whole, top)}/>
     <polyline class="paid" points={paid}/>
     for at, stop in stops key at {
+      if stops.size > max_dots and at != office.funding_line { continue }
       <circle
         class.paid={at <= office.funding_line}
         cx={x_of(stop.spent, whole)}

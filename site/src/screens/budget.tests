@@ -1,5 +1,6 @@
 import test_tabs { BrowserTab, css, open_tab }
 import ../helpers { open_with, stat, two_dams }
+import ../rules/samples { patch_or_rebuild }
 
 with test_tabs
 
@@ -16,6 +17,16 @@ test "the curve follows the ranking down from the forecast" {
   )
   tab.click("Fund: Wall")
   expect tab.is_visible("The top repair costs $1M, and would take the forecast from 4.50 to 3.00.")
+}
+
+test "a few repairs get a dot each, and hundreds get one, at the funding line" {
+  expect open_with(two_dams()).count(css(".card circle")) == 4
+
+  // $3M buys ten patches. That's 4 of the 100 points, and 3 of the $130M that everything costs.
+  tab = open_with(patch_or_rebuild(100))
+  expect tab.count(css(".card circle")) == 1
+  expect tab.attribute(css(".card circle"), "cx") == "6.5"
+    and tab.attribute(css(".card circle"), "cy") == "6"
 }
 
 test "a typed budget moves the funding line, and is saved" {

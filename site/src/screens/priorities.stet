@@ -93,6 +93,8 @@ view Totals() {
       <dd>
         if @unassessed > 0 {
           "Risk unknown, and not in the totals"
+        } else if @rated == 0 {
+          "No dam has been entered"
         } else {
           "No estimates are missing"
         }

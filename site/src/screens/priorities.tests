@@ -55,6 +55,19 @@ test "with no dams, the risk is unknown and not zero" {
   expect stat(open_with([]), "today") == "Unknown"
 }
 
+test "an empty board doesn't say that no estimates are missing" {
+  expect open_with([]).texts(css("#unassessed dd")) == ["0 dams", "No dam has been entered"]
+  expect open_with(two_dams()).texts(css("#unassessed dd"))
+    == ["0 dams", "No estimates are missing"]
+}
+
+test "“Nudged” is explained on the screen, when a repair is" {
+  tab = open_tab("/")
+  expect tab.count(css(".sway"), showing: "Nudged") > 0
+  expect tab.has_text(css("#nudged"), "Nudged means that shaky estimates behind other repairs")
+  expect open_with(two_dams()).count(css("#nudged")) == 0
+}
+
 // The built monitors leave Harlow 2.88 + 0.3, and the others have 1.6, 1.94, 0.875, 0.72 and 0.25.
 test "a first visit shows the example" {
   tab = open_tab("/")

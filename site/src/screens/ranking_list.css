@@ -9,6 +9,15 @@
 ol { list-style: none; margin: 0; padding: 0; outline: none; }
 li { margin: 0; }
 
+#nudged {
+  max-width: none;
+  margin: 0;
+  padding: 0.6rem 1rem;
+  border-bottom: 1px solid var(--border);
+  color: var(--muted-foreground);
+  font-size: 0.8rem;
+}
+
 .headings, .entry {
   display: grid;
   grid-template-columns: var(--columns);

@@ -17,6 +17,12 @@ pub view RankingList() {
         <a class="button primary" href="/dams">"Go to the dams"</a>
       </div>
     } else {
+      if office.sways.any((_, sway) => sway.rests_on is none) {
+        <p id="nudged">
+          <strong>"Nudged"</strong>
+          " means that shaky estimates behind other repairs could move them past this one, and so change its place."
+        </p>
+      }
       <div class="headings" aria-hidden="true">
         <span>"#"</span>
         <span>"Repair"</span>
