@@ -47,7 +47,7 @@ test "clicking and typing at random breaks nothing" {
 test "the method is a link away from the ranking" {
   tab = open_tab("/")
   tab.click("How it works")
-  expect tab.is_visible("No risk is removed twice")
+  expect tab.is_visible("No risk is removed twice") and tab.is_visible("The plan is the best mix")
 }
 
 test "every screen fits a phone" {

@@ -1,5 +1,6 @@
 import random
 import ../example { example }
+import ./credit { Credit }
 import ./dam { Cut, Mark, Mode, Stage, Step }
 import ./model { plain_risk }
 import ./ranking { committed_dollars }
@@ -160,6 +161,16 @@ test "the plan is the set that a plain model picks, with its benefits" (
 
   expect plan.is_best and plan.forecast == Risk(plain_forecast(dams, done)) * 1_000_000
   expect plan.cost == plan.entries.sum(it => it.repair.cost)
+}
+
+test "marks change no risk, ranking or funding line" (sketches: [Sketch; 8], dollars: Money) {
+  dams = dams_from(sketches)
+  plain = selection.without_marks(dams)
+  (ranked, plain_ranked) = (rank_repairs(dams), rank_repairs(plain))
+  expect ranked.map(it => Credit { ..it, repair: Repair { ..it.repair, mark: none } })
+    == plain_ranked
+  expect funding_line(ranked, dollars) == funding_line(plain_ranked, dollars)
+  expect ranking.rank_dams(dams).total() == ranking.rank_dams(plain).total()
 }
 
 test "400 dams that are all alike get the best mix, and the first of them get the rebuilds" {

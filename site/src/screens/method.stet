@@ -55,6 +55,13 @@ pub view Method() {
         "It goes down the ranking until a repair doesn't fit what's left of the budget. A cheaper one below it may still fit, and another mix may remove more. You can fund any studied repair, and the rest will be ranked again."
       </p>
     </Topic>
+    <Topic title="The plan is the best mix">
+      <p>
+        "The "<a href="/plan">"plan"</a>
+        " is the mix of proposed and studied repairs with the lowest forecast for the money that's left, and the cheapest if several tie. It has every repair that's required, and none that's ruled out."
+      </p>
+      <p>"If there are too many mixes to search, it says that it may not be the best."</p>
+    </Topic>
   </div>
 }
 
