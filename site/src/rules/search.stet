@@ -3,9 +3,13 @@
 // A *sweep* goes through the groups in turn, and keeps the front of all that could be chosen so
 // far, less the points that can't end as low as the best choice that's known. Narrow sweeps keep
 // only a few points, and find a good choice quickly. That leaves a full one little to keep.
-import ./bounds { Bound, Hope, apart_from, bounds_on, hopeful }
-import ./front { Point, combine, front_of }
+import ./bounds { Bound, Hope, allow, apart_from, are_bounds, bounds_hold, bounds_on, hopeful }
+import ./front {
+  Part, Point, Rival, combine, cost_of, covers, front_of, is_choice, is_combined, risk_of,
+}
 import ./risk { Risk }
+
+part proofs/search
 
 const narrowest = 16
 const widths = [narrowest, 64, 384, Int.max_value()]
@@ -23,6 +27,8 @@ pub data Choice { picks: List<Size>, total: Point, is_best: Bool }
 // can from the last group, then from the one before that, and so on. Once it has used up its tries,
 // it settles for the best that it has seen.
 pub fn search(groups: [List<Point>], money: Int, tries: Int) -> Choice {
+  claim if result.is_best { is_unbeaten(result.total, groups, money) }
+
   fronts = groups.map(group => front_of(group))
   bounds = bounds_on(fronts, money)
   var tries_left = tries
@@ -33,9 +39,12 @@ pub fn search(groups: [List<Point>], money: Int, tries: Int) -> Choice {
   }
 
   for width in widths {
+    invariant not best.is_best
+
     swept = sweep(fronts, bounds, money, best.total.risk, width, edit tries_left)
     if swept.last.min_by(it => (it.risk, it.cost)) is some(total)
         and (total.risk, total.cost) <= (best.total.risk, best.total.cost) {
+      proof the_least_is_unbeaten(groups, fronts, money, best.total.risk, swept, total)
       picks = trace_back(groups, swept.earlier, total)
       best = Choice { picks, total, is_best: swept.is_full }
     }
@@ -44,6 +53,16 @@ pub fn search(groups: [List<Point>], money: Int, tries: Int) -> Choice {
   }
 
   best
+}
+
+// No choice that the money pays for has less risk, or as little for less.
+pub spec fn is_unbeaten(total: Point, groups: [List<Point>], money: Int) -> Bool {
+  every rival: Rival {
+    if is_choice(rival.parts, groups) and cost_of(rival.parts) <= money {
+      total.risk < risk_of(rival.parts)
+        or (total.risk == risk_of(rival.parts) and total.cost <= cost_of(rival.parts))
+    }
+  }
 }
 
 // The front before each group, and after the last. It `is_full` if none of them was thinned.
@@ -57,18 +76,45 @@ fn sweep(
   width: Int,
   edit tries_left: Int,
 ) -> Sweep {
+  proved require are_bounds(bounds, fronts)
+  claim if result.is_full { keeps_up(result.last, fronts, fronts.size, money, ceiling) }
+
   var earlier = List<List<Point>>(), is_full = true
   var hopes: List<Hope> = [Hope { point: Point { cost: 0, risk: 0 }, least_risk: 0 }]
   var ahead: List<Bound> = bounds
-  for front in fronts {
-    options = hopeful(front, apart_from(bounds, front), money, ceiling).map(it => it.point)
+  for at, front in fronts {
+    invariant are_bounds(ahead, fronts[at..])
+    invariant if is_full {
+      keeps_up(hopes.map(it => it.point), fronts, at, money, ceiling)
+    }
+
+    others = apart_from(bounds, front)
+    options = hopeful(front, others, money, ceiling).map(it => it.point)
     room = max(min(width, min(tries_left, max_tries_at_once) / (options.size + upkeep)), narrowest)
     tries_left -= hopes.size * upkeep + min(hopes.size, room) * options.size
     if hopes.size > room { (hopes, is_full) = (thinned(hopes, room), false) }
 
     points = hopes.map(it => it.point)
     ahead = apart_from(ahead, front)
-    hopes = hopeful(combine(points, options, money), ahead, money, ceiling)
+    next = combine(points, options, money)
+    hopes = hopeful(next, ahead, money, ceiling)
+    prove if is_full {
+      keeps_up(hopes.map(it => it.point), fronts, at + 1, money, ceiling)
+    } by {
+      one_more_group(
+        fronts,
+        at,
+        money,
+        ceiling,
+        points,
+        others,
+        options,
+        next,
+        ahead,
+        hopes.map(it => it.point),
+      )
+    }
+
     earlier.push(points)
   }
 
