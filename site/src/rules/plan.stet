@@ -1,11 +1,13 @@
 // The best use of the money that's left.
 import ./dam { Dam, Id, Identity, Repair }
-import ./front { Point }
-import ./options { allowance_for, options_for }
+import ./front { Part, Point, Rival, cost_of, is_choice, risk_of }
+import ./options { allowance_for, fewer_cost_less, has_every_set, options_for }
 import ./ranking { funding_line, rank_repairs }
 import ./risk { Risk }
-import ./search { search }
-import ./selection { cost_on, narrowed, risk_on, taken }
+import ./search { is_unbeaten, search }
+import ./selection { cost_on, cost_with, narrowed, risk_on, risk_with, taken }
+
+part proofs/plan
 
 // This takes about five seconds.
 const max_tries = 40_000_000
@@ -17,10 +19,31 @@ pub data Entry { dam: Identity, repair: Repair, benefit: Risk? }
 pub data Plan { picked: List<Id>, entries: List<Entry>, cost: Int, forecast: Risk, is_best: Bool }
 
 // How much more it would take to pay for the required repairs. It's above zero if there's no plan.
-pub fn shortfall(dams: [Dam], dollars: Int) -> Int { dams.sum(dam => cost_on(dam, [])) - dollars }
+pub fn shortfall(dams: [Dam], dollars: Int) -> Int {
+  claim result
+    == dams.sum(dam => dam.repairs.filter(it => it.mark == :required).sum(it => it.cost)) - dollars
+
+  dams.sum(dam => cost_on(dam, [])) - dollars
+}
 
 // `dollars` is what's left to spend, which may be less than nothing.
 pub fn best_plan(dams: [Dam], dollars: Int, tries: Int = max_tries) -> Plan? {
+  claim (result is none) == (shortfall(dams, dollars) > 0)
+  claim if result is some(plan) {
+    plan.cost <= dollars
+      and plan.cost == cost_for(dams, plan.picked)
+      and plan.forecast == forecast_for(dams, plan.picked)
+  }
+
+  claim if result is some(plan) and plan.is_best {
+    is_the_least(plan.forecast, plan.cost, dams, dollars)
+  }
+
+  // Even a plan that has settled is as good as the repairs above the funding line, if they fit.
+  claim if result is some(plan) and cost_for(dams, above_the_line(dams, dollars)) <= dollars {
+    plan.forecast <= forecast_for(dams, above_the_line(dams, dollars))
+  }
+
   if shortfall(dams, dollars) > 0 { return none }
 
   // The search only proposes. Each set is measured here, and taken if it fits and is better.
@@ -37,7 +60,25 @@ pub fn best_plan(dams: [Dam], dollars: Int, tries: Int = max_tries) -> Plan? {
   Plan { picked, entries, cost: total.cost, forecast: total.risk, is_best: least == total }
 }
 
+pub spec fn cost_for(dams: [Dam], picked: [Id]) -> Int { dams.sum(dam => cost_with(dam, picked)) }
+
+pub spec fn forecast_for(dams: [Dam], picked: [Id]) -> Int {
+  dams.sum(dam => risk_with(dam, picked))
+}
+
+// No set that the money pays for has a lower forecast, or the same one for less.
+spec fn is_the_least(forecast: Int, cost: Int, dams: [Dam], dollars: Int) -> Bool {
+  every picked: List<Id> {
+    if cost_for(dams, picked) <= dollars {
+      forecast < forecast_for(dams, picked)
+        or (forecast == forecast_for(dams, picked) and cost <= cost_for(dams, picked))
+    }
+  }
+}
+
 fn measure(dams: [Dam], picked: [Id]) -> Point {
+  claim result.cost == cost_for(dams, picked) and result.risk == forecast_for(dams, picked)
+
   Point { cost: dams.sum(dam => cost_on(dam, picked)), risk: dams.sum(dam => risk_on(dam, picked)) }
 }
 
@@ -48,19 +89,22 @@ fn above_the_line(dams: [Dam], dollars: Int) -> List<Id> {
 
 // Returns some picks, and the best that any set can do, if the search was able to tell.
 fn propose(dams: [Dam], dollars: Int, tries: Int) -> (List<Id>, Point?) {
+  claim if result.1 is some(least) { is_the_least(least.risk, least.cost, dams, dollars) }
+
   required = dams.sum(dam => cost_on(dam, []))
   (money, allowance) = (dollars - required, allowance_for(dams))
 
   // Until the dear repairs are settled, little can be said about the money for the cheap ones.
-  all = dams
-    .sorted_by(dam => -(dam.repairs.map(it => it.cost).max() else 0))
-    .map(dam => options_for(dam, money, allowance))
-  choice = search(all.map(it => it.points), money, tries)
+  in_order = dams.sorted_by(dam => -(dam.repairs.map(it => it.cost).max() else 0))
+  all = in_order.map(dam => options_for(dam, money, allowance))
+  groups = all.map(it => it.points)
+  choice = search(groups, money, tries)
 
   var picked = List<Id>()
   for at, pick in choice.picks { picked.extend(all[at].sets[pick]) }
 
   if not choice.is_best or not all.all(it => it.is_complete) { return (picked, none) }
+  proof every_set_is_a_rival(dams, in_order, groups, dollars, choice.total)
   (picked, Point { cost: required + choice.total.cost, risk: choice.total.risk })
 }
 

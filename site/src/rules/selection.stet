@@ -2,8 +2,9 @@
 //
 // A set is given by the ids that were *picked* for it. It has the required repairs whether they
 // were picked or not, and picking one that isn't optional adds nothing, so no set breaks a mark.
+import ./credit { fits_in_a_list }
 import ./dam { Cut, Dam, Id, Repair }
-import ./risk { Risk, risk_after }
+import ./risk { Risk, committed_cuts, more_cuts_never_add_risk, outlook, risk_after }
 import ./stages { at_stage }
 
 // A plan is free to take this repair or leave it. An unassessed dam's has no benefit to weigh.
@@ -25,12 +26,34 @@ pub fn taken(dam: Dam, picked: [Id]) -> List<Repair> {
   dam.repairs.filter(repair => is_taken(dam, repair, picked))
 }
 
-pub fn cost_on(dam: Dam, picked: [Id]) -> Int {
+pub spec fn cost_with(dam: Dam, picked: [Id]) -> Int {
+  claim result >= 0
+
   dam.repairs.sum(repair => if is_taken(dam, repair, picked) { repair.cost } else { 0 })
 }
 
+pub fn cost_on(dam: Dam, picked: [Id]) -> Int {
+  claim result == cost_with(dam, picked)
+
+  dam.repairs.sum(repair => if is_taken(dam, repair, picked) { repair.cost } else { 0 })
+}
+
+// The cuts of the built and funded repairs, and of the set's.
+pub spec fn cuts_with(dam: Dam, picked: [Id]) -> [Cut] {
+  dam.repairs
+    .filter(repair => not repair.is_open() or is_taken(dam, repair, picked))
+    .flat_map(repair => repair.cuts)
+}
+
 // An unassessed dam is left out of every forecast, so it adds nothing to one.
+pub spec fn risk_with(dam: Dam, picked: [Id]) -> Int {
+  cuts = cuts_with(dam, picked)
+  if dam.is_assessed() and fits_in_a_list(cuts) { risk_after(dam, cuts) } else { 0 }
+}
+
 pub fn risk_on(dam: Dam, picked: [Id]) -> Risk {
+  claim result == risk_with(dam, picked)
+
   if not dam.is_assessed() { return 0 }
 
   counted = dam.repairs.filter(repair => not repair.is_open() or is_taken(dam, repair, picked))
