@@ -1,10 +1,10 @@
 // Everything that the office keeps, and the ways that it can be edited.
 import json { Json }
 import ./board_file { Flaw, find_flaw }
-import ./consistency { all_ids, are_consistent, has_step, step_ids }
+import ./consistency { all_ids, are_consistent, has_step, step_ids, uses }
 import ./dam { Cut, Dam, Dollars, Id, Identity, Mark, Mode, Repair, Stage, Step, max_id }
 import ./risk { deepest_cut, outlook }
-import ./selection { funded }
+import ./selection { funded, is_funded }
 import ./stages { Refusal, is_moved }
 
 part proofs/portfolio
@@ -354,7 +354,15 @@ spec fn is_marked(before: Dam, after: Dam, at: Int, mark: Mark?) -> Bool {
 }
 
 // Funds the studied repairs of a plan that was made for this board.
-pub fn Portfolio.fund(edit self, picked: [Id]) { @dams = @dams.map(dam => funded(dam, picked)) }
+pub fn Portfolio.fund(edit self, picked: [Id]) {
+  spec before = old self
+  claim if old @is_sound() { @is_sound() }
+  claim @budget == before.budget and @dams.size == before.dams.size
+  claim every at, was in before.dams { is_funded(was, @dams[at], picked) }
+
+  @dams = @dams.map(dam => funded(dam, picked))
+  proof funding_keeps_ids(before.dams, @dams, picked)
+}
 
 spec fn place_of(board: Portfolio, dam: Identity) -> Int? {
   board.dams.find_where(it => it.identity() == dam)

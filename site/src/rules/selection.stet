@@ -3,7 +3,7 @@
 // A set is given by the ids that were *picked* for it. It has the required repairs whether they
 // were picked or not, and picking one that isn't optional adds nothing, so no set breaks a mark.
 import ./credit { fits_in_a_list }
-import ./dam { Cut, Dam, Id, Repair }
+import ./dam { Cut, Dam, Id, Repair, Stage }
 import ./risk { Risk, committed_cuts, more_cuts_never_add_risk, outlook, risk_after }
 import ./stages { at_stage }
 
@@ -51,6 +51,23 @@ pub spec fn risk_with(dam: Dam, picked: [Id]) -> Int {
   if dam.is_assessed() and fits_in_a_list(cuts) { risk_after(dam, cuts) } else { 0 }
 }
 
+// The same with no set at all, not even the required repairs.
+pub spec fn risk_before(dam: Dam) -> Int {
+  cuts = dam.repairs.filter(repair => not repair.is_open()).flat_map(repair => repair.cuts)
+  if dam.is_assessed() and fits_in_a_list(cuts) { risk_after(dam, cuts) } else { 0 }
+}
+
+// That's the forecast that the other screens show.
+pub proof fn risk_before_is_the_forecast(dam: Dam) {
+  spec cuts = dam.repairs.filter(repair => not repair.is_open()).flat_map(repair => repair.cuts)
+  claim risk_before(dam) == (outlook(dam)?.forecast else 0)
+
+  if dam.is_assessed() {
+    filter_same(dam.repairs, it => not it.is_open(), it => Int(it.stage) >= Int(Stage.funded))
+    prove cuts == committed_cuts(dam)
+  }
+}
+
 pub fn risk_on(dam: Dam, picked: [Id]) -> Risk {
   claim result == risk_with(dam, picked)
 
@@ -70,6 +87,8 @@ pub fn narrowed(dam: Dam, picked: [Id]) -> Dam {
 
 // The dam once the set's studied repairs are funded.
 pub fn funded(dam: Dam, picked: [Id]) -> Dam {
+  claim is_funded(dam, result, picked)
+
   repairs = dam.repairs.map(repair => {
     if repair.stage == :studied and is_taken(dam, repair, picked) {
       at_stage(repair, :funded)
@@ -79,6 +98,48 @@ pub fn funded(dam: Dam, picked: [Id]) -> Dam {
   })
 
   Dam { ..dam, repairs }
+}
+
+// The two are the same, but that the set's studied repairs are funded and have no mark.
+pub spec fn is_funded(before: Dam, after: Dam, picked: [Id]) -> Bool {
+  after == Dam { ..before, repairs: after.repairs }
+    and after.repairs.size == before.repairs.size
+    and every at, repair in before.repairs {
+      after.repairs[at]
+        == if repair.stage == :studied and is_taken(before, repair, picked) {
+          Repair { ..repair, stage: :funded, mark: none }
+        } else {
+          repair
+        }
+    }
+}
+
+// Funding leaves today's risk alone. If the whole set was studied, its forecast comes about.
+pub proof fn funding_keeps_its_word(before: Dam, after: Dam, picked: [Id]) {
+  require is_funded(before, after, picked)
+  claim outlook(after)?.today == outlook(before)?.today
+  claim if every repair in taken(before, picked) { repair.stage == :studied } {
+    risk_before(after) == risk_with(before, picked)
+  }
+
+  stages.only_built_repairs_change_today(before, after)
+  if every repair in taken(before, picked) { repair.stage == :studied } {
+    funds_the_same_cuts(before, after, picked, before.repairs.size)
+  }
+}
+
+proof fn funds_the_same_cuts(before: Dam, after: Dam, picked: [Id], count: Int) {
+  require is_funded(before, after, picked) and 0 <= count <= before.repairs.size
+  require every repair in before.repairs {
+    not is_taken(before, repair, picked) or repair.stage == :studied
+  }
+
+  claim after.repairs[..count].filter(it => not it.is_open()).flat_map(it => it.cuts)
+    == before.repairs[..count]
+      .filter(it => not it.is_open() or is_taken(before, it, picked))
+      .flat_map(it => it.cuts)
+
+  if count > 0 { funds_the_same_cuts(before, after, picked, count - 1) }
 }
 
 pub fn without_marks(dams: [Dam]) -> List<Dam> {
