@@ -85,6 +85,9 @@ pub fn credits(dam: Dam) -> List<Credit> {
       == risk_after(dam, committed_cuts(dam)) - risk_after(dam, cuts_through(dam, result))
   }
 
+  // A proof that builds on these has to know that the dam's cuts fit in a list.
+  claim if dam.is_assessed() { committed_cuts(dam) returns _ }
+
   var given = List<Credit>()
   if not dam.is_assessed() { return given }
 

@@ -1,11 +1,14 @@
 // The best use of the money that's left.
-import ./dam { Dam, Id, Identity, Repair }
+import ./credit { Credit, credits, cuts_through, fits_in_a_list }
+import ./dam { Dam, Id, Identity, Repair, Stage }
 import ./front { Part, Point, Rival, cost_of, is_choice, risk_of }
 import ./options { allowance_for, fewer_cost_less, has_every_set, options_for }
 import ./ranking { funding_line, rank_repairs }
-import ./risk { Risk }
+import ./risk { Risk, committed_cuts, is_covered, more_cuts_never_add_risk, risk_after }
 import ./search { is_unbeaten, search }
-import ./selection { cost_on, cost_with, narrowed, risk_on, risk_with, taken }
+import ./selection {
+  cost_on, cost_with, cuts_with, is_taken, narrowed, risk_before, risk_on, risk_with, taken,
+}
 
 part proofs/plan
 
@@ -37,6 +40,25 @@ pub fn best_plan(dams: [Dam], dollars: Int, tries: Int = max_tries) -> Plan? {
 
   claim if result is some(plan) and plan.is_best {
     is_the_least(plan.forecast, plan.cost, dams, dollars)
+  }
+
+  claim if result is some(plan) { lists(plan.entries, dams, plan.picked) }
+
+  // It has every required repair, and none that's ruled out or already funded.
+  claim if result is some(plan) {
+    (every dam in dams {
+      every repair in dam.repairs {
+        repair.mark != :required or any entry in plan.entries { entry.repair == repair }
+      }
+    })
+      and every entry in plan.entries { entry.repair.is_open() and entry.repair.mark != :ruled_out }
+  }
+
+  // No risk is credited twice: the known benefits add up to just the fall in the forecast.
+  claim if result is some(plan) {
+    plan.entries.sum(entry => entry.benefit else 0)
+        == dams.sum(dam => risk_before(dam)) - plan.forecast
+      and plan.entries.sum(entry => entry.repair.cost) == plan.cost
   }
 
   // Even a plan that has settled is as good as the repairs above the funding line, if they fit.
@@ -78,6 +100,9 @@ spec fn is_the_least(forecast: Int, cost: Int, dams: [Dam], dollars: Int) -> Boo
 
 fn measure(dams: [Dam], picked: [Id]) -> Point {
   claim result.cost == cost_for(dams, picked) and result.risk == forecast_for(dams, picked)
+  claim every dam in dams {
+    not dam.is_assessed() or fits_in_a_list(cuts_with(dam, picked))
+  }
 
   Point { cost: dams.sum(dam => cost_on(dam, picked)), risk: dams.sum(dam => risk_on(dam, picked)) }
 }
@@ -110,12 +135,52 @@ fn propose(dams: [Dam], dollars: Int, tries: Int) -> (List<Id>, Point?) {
 
 // The set's repairs as they'd be ranked by themselves, and then those that can't be ranked.
 fn entries_for(dams: [Dam], picked: [Id]) -> List<Entry> {
+  proved require every dam in dams {
+    not dam.is_assessed() or fits_in_a_list(cuts_with(dam, picked))
+  }
+
+  claim lists(result, dams, picked)
+  claim result.sum(entry => entry.benefit else 0)
+    == dams.sum(dam => risk_before(dam)) - forecast_for(dams, picked)
+  claim result.sum(entry => entry.repair.cost) == cost_for(dams, picked)
+
   identities = Map.of(dams, dam => (dam.id, dam.identity()))
-  known = rank_repairs(dams.map(dam => narrowed(dam, picked)))
-    .map(it => Entry { dam: identities[it.dam], repair: it.repair, benefit: it.benefit })
-  unknown = dams
-    .filter(dam => not dam.is_assessed())
-    .flat_map(dam => taken(dam, picked)
-      .map(repair => Entry { dam: dam.identity(), repair, benefit: none }))
-  known + unknown
+  slim = dams.map(dam => narrowed(dam, picked))
+  ranked = rank_repairs(slim)
+  known =
+    ranked.map(it => Entry { dam: identities[it.dam], repair: it.repair, benefit: it.benefit })
+  unknown = dams.map(dam => unknown_entries(dam, picked))
+
+  spec by_dam = slim.map(dam => credits(dam))
+  prove every at in 0..dams.size { is_credited(by_dam[at], dams[at], picked) } by {
+    credits_add_up(dams[at], slim[at], picked, by_dam[at])
+  }
+
+  proof entries_add_up(dams, picked, by_dam, unknown)
+  proof all_are_listed(dams, picked, by_dam, unknown, ranked, known)
+  known + unknown.flat_map(entries => entries)
+}
+
+fn unknown_entries(dam: Dam, picked: [Id]) -> List<Entry> {
+  claim are_unknown(result, dam, picked)
+
+  if dam.is_assessed() { return [] }
+  taken(dam, picked).map(repair => Entry { dam: dam.identity(), repair, benefit: none })
+}
+
+// The entries have all of the set's repairs and no others, with a benefit just if the dam is
+// assessed.
+spec fn lists(entries: [Entry], dams: [Dam], picked: [Id]) -> Bool {
+  (every dam in dams {
+    every repair in dam.repairs {
+      not is_taken(dam, repair, picked) or any entry in entries { entry.repair == repair }
+    }
+  })
+    and every entry in entries {
+      any dam in dams {
+        dam.repairs.has(entry.repair)
+          and is_taken(dam, entry.repair, picked)
+          and (entry.benefit is not none) == dam.is_assessed()
+      }
+    }
 }

@@ -70,6 +70,7 @@ pub proof fn risk_before_is_the_forecast(dam: Dam) {
 
 pub fn risk_on(dam: Dam, picked: [Id]) -> Risk {
   claim result == risk_with(dam, picked)
+  claim not dam.is_assessed() or fits_in_a_list(cuts_with(dam, picked))
 
   if not dam.is_assessed() { return 0 }
 
