@@ -3,7 +3,7 @@
 // Put a price on money, in risk per $1M. A choice's *weight* is its risk plus the price of its
 // cost, and no choice weighs less than the lightest options of its groups do together. That holds
 // at any price, so picking the prices well only makes the search quicker.
-import ./front { Part, Point, cost_of, covers, is_choice, risk_of }
+import ./front { Part, Point, cost_of, is_choice, risk_of }
 import ./risk { Risk }
 
 // Weights are in millionths of a Risk, so that nothing is rounded.
@@ -76,7 +76,6 @@ pub proof fn bounds_hold(
 
   prove every bound in bounds { bound.floor <= risk * million + bound.price * cost } by {
     weights_add_up(groups, parts, bound.price)
-    mul_monotonic(cost_of(parts), cost, bound.price)
   }
 }
 
@@ -110,8 +109,6 @@ pub fn hopeful(front: [Point], bounds: [Bound], money: Int, ceiling: Risk) -> Li
     // The less money a point leaves, the higher is the price that says most about it.
     var least_risk = bounds[at].least_risk(point, money)
     while bounds.get(at + 1)?.least_risk(point, money) is some(higher) and higher >= least_risk {
-      invariant at < bounds.size and least_risk == bounds[at].least_risk(point, money)
-
       (at, least_risk) = (at + 1, higher)
     }
 

@@ -1,7 +1,7 @@
 // The best use of the money that's left.
 import ./credit { Credit, credits, cuts_through, fits_in_a_list }
 import ./dam { Dam, Id, Identity, Repair, Stage }
-import ./front { Part, Point, Rival, cost_of, is_choice, risk_of }
+import ./front { Part, Point, Rival, cost_of, risk_of }
 import ./options { allowance_for, fewer_cost_less, has_every_set, options_for }
 import ./ranking { funding_line, rank_repairs }
 import ./risk { Risk, committed_cuts, is_covered, more_cuts_never_add_risk, risk_after }

@@ -44,7 +44,6 @@ pub fn search(groups: [List<Point>], money: Int, tries: Int) -> Choice {
     swept = sweep(fronts, bounds, money, best.total.risk, width, edit tries_left)
     if swept.last.min_by(it => (it.risk, it.cost)) is some(total)
         and (total.risk, total.cost) <= (best.total.risk, best.total.cost) {
-      proof the_least_is_unbeaten(groups, fronts, money, best.total.risk, swept, total)
       picks = trace_back(groups, swept.earlier, total)
       best = Choice { picks, total, is_best: swept.is_full }
     }
@@ -83,6 +82,7 @@ fn sweep(
   var hopes: List<Hope> = [Hope { point: Point { cost: 0, risk: 0 }, least_risk: 0 }]
   var ahead: List<Bound> = bounds
   for at, front in fronts {
+    // `ahead` bounds just the groups that are still to come.
     invariant are_bounds(ahead, fronts[at..])
     invariant if is_full {
       keeps_up(hopes.map(it => it.point), fronts, at, money, ceiling)

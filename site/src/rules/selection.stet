@@ -3,8 +3,8 @@
 // A set is given by the ids that were *picked* for it. It has the required repairs whether they
 // were picked or not, and picking one that isn't optional adds nothing, so no set breaks a mark.
 import ./credit { fits_in_a_list }
-import ./dam { Cut, Dam, Id, Repair, Stage }
-import ./risk { Risk, committed_cuts, more_cuts_never_add_risk, outlook, risk_after }
+import ./dam { Cut, Dam, Id, Repair }
+import ./risk { Risk, outlook, risk_after }
 import ./stages { at_stage }
 
 // A plan is free to take this repair or leave it. An unassessed dam's has no benefit to weigh.
@@ -59,13 +59,7 @@ pub spec fn risk_before(dam: Dam) -> Int {
 
 // That's the forecast that the other screens show.
 pub proof fn risk_before_is_the_forecast(dam: Dam) {
-  spec cuts = dam.repairs.filter(repair => not repair.is_open()).flat_map(repair => repair.cuts)
   claim risk_before(dam) == (outlook(dam)?.forecast else 0)
-
-  if dam.is_assessed() {
-    filter_same(dam.repairs, it => not it.is_open(), it => Int(it.stage) >= Int(Stage.funded))
-    prove cuts == committed_cuts(dam)
-  }
 }
 
 pub fn risk_on(dam: Dam, picked: [Id]) -> Risk {

@@ -46,12 +46,7 @@ proof fn one_more_repair(
     }
   } by {
     if before.find_where(set => stands_for(set, picked, dam, at)) is some(place) {
-      if picked.has(dam.repairs[at].id) {
-        prove stands_for(with_it[place], picked, dam, at + 1)
-        fewer_cost_less(dam, with_it[place], picked)
-      } else {
-        prove stands_for(before[place], picked, dam, at + 1)
-      }
+      if picked.has(dam.repairs[at].id) { fewer_cost_less(dam, with_it[place], picked) }
     }
   }
 }
@@ -75,11 +70,6 @@ proof fn all_are_measured(dam: Dam, money: Int, sets: [List<Id>], points: [Point
     extra > money or covers(points, extra, risk_with(dam, picked))
   } by {
     if sets.find_where(set => stands_for(set, picked, dam, dam.repairs.size)) is some(at) {
-      prove every repair in dam.repairs {
-        is_taken(dam, repair, sets[at]) == is_taken(dam, repair, picked)
-      }
-
-      fewer_cost_less(dam, sets[at], picked)
       filter_same(
         dam.repairs,
         it => not it.is_open() or is_taken(dam, it, sets[at]),

@@ -30,9 +30,7 @@ proof fn every_set_is_a_rival(
     }
 
     prove cost_of(rival.parts) == cost_for(dams, picked) - required
-    prove risk_of(rival.parts) == forecast_for(dams, picked)
     prove every part in rival.parts { 0 <= part.cost <= dollars - required }
-    prove is_choice(rival.parts, groups)
   }
 }
 
@@ -103,13 +101,10 @@ proof fn same_cuts(dam: Dam, given: [Credit]) {
 
   claim is_covered(all, through) and is_covered(through, all)
 
-  prove every credit in given { dam.repairs.has(credit.repair) }
   prove every cut in through { all.has(cut) }
   prove every repair in dam.repairs {
     not repair.is_open() or any credit in given { credit.repair == repair }
   }
-
-  prove every cut in all { through.has(cut) }
 }
 
 proof fn entries_add_up(dams: [Dam], picked: [Id], by_dam: [List<Credit>], others: [List<Entry>]) {

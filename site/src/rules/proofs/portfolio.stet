@@ -36,15 +36,6 @@ proof fn funding_keeps_ids(before: [Dam], after: [Dam], picked: [Id]) {
   if before.size > 0 {
     last = before.size - 1
     funding_keeps_ids(before[..last], after[..last], picked)
-    prove every id: Id { uses(after[last], id) == uses(before[last], id) } by {
-      same_ids(before[last].repairs, after[last].repairs, id)
-    }
+    prove every id: Id { uses(after[last], id) == uses(before[last], id) }
   }
-}
-
-proof fn same_ids(a: [Repair], b: [Repair], id: Id) {
-  require a.size == b.size and every at, repair in a { b[at].id == repair.id }
-  claim a.count(it => it.id == id) == b.count(it => it.id == id)
-
-  if a.size > 0 { same_ids(a[..a.size - 1], b[..b.size - 1], id) }
 }

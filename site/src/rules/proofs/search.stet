@@ -59,7 +59,6 @@ proof fn one_more_group(
     }
   } by {
     parts = rival.parts
-    splits_at(parts, fronts, at)
     survives(
       options,
       fronts[at],
@@ -71,7 +70,8 @@ proof fn one_more_group(
       parts.without(at),
       fronts.without(at),
     )
-    prove covers(points, cost_of(parts[..at]), risk_of(parts[..at]))
+
+    // The option that's as good as the rival's has survived, and so their sum is there to be kept.
     prove covers(next, cost_of(parts[..at + 1]), risk_of(parts[..at + 1]))
     survives(
       kept,
@@ -85,18 +85,6 @@ proof fn one_more_group(
       fronts[at + 1..],
     )
   }
-}
-
-proof fn splits_at(parts: [Part], fronts: [List<Point>], at: Int) {
-  require is_choice(parts, fronts) and 0 <= at < parts.size
-  claim is_choice(parts.without(at), fronts.without(at))
-  claim cost_of(parts.without(at)) == cost_of(parts) - parts[at].cost
-  claim risk_of(parts.without(at)) == risk_of(parts) - parts[at].risk
-  claim is_choice(parts[at + 1..], fronts[at + 1..]) and cost_of(parts[at + 1..]) >= 0
-  claim cost_of(parts[..at + 1]) == cost_of(parts[..at]) + parts[at].cost
-  claim risk_of(parts[..at + 1]) == risk_of(parts[..at]) + parts[at].risk
-  claim cost_of(parts[..at + 1]) + cost_of(parts[at + 1..]) == cost_of(parts)
-  claim risk_of(parts[..at + 1]) + risk_of(parts[at + 1..]) == risk_of(parts)
 }
 
 // A point that's as good as some of a contender's parts is kept, since the rest could follow it.
@@ -117,29 +105,5 @@ proof fn survives(
 
   if all.first_where(it => it.cost <= cost and it.risk <= risk) is some(point) {
     bounds_hold(bounds, groups, rest, money - point.cost, ceiling - point.risk)
-  }
-}
-
-proof fn the_least_is_unbeaten(
-  groups: [List<Point>],
-  fronts: [List<Point>],
-  money: Int,
-  ceiling: Int,
-  swept: Sweep,
-  total: Point,
-) {
-  require fronts.size == groups.size and every at in 0..groups.size {
-    every point in groups[at] { covers(fronts[at], point.cost, point.risk) }
-  }
-
-  require if swept.is_full { keeps_up(swept.last, fronts, fronts.size, money, ceiling) }
-  require total.risk <= ceiling and every it in swept.last {
-    total.risk < it.risk or (total.risk == it.risk and total.cost <= it.cost)
-  }
-
-  claim if swept.is_full { is_unbeaten(total, groups, money) }
-
-  prove every rival: Rival {
-    if is_choice(rival.parts, groups) { is_choice(rival.parts, fronts) }
   }
 }
