@@ -25,7 +25,7 @@ hgroup p { max-width: 52rem; overflow-wrap: anywhere; }
 
 @media (width < 66rem) { .full-name { display: none; } }
 @media (width >= 66rem) { .short-name { display: none; } }
-@media (48rem <= width < 56rem) { .shell > header nav svg { display: none; } }
+@media (48rem < width < 56rem) { .shell > header nav svg { display: none; } }
 
 [data-stage="proposed"] { --stage: var(--muted-foreground); }
 [data-stage="studied"] { --stage: var(--primary-text); }

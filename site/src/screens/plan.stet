@@ -79,7 +79,7 @@ view Forecasts(before: Risk, after: Risk) {
     <dt>"Forecast before"</dt><dd>{figures.points(before)}</dd><dd>"points a year"</dd>
   </div>
   <div id="after">
-    <dt>"Forecast after"</dt><dd>{figures.points(after)}</dd><dd>"once the plan is funded"</dd>
+    <dt>"Forecast after"</dt><dd>{figures.points(after)}</dd><dd>"once all of it is funded"</dd>
   </div>
   <div id="line">
     <dt>"Funding line reaches"</dt>

@@ -64,7 +64,7 @@ test "an empty board doesn't say that no estimates are missing" {
 test "“Nudged” is explained on the screen, when a repair is" {
   tab = open_tab("/")
   expect tab.count(css(".sway"), showing: "Nudged") > 0
-  expect tab.has_text(css("#nudged"), "Nudged means that shaky estimates behind other repairs")
+  expect tab.has_text(css("#nudged"), "Nudged means that a repair's place could change")
   expect open_with(two_dams()).count(css("#nudged")) == 0
 }
 

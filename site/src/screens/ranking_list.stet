@@ -20,7 +20,7 @@ pub view RankingList() {
       if office.sways.any((_, sway) => sway.rests_on is none) {
         <p id="nudged">
           <strong>"Nudged"</strong>
-          " means that shaky estimates behind other repairs could move them past this one, and so change its place."
+          " means that a repair's place could change only because shaky estimates move others past it."
         </p>
       }
       <div class="headings" aria-hidden="true">
