@@ -27,9 +27,10 @@ pub fn options_for(dam: Dam, money: Int, allowance: Int) -> Options {
   claim if result.is_complete { has_every_set(result.points, dam, money) }
 
   size = dam.modes.sum(mode => mode.steps.size) + dam.repairs.size
-  all = every_set(dam, money, max(allowance / max(size, 1), 2.pow(ordinary_repairs)))
+  most = max(allowance / max(size, 1), 2.pow(ordinary_repairs))
+  all = every_set(dam, money, most)
   is_complete = all is not none
-  sets = all else likely_sets(dam, money)
+  sets = all else likely_sets(dam, money, most)
   required = cost_on(dam, [])
   points = sets.map(set => Point { cost: cost_on(dam, set) - required, risk: risk_on(dam, set) })
   prove if is_complete { has_every_set(points, dam, money) } by {
@@ -68,8 +69,8 @@ fn every_set(dam: Dam, money: Int, most: Int) -> List<List<Id>>? {
   sets
 }
 
-// The dam's best buys down to each place, with any one more.
-fn likely_sets(dam: Dam, money: Int) -> List<List<Id>> {
+// Each repair alone, and the dam's best buys down to each place with one of the next few.
+fn likely_sets(dam: Dam, money: Int, most: Int) -> List<List<Id>> {
   repairs = dam.repairs
     .map(it => if it.mark == :required { at_stage(it, :funded) } else { it })
     .filter(it => not it.is_open() or (it.mark is none and it.cost <= money))
@@ -77,7 +78,13 @@ fn likely_sets(dam: Dam, money: Int) -> List<List<Id>> {
 
   var sets: List<List<Id>> = [[]]
   for place in 0..ranked.size {
-    sets.append(ranked[place..].map(id => ranked[..place] + [id]))
+    end = if place == 0 {
+      ranked.size
+    } else {
+      min(place + most.ceil_div(ranked.size), ranked.size)
+    }
+
+    sets.append(ranked[place..end].map(id => ranked[..place] + [id]))
   }
 
   sets

@@ -12,7 +12,7 @@ import ./selection {
 
 part proofs/plan
 
-// This takes about five seconds.
+// Using them all up takes from 5 to 12 seconds in a browser.
 const max_tries = 40_000_000
 
 // A repair on an unassessed dam has no `benefit`.

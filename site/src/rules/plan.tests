@@ -244,6 +244,12 @@ test "a dam with too many sets to measure gets a plan that says so, and keeps to
   expect ids.has(wanted) and not ids.has(unwanted)
 }
 
+test "a dam with hundreds of repairs gets a plan" {
+  set_time_limit(120s)
+  dams = varied(1, 300, seed: 1)
+  expect plan_for(dams, 50_000_000).forecast <= line_forecast(dams, 50_000_000)
+}
+
 test "a dam with a dozen repairs, or with many that can't be afforded, gets the best plan" {
   expect plan_for(varied(1, 12, seed: 1), 100_000_000).is_best
   expect plan_for(varied(1, 40, seed: 1), 300_000).is_best

@@ -1,8 +1,9 @@
 import csv
 import ../rules/curve { buy_down }
-import ../rules/dam { Cost, Cut, CutPercent, Dam, Mode, Repair, Score, Stage, Step }
+import ../rules/dam { Cost, Cut, CutPercent, Dam, Dollars, Mode, Repair, Score, Stage, Step }
 import ../rules/estimate { Estimate }
 import ../rules/ledger { ledger }
+import ../rules/plan { best_plan }
 import ../rules/ranking { rank_dams }
 import ./figures
 
@@ -61,4 +62,17 @@ test "with any numbers in range, a board is ranked, and only nothing reads as 0"
 
   rows = csv.rows(ranking_csv(board).strip_prefix("\u{feff}") else "", ',')[1..]
   expect rows.map(row => row[4]) == ranked.map(credit => "{credit.repair.cost}")
+}
+
+test "with any numbers in range, a board gets the best plan" (
+  sketches: [DamSketch; 2],
+  left: Dollars,
+) {
+  dams: List<Dam> = [dam_from(1, sketches[0]), dam_from(21, sketches[1])]
+  plan = best_plan(dams, left) else panic("nothing is required")
+  expect plan.is_best and figures.points(plan.forecast) != "0"
+
+  text = plan_csv(Portfolio { budget: 0, dams, next_id: 41 }, plan)
+  rows = csv.rows(text.strip_prefix("\u{feff}") else "", ',')[1..]
+  expect rows.map(row => row[4]) == plan.entries.map(entry => "{entry.repair.cost}")
 }
