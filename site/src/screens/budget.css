@@ -11,4 +11,6 @@ polyline { fill: none; stroke: var(--stone); stroke-width: 2; stroke-linejoin: r
 circle { fill: var(--card); stroke: var(--stone); stroke-width: 1.5; }
 .paid { stroke: var(--water); }
 circle.paid { fill: var(--water); }
-#verdict { margin: 0; font-size: 0.9rem; }
+
+/* It keeps its height when it gets shorter, so that what's below doesn't move during a click. */
+#verdict { min-height: 2lh; margin: 0; font-size: 0.9rem; }

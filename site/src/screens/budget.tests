@@ -38,6 +38,19 @@ test "a typed budget moves the funding line, and is saved" {
   expect tab.texts(css("li:has(.funding-line) h3")) == ["Drain"]
 }
 
+// The budget changes as its field loses the focus, which is between the press and the release.
+test "a click below the curve lands, though it has just changed the budget" {
+  tab = open_tab("/")
+  tab.resize(1280, 1400)
+  tab.type(field, "0")
+
+  // Asking for a box moves the test to Chromium, where things have a place to move from.
+  link = css("aside a", text: "Juniper Gap")
+  expect tab.bounding_box(link).y > tab.bounding_box(css("#verdict")).y
+  tab.click(link)
+  expect tab.address() == "/dams/400"
+}
+
 test "a budget that isn't a sum of money changes nothing" {
   tab = open_with(two_dams())
   tab.type(field, "plenty")
