@@ -8,7 +8,7 @@ with test_tabs
 
 fn marks(tab: BrowserTab) -> List<Text> { tab.texts(css(".repair .mark")) }
 
-test "ruling a repair out changes the plan, and nothing on Priorities" {
+test "ruling a repair out changes the plan, and nothing on Priorities but its row's mark" {
   tab = open_tab("/")
   before = tab.texts(css("main"))
   tab.click("Plan")
@@ -25,7 +25,23 @@ test "ruling a repair out changes the plan, and nothing on Priorities" {
   expect ["cost", "after", "line", "unmarked"].map(id => stat(tab, id))
     == ["$4.02M", "2.24", "2.58", "2.20"]
   tab.click("Priorities")
-  expect ranked_names(tab)[8] == "Widen the spillway" and tab.texts(css("main")) == before
+  expect ranked_names(tab)[8] == "Widen the spillway"
+  expect tab.texts(css("main"))
+    == before.map(text => text.replace("$2.4M Studied", "$2.4M Studied Ruled out"))
+}
+
+test "a row on Priorities shows its mark, and keeps its place" {
+  tab = open_tab("/")
+  before = ranked_names(tab)
+  expect tab.count(css(".entry .mark")) == 0
+  for button in ["Plan", "Ruled out: Plug the sluice", "Required: Armor the crest", "Priorities"] {
+    tab.click(button)
+  }
+
+  expect ranked_names(tab) == before
+  expect (before[0], before[4]) == ("Plug the sluice", "Armor the crest")
+  expect tab.texts(css(".entry:has(.mark) h3")) == ["Plug the sluice", "Armor the crest"]
+  expect tab.texts(css(".entry .mark")) == ["Ruled out", "Required"]
 }
 
 test "a mark survives renaming, a reload and a file" {

@@ -1,5 +1,6 @@
 // The open repairs in order, with a line where the money runs out.
 import ../office
+import ../parts/mark { MarkBadge }
 import ../parts/stage { AdvanceButton, StageBadge }
 import ../parts/sway { SwayNote }
 import ../rules/credit { Credit, added_benefit }
@@ -79,6 +80,7 @@ view Row(place: Int, credit: Credit, dam: Dam) {
         <a href="/dams/{dam.id}">{dam.name}</a>
         <span class="cost">{figures.dollars(credit.repair.cost)}</span>
         <StageBadge stage={credit.repair.stage}/>
+        <MarkBadge mark={credit.repair.mark}/>
       </p>
     </div>
     <div class="worth">
