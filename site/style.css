@@ -69,3 +69,6 @@ hgroup p { max-width: 52rem; overflow-wrap: anywhere; }
 .unassessed p, .unassessed ul { margin-block: 0.3rem 0; overflow-wrap: anywhere; }
 
 .preview { min-height: 1.5em; margin: 0; color: var(--primary-text); font-weight: 600; }
+
+/* A name can be of any length, so a question's detail scrolls between its title and its buttons. */
+@media screen { dialog.confirm p { max-height: max(5rem, 100dvh - 14rem); overflow-y: auto; } }

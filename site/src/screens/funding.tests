@@ -1,5 +1,6 @@
 import test_tabs { BrowserTab, css, open_tab }
 import ../helpers { board_text, open_plan, open_with, planned, stat, stored, two_dams }
+import ../rules/dam { Dam, Repair }
 import ../rules/samples { patch_or_rebuild }
 
 with test_tabs
@@ -40,6 +41,47 @@ test "proposed repairs are named and stay proposed, a no changes nothing, and on
   expect tab.texts(css(".planned .stage")) == ["Proposed"] and tab.is_disabled(fund)
   tab.click("Undo")
   expect stored(tab) == before and tab.is_disabled("Undo")
+}
+
+// Each dam has one repair. The first is studied, for $1M. The rest are proposed, and each is
+// cheaper than the one before, so the plan lists the last first.
+fn mostly_proposed(count: Int, name: Str = "Patch") -> List<Dam> {
+  var dams = patch_or_rebuild(count + 1)
+  for at, edit dam in dams {
+    patch = Repair { ..dam.repairs[0], name, stage: :proposed, cost: 1000 - at }
+    dam.repairs = if at == 0 { [dam.repairs[1]] } else { [patch] }
+  }
+
+  dams
+}
+
+test "the question names the plan's first ten proposed repairs, and counts the rest" {
+  set_time_limit(120s)
+  (count, rest) = each(
+    (10, ""),
+    (11, " Besides those named, 1 more needs study."),
+    (300, " Besides those named, 290 more need study."),
+  )
+  tab = open_plan(mostly_proposed(count))
+  tab.click(fund)
+  names = List.filled_by(10, at => "“Patch” at Dam {count + 1 - at}").join(", ")
+  expect tab.texts(css("dialog.confirm p")) == [
+    "The plan's studied repairs will be funded, and one Undo reverses that. {count} repairs still need study, and will stay proposed: {names}.{rest}",
+  ]
+}
+
+test "the question and both of its buttons are in view when it opens, however long the names" {
+  set_time_limit(120s)
+  tab = open_plan(mostly_proposed(300, name: "Patch the wall. ".repeat(each(1, 20))))
+  tab.resize(1280, 800)
+  tab.click(fund)
+  expect question(tab) == "Fund 1 repair for $1M?"
+  frame = tab.bounding_box(css("dialog.confirm"))
+  expect frame.y >= 0.0 and frame.y + frame.height <= 800.0
+  for part in ["h2", "button:first-of-type", "button:last-of-type"] {
+    box = tab.bounding_box(css("dialog.confirm {part}"))
+    expect box.y >= frame.y and box.y + box.height <= frame.y + frame.height
+  }
 }
 
 test "nothing can be funded when there's no plan" {

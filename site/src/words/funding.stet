@@ -4,6 +4,9 @@ import ../rules/portfolio { Portfolio }
 import ./deletion { Question }
 import ./figures
 
+// A plan can have hundreds of proposed repairs, and the question has to fit on the screen.
+const max_names = 10
+
 fn studied(plan: Plan) -> List<Entry> { plan.entries.filter(it => it.repair.stage == :studied) }
 
 pub fn can_fund(plan: Plan) -> Bool { not studied(plan).is_empty() }
@@ -24,7 +27,13 @@ pub fn funding_question(board: Portfolio, plan: Plan) -> Question {
 
   if not proposed.is_empty() {
     need = proposed.size.with_noun("repair still needs", "repairs still need")
-    detail.add(" {need} study, and will stay proposed: {proposed.join(", ")}.")
+    named = proposed[..min(proposed.size, max_names)]
+    detail.add(" {need} study, and will stay proposed: {named.join(", ")}.")
+  }
+
+  if proposed.size > max_names {
+    more = (proposed.size - max_names).with_noun("more needs", "more need")
+    detail.add(" Besides those named, {more} study.")
   }
 
   Question { title: "Fund {to_be_funded(plan)}?", detail, accept: "Fund" }
