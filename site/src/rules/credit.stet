@@ -36,7 +36,7 @@ fn value_of(dam: Dam, counted: [Cut], repair: Repair) -> Risk {
 }
 
 // Returns the position of the best buy. A tie goes to the first.
-fn best_buy(dam: Dam, counted: [Cut], waiting: [Repair]) -> Size {
+pub fn best_buy(dam: Dam, counted: [Cut], waiting: [Repair]) -> Size {
   proved require dam.is_assessed() and waiting.size > 0
   claim result < waiting.size
   claim every other in waiting {

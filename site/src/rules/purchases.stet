@@ -1,0 +1,33 @@
+// What each funded or built repair has bought. They share out the risk as open repairs do, with
+// the best buy first, so that none of it is removed twice.
+import ./credit { added_benefit, best_buy, per_million }
+import ./dam { Cut, Dam, Id, Repair, Stage }
+import ./risk { Risk, built_cuts }
+
+// A repair on an unassessed dam has no figure for what it `removes`.
+pub data Purchase { dam: Id, repair: Repair, removes: Risk? }
+
+// What it removes for each million dollars.
+pub fn Purchase.value(self) -> Risk? { @removes.map(risk => per_million(risk, @repair.cost)) }
+
+// The built repairs are measured from no repairs at all, and the funded ones from today's risk.
+pub fn purchases_on(dam: Dam) -> List<Purchase> {
+  share_out(dam, :built, []) + share_out(dam, :funded, built_cuts(dam))
+}
+
+// Measures the repairs at one stage, on the risk that's left once `made` is in place.
+fn share_out(dam: Dam, stage: Stage, made: [Cut]) -> List<Purchase> {
+  var waiting = dam.repairs.filter(it => it.stage == stage)
+  if not dam.is_assessed() {
+    return waiting.map(repair => Purchase { dam: dam.id, repair, removes: none })
+  }
+
+  var bought = List<Purchase>(), counted: List<Cut> = made
+  while not waiting.is_empty() {
+    repair = waiting.remove(best_buy(dam, counted, waiting))
+    bought.push(Purchase { dam: dam.id, repair, removes: added_benefit(dam, counted, repair) })
+    counted.extend(repair.cuts)
+  }
+
+  bought
+}

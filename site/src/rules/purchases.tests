@@ -1,0 +1,90 @@
+import ./dam { CutPercent }
+import ./model { plain_risk }
+import ./risk { one_point }
+import ./samples { alder, faint, hundredths, repair }
+
+fn removed(dam: Dam) -> List<(Id, Risk?)> {
+  purchases_on(dam).map(it => (it.repair.id, it.removes))
+}
+
+fn figure(id: Id, count: Int) -> (Id, Risk?) { (id, hundredths(count)) }
+
+test "of two repairs to one step, the better buy is counted first, wherever it was entered" {
+  stage = each(Stage.funded, Stage.built)
+  dam = alder([
+    repair(10, stage, 4_000_000, step: 4, percent: 75),
+    repair(11, stage, 1_000_000, step: 4, percent: 50),
+    repair(12, stage, 5_000_000, step: 4, percent: 60),
+  ])
+
+  expect removed(dam) == [figure(11, 200), figure(10, 100), figure(12, 0)]
+  expect purchases_on(dam).map(it => it.value()) == [200, 25, 0].map(it => some(hundredths(it)))
+}
+
+test "of two that are just alike, the one that was entered first has the credit" {
+  dam = alder([11, 10].map(id => repair(id, :built, 100, step: 4, percent: 50)))
+  expect removed(dam) == [figure(11, 200), figure(10, 0)]
+}
+
+test "a funded repair works on what the built ones left, and open ones don't count" {
+  dam = alder([
+    repair(10, each(Stage.proposed, Stage.studied), 1, step: 3, percent: 99),
+    repair(11, :funded, 100, step: 3, percent: 75),
+    repair(12, :built, 9_000_000, step: 4, percent: 50),
+  ])
+
+  expect removed(dam) == [figure(12, 200), figure(11, 150)]
+}
+
+test "a repair on an unassessed dam has no figure, even if its own chain is complete" {
+  var dam = alder([repair(10, each(Stage.funded, Stage.built), 100, step: 4, percent: 50)])
+  dam.modes[1].score = none
+  expect removed(dam) == [(10, none)] and purchases_on(dam)[0].value() is none
+}
+
+test "the last trillionth of a point is credited once" {
+  var dam = faint()
+  for edit it in dam.repairs { it.stage = :built }
+
+  expect removed(dam) == [(24, 0), (25, 1)]
+}
+
+data Sketch { stage: Stage, thousands: u8, cuts: [CutPercent?; 3] }
+
+fn dam_from(sketches: [Sketch]) -> Dam {
+  alder(List.filled_by(sketches.size, at => {
+    var cuts = List<Cut>()
+    for link, step in [Id(3), 4, 6] {
+      if sketches[at].cuts[link] is some(percent) { cuts.push(Cut { step, percent }) }
+    }
+
+    cost = 1000 * (Int(sketches[at].thousands) + 1)
+    Repair { id: 10 + at, name: "Repair", cost, stage: sketches[at].stage, cuts }
+  }))
+}
+
+test "each figure is what a model in floats gives, for the best buy that's left" (
+  sketches: [Sketch; 6],
+) {
+  dam = dam_from(sketches)
+  bought = purchases_on(dam)
+  expect bought.map(it => it.repair).sorted_by(it => it.id)
+    == dam.repairs.filter(it => it.stage is :funded | :built)
+
+  var done = List<Id>()
+  for at, purchase in bought {
+    gains = bought[at..].map(it => {
+      plain_risk([dam], done) - plain_risk([dam], done + [it.repair.id])
+    })
+
+    expect (F64(purchase.removes else -1) / F64(one_point) - gains[0]).abs() < 1e-8
+    for later, other in bought[at..] {
+      expect Int(other.repair.stage) <= Int(purchase.repair.stage)
+      if other.repair.stage == purchase.repair.stage {
+        expect gains[later] / F64(other.repair.cost) < gains[0] / F64(purchase.repair.cost) + 1e-11
+      }
+    }
+
+    done.push(purchase.repair.id)
+  }
+}
