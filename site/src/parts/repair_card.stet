@@ -3,12 +3,21 @@ import icons { Icon }
 import ../changes
 import ../office
 import ../rules/dam { Dam, Repair }
+import ../rules/purchases { Purchase }
 import ../rules/stages { previous_stage }
+import ../words/bought
 import ../words/figures
 import ./mark { MarkBadge }
 import ./stage { AdvanceButton, StageBadge }
 
-pub view RepairCard(dam: Dam, repair: Repair, shows_stage: Bool = false, on.edit) {
+// A repair has a `purchase` once it's funded.
+pub view RepairCard(
+  dam: Dam,
+  repair: Repair,
+  purchase: Purchase?,
+  shows_stage: Bool = false,
+  on.edit,
+) {
   <div class="repair">
     <h3>{repair.name}</h3>
     <p class="facts">
@@ -20,7 +29,7 @@ pub view RepairCard(dam: Dam, repair: Repair, shows_stage: Bool = false, on.edit
       <span>{figures.dollars(repair.cost)}</span>
       <MarkBadge mark={repair.mark}/>
     </p>
-    <p class="effect" class.is-unknown={not dam.is_assessed()}>{effect(dam, repair)}</p>
+    <p class="effect" class.is-unknown={not dam.is_assessed()}>{effect(dam, repair, purchase)}</p>
     <footer>
       <button
         class="ghost icon small edit"
@@ -47,11 +56,11 @@ pub view RepairCard(dam: Dam, repair: Repair, shows_stage: Bool = false, on.edit
   </div>
 }
 
-fn effect(dam: Dam, repair: Repair) -> Text {
-  if not dam.is_assessed() { return "Benefit unknown: its dam is unassessed" }
-  if office.ranked.find_where(it => it.repair.id == repair.id) is some(at) {
-    return "#{at + 1}, at {figures.points(office.ranked[at].value)} per $1M"
-  }
+fn effect(dam: Dam, repair: Repair, purchase: Purchase?) -> Text {
+  if purchase is some(it) { return bought.on_card(it) }
+  if not dam.is_assessed() { return bought.unknown_benefit }
 
-  if repair.stage == :built { "Counts in today's risk" } else { "Counts in the forecast only" }
+  at = office.ranked.find_where(it => it.repair.id == repair.id)
+    else panic("an assessed dam's open repairs are all ranked")
+  "#{at + 1}, at {figures.points(office.ranked[at].value)} per $1M"
 }

@@ -7,16 +7,25 @@ import ../office
 import ../parts/repair_card { RepairCard }
 import ../rules/dam { Dam, Id, Identity, Repair, Stage }
 import ../rules/doubts { places_in }
+import ../rules/purchases { Purchase, purchases_on }
 import ../words/figures
 
-data Card { dam: Identity, repair: Repair }
+data Card { dam: Identity, repair: Repair, purchase: Purchase? }
+
+fn cards_for(dam: Dam) -> List<Card> {
+  purchases = purchases_on(dam)
+  dam.repairs.map(repair => Card {
+    dam: dam.identity(),
+    repair,
+    purchase: purchases.first_where(it => it.repair.id == repair.id),
+  })
+}
 
 // Cards are in the order of the ranking. Those of unassessed dams come first, since at the bottom
 // they'd look like the least urgent.
 fn cards_by_stage() -> List<List<Card>> {
   places = places_in(office.ranked)
-  cards = office.portfolio.dams
-    .flat_map(dam => dam.repairs.map(repair => Card { dam: dam.identity(), repair }))
+  cards = office.portfolio.dams.flat_map(cards_for)
     .sorted_by(card => places.get(card.repair.id)?.number else 0)
   Stage.all.map(stage => cards.filter(card => card.repair.stage == stage))
 }
@@ -61,7 +70,12 @@ pub view Board() {
         <sortable.Column board={@board} index={at} label={stage.label} class="cards">
           view row(card) {
             if office.portfolio.dam(card.dam.id) is some(dam) {
-              <RepairCard dam={dam} repair={card.repair} on.edit={@editing = (dam, card.repair)}/>
+              <RepairCard
+                dam={dam}
+                repair={card.repair}
+                purchase={card.purchase}
+                on.edit={@editing = (dam, card.repair)}
+              />
             }
           }
         </sortable.Column>

@@ -1,5 +1,5 @@
 import test_tabs { BrowserTab, css, wait }
-import ../helpers { open_with, stat, two_dams }
+import ../helpers { board_text, open_with, stat, two_dams }
 
 with test_tabs
 
@@ -17,7 +17,7 @@ test "cards are in their stages' columns, in the order of the ranking" {
     "#2, at 1.50 per $1M",
     "#1, at 2.50 per $1M",
     "#3, at 0.500 per $1M",
-    "Counts in today's risk",
+    "Has removed 0.500 points a year, or 1.00 per $1M",
   ]
 }
 
@@ -42,10 +42,22 @@ test "a move that's given up changes nothing" {
   expect cards(tab, "proposed") == ["Drain"] and tab.is_disabled("Undo")
 }
 
+test "a card that's being moved follows another tab's change to it" {
+  tab = open_with(two_dams(), "/repairs")
+  tab.press_in(css("[data-stage=proposed] li > button"), "space")
+  tab.press("right")
+  var dams = two_dams()
+  dams[1].repairs[0].stage = :funded
+  tab.store(:local, "portfolio", board_text(dams))
+  tab.press("escape")
+  expect tab.texts(css("[data-stage=funded] .effect"))
+    == ["Will remove 1.50 points a year, or 1.50 per $1M"]
+}
+
 test "moving a built repair back takes it out of today's risk, and leaves it in the forecast" {
   tab = open_with(two_dams(), "/repairs")
   tab.click("Move back: Liner")
-  expect tab.is_visible("Counts in the forecast only")
+  expect tab.is_visible("Will remove 0.500 points a year, or 1.00 per $1M")
   tab.click("Priorities")
   expect (stat(tab, "today"), stat(tab, "forecast")) == ("8.00", "7.50")
 }

@@ -5,6 +5,7 @@ import ../forms/repair_form { RepairForm, new_repair }
 import ../office
 import ../parts/repair_card { RepairCard }
 import ../rules/dam { Dam, Id, Mode, Repair }
+import ../rules/purchases { purchases_on }
 import ../rules/risk { outlook }
 import ../words/figures
 import ../words/gaps { gaps }
@@ -98,6 +99,8 @@ view Modes(dam: Dam, on.edit: Mode) {
 }
 
 view Repairs(dam: Dam, on.edit: Repair) {
+  live purchases = purchases_on(dam)
+
   <section>
     <header>
       <h2>"Repairs"</h2>
@@ -107,7 +110,13 @@ view Repairs(dam: Dam, on.edit: Repair) {
     <div class="repairs" tabindex="-1">
       for repair in dam.repairs {
         <div class="card">
-          <RepairCard dam={dam} repair={repair} shows_stage on.edit={on.edit(repair)}/>
+          <RepairCard
+            dam={dam}
+            repair={repair}
+            purchase={@purchases.first_where(it => it.repair.id == repair.id)}
+            shows_stage
+            on.edit={on.edit(repair)}
+          />
         </div>
       }
     </div>

@@ -1,0 +1,101 @@
+// What the cards say that funded and built repairs have bought.
+import test_tabs { BrowserTab, css, open_tab, wait }
+import ../helpers { open_with, two_dams }
+import ../rules/dam { Stage }
+
+with test_tabs
+
+fn card(tab: BrowserTab, name: Str) -> Text {
+  tab.texts(css(".repair:has([aria-label='Edit {name}']) .effect")).join(" | ")
+}
+
+fn column(tab: BrowserTab, stage: Str) -> List<Text> {
+  tab.texts(css(".column[data-stage={stage}] .effect"))
+}
+
+const monitors = "Has removed 0.450 points a year, or 3.00 per $1M"
+const drains = "Has removed 0.750 points a year, or 1.67 per $1M"
+const berm = "Will remove 1.19 points a year, or 1.32 per $1M"
+const buttress = "Buttress the crib with rock"
+
+test "the example's cards say what they've bought, on Repairs and on the dam's page" {
+  tab = open_tab("/repairs")
+  expect card(tab, "Add seepage monitors") == monitors and card(tab, "Lay toe drains") == drains
+  expect card(tab, "Build a filter berm") == berm
+  tab.visit("/dams/100")
+  expect card(tab, "Add seepage monitors") == monitors
+  tab.visit("/dams/300")
+  expect card(tab, "Build a filter berm") == berm
+}
+
+test "a funded repair has removed its figure once it's built, until that's undone" {
+  tab = open_tab("/repairs")
+  tab.click("Mark built: Build a filter berm")
+  expect card(tab, "Build a filter berm") == "Has removed 1.19 points a year, or 1.32 per $1M"
+  tab.click("Undo")
+  expect column(tab, "built") == [monitors, drains] and column(tab, "funded") == [berm]
+}
+
+test "a plan's repairs say what they will remove once it's funded" {
+  tab = open_tab("/plan")
+  for button in ["Fund the plan", "Fund", "Repairs"] { tab.click(button) }
+
+  expect card(tab, "Plug the sluice") == "Will remove 0.684 points a year, or 5.70 per $1M"
+  expect card(tab, "Replace the gate hoists") == "Will remove 1.20 points a year, or 1.60 per $1M"
+  expect card(tab, "Widen the spillway") == "Will remove 2.59 points a year, or 1.08 per $1M"
+  expect card(tab, "Anchor and seal the slabs")
+    == "Will remove 0.700 points a year, or 0.583 per $1M"
+}
+
+test "the figures follow a new score and a new cost" {
+  tab = open_tab("/dams/600")
+  tab.click("Edit The downstream slope slides")
+  tab.type("Consequence score", "500")
+  tab.click("Save")
+  expect card(tab, "Lay toe drains") == "Has removed 1.50 points a year, or 3.33 per $1M"
+  tab.click("Repairs")
+  tab.click("Edit Lay toe drains")
+  tab.type("Cost", "900k")
+  tab.click("Save")
+  expect card(tab, "Lay toe drains") == "Has removed 1.50 points a year, or 1.67 per $1M"
+}
+
+test "a repair's benefit is unknown until its dam is assessed" {
+  tab = open_tab("/repairs")
+  tab.click("Mark studied: {buttress}")
+  tab.click("Fund: {buttress}")
+  expect card(tab, buttress) == "Benefit unknown: its dam is unassessed"
+  tab.click("Mark built: Build a filter berm")
+
+  // The toasts of three quick changes reach up over the form's buttons.
+  wait(4s)
+  tab.click("Wickett Mill")
+  expect card(tab, buttress) == "Benefit unknown: its dam is unassessed"
+  tab.click("Edit The crib breaks up in a flood")
+  tab.type("Chance of step 2", "10%")
+  tab.click("Save")
+  expect card(tab, buttress) == "Will remove 1.60 points a year, or 3.20 per $1M"
+  tab.click("Repairs")
+  expect card(tab, buttress) == "Will remove 1.60 points a year, or 3.20 per $1M"
+}
+
+// Alone, the wall would remove 3 and the boom 2, of a chain's 4. Together they remove 3.5.
+test "repairs that overlap share the credit, on both screens" {
+  (stage, boom, wall) = each(
+    (
+      Stage.built,
+      "Has removed 0.500 points a year, or 0.500",
+      "Has removed 3.00 points a year, or 2.50",
+    ),
+    (
+      Stage.funded,
+      "Has removed 2.00 points a year, or 2.00",
+      "Will remove 1.50 points a year, or 1.25",
+    ),
+  )
+  var dams = two_dams()
+  dams[0].repairs[0].stage = :built
+  dams[0].repairs[1].stage = stage
+  tab = open_with(dams, each("/repairs", "/dams/1"))
+  expect (card(tab, "Boom"), card(tab, "Wall")) == ("{boom} per $1M", "{wall} per $1M")
+}
