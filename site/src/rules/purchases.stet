@@ -31,3 +31,14 @@ fn share_out(dam: Dam, stage: Stage, made: [Cut]) -> List<Purchase> {
 
   bought
 }
+
+// `removes` adds up the figures that are known, and is none if there aren't any.
+pub data Total { removes: Risk?, unknown_count: Int }
+
+pub fn total_of(purchases: [Purchase]) -> Total {
+  known = purchases.filter_map(it => it.removes)
+  Total {
+    removes: if known.is_empty() { none } else { known.sum() },
+    unknown_count: purchases.size - known.size,
+  }
+}

@@ -23,7 +23,9 @@
 }
 
 h2 { margin: 0; color: var(--stage); }
-.total { font-size: 0.85rem; font-weight: 600; }
+.total, .bought { font-size: 0.85rem; font-weight: 600; }
 .column small { grid-column: 1 / -1; color: var(--muted-foreground); }
+.bought, .left-out { grid-column: 1 / -1; margin: 0; font-size: 0.85rem; }
+.left-out { color: var(--unknown); }
 .cards { min-height: 8rem; }
 .cards :global(li) { align-items: start; padding-block: 0.6rem; background: var(--card); }

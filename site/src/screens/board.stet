@@ -7,7 +7,8 @@ import ../office
 import ../parts/repair_card { RepairCard }
 import ../rules/dam { Dam, Id, Identity, Repair, Stage }
 import ../rules/doubts { places_in }
-import ../rules/purchases { Purchase, purchases_on }
+import ../rules/purchases { Purchase, purchases_on, total_of }
+import ../words/bought
 import ../words/figures
 
 data Card { dam: Identity, repair: Repair, purchase: Purchase? }
@@ -88,6 +89,8 @@ pub view Board() {
 }
 
 view Heading(stage: Stage, cards: List<Card>) {
+  live purchases = cards.filter_map(card => card.purchase)
+
   <header>
     <h2>{stage.label}</h2>
     <span class="total">
@@ -98,5 +101,10 @@ view Heading(stage: Stage, cards: List<Card>) {
       }
     </span>
     <small>{meaning(stage)}</small>
+    if not @purchases.is_empty() {
+      total = total_of(@purchases)
+      <p class="bought">{bought.in_heading(stage, total)}</p>
+      if total.unknown_count > 0 { <p class="left-out">{bought.left_out(total)}</p> }
+    }
   </header>
 }

@@ -1,4 +1,4 @@
-// What the cards say that funded and built repairs have bought.
+// What the cards and their headings say that funded and built repairs have bought.
 import test_tabs { BrowserTab, css, open_tab, wait }
 import ../helpers { open_with, two_dams }
 import ../rules/dam { Stage }
@@ -13,6 +13,10 @@ fn column(tab: BrowserTab, stage: Str) -> List<Text> {
   tab.texts(css(".column[data-stage={stage}] .effect"))
 }
 
+fn total(tab: BrowserTab, stage: Str) -> Text {
+  tab.texts(css(".column[data-stage={stage}] > header p")).join(". ")
+}
+
 const monitors = "Has removed 0.450 points a year, or 3.00 per $1M"
 const drains = "Has removed 0.750 points a year, or 1.67 per $1M"
 const berm = "Will remove 1.19 points a year, or 1.32 per $1M"
@@ -22,6 +26,8 @@ test "the example's cards say what they've bought, on Repairs and on the dam's p
   tab = open_tab("/repairs")
   expect card(tab, "Add seepage monitors") == monitors and card(tab, "Lay toe drains") == drains
   expect card(tab, "Build a filter berm") == berm
+  expect tab.texts(css(".bought"))
+    == ["Will remove 1.19 points a year", "Removed 1.20 points a year"]
   tab.visit("/dams/100")
   expect card(tab, "Add seepage monitors") == monitors
   tab.visit("/dams/300")
@@ -32,7 +38,10 @@ test "a funded repair has removed its figure once it's built, until that's undon
   tab = open_tab("/repairs")
   tab.click("Mark built: Build a filter berm")
   expect card(tab, "Build a filter berm") == "Has removed 1.19 points a year, or 1.32 per $1M"
+  expect total(tab, "built") == "Removed 2.39 points a year" and total(tab, "funded") == ""
   tab.click("Undo")
+  expect total(tab, "built") == "Removed 1.20 points a year"
+  expect total(tab, "funded") == "Will remove 1.19 points a year"
   expect column(tab, "built") == [monitors, drains] and column(tab, "funded") == [berm]
 }
 
@@ -45,6 +54,8 @@ test "a plan's repairs say what they will remove once it's funded" {
   expect card(tab, "Widen the spillway") == "Will remove 2.59 points a year, or 1.08 per $1M"
   expect card(tab, "Anchor and seal the slabs")
     == "Will remove 0.700 points a year, or 0.583 per $1M"
+  expect total(tab, "funded") == "Will remove 6.37 points a year"
+  expect total(tab, "built") == "Removed 1.20 points a year"
 }
 
 test "the figures follow a new score and a new cost" {
@@ -54,6 +65,7 @@ test "the figures follow a new score and a new cost" {
   tab.click("Save")
   expect card(tab, "Lay toe drains") == "Has removed 1.50 points a year, or 3.33 per $1M"
   tab.click("Repairs")
+  expect total(tab, "built") == "Removed 1.95 points a year"
   tab.click("Edit Lay toe drains")
   tab.type("Cost", "900k")
   tab.click("Save")
@@ -65,7 +77,11 @@ test "a repair's benefit is unknown until its dam is assessed" {
   tab.click("Mark studied: {buttress}")
   tab.click("Fund: {buttress}")
   expect card(tab, buttress) == "Benefit unknown: its dam is unassessed"
+  expect total(tab, "funded")
+    == "Will remove 1.19 points a year. Leaves out 1 repair of unknown benefit"
   tab.click("Mark built: Build a filter berm")
+  expect total(tab, "funded")
+    == "Will remove an unknown amount. Leaves out 1 repair of unknown benefit"
 
   // The toasts of three quick changes reach up over the form's buttons.
   wait(4s)
@@ -77,6 +93,19 @@ test "a repair's benefit is unknown until its dam is assessed" {
   expect card(tab, buttress) == "Will remove 1.60 points a year, or 3.20 per $1M"
   tab.click("Repairs")
   expect card(tab, buttress) == "Will remove 1.60 points a year, or 3.20 per $1M"
+  expect total(tab, "funded") == "Will remove 1.60 points a year"
+}
+
+test "a total of nothing is 0 and not unknown, and an empty board has no totals" {
+  var dams = two_dams()
+  dams[0].modes[0].score = none
+  dams[0].repairs[0].stage = :built
+  dams[1].repairs[0].stage = :built
+  dams[1].repairs[0].cuts = []
+  tab = open_with(dams, "/repairs")
+  expect card(tab, "Drain") == "Has removed 0 points a year, or 0 per $1M"
+  expect total(tab, "built") == "Removed 0 points a year. Leaves out 2 repairs of unknown benefit"
+  expect open_with([], "/repairs").count(css(".bought")) == 0
 }
 
 // Alone, the wall would remove 3 and the boom 2, of a chain's 4. Together they remove 3.5.
