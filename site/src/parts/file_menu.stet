@@ -10,7 +10,7 @@ import ../example { example }
 import ../office
 import ../rules/board_file { Flaw }
 import ../rules/portfolio { Portfolio, blank }
-import ../words/report { ranking_csv }
+import ../words/report { purchases_csv, ranking_csv }
 
 pub view FileMenu() {
   var is_opening = false
@@ -23,6 +23,9 @@ pub view FileMenu() {
     <menus.MenuItem on.click={@is_opening = true}>"Open a saved board"</menus.MenuItem>
     <menus.MenuItem on.click={download("repair-ranking.csv", ranking_csv(office.portfolio))}>
       "Download the ranking as CSV"
+    </menus.MenuItem>
+    <menus.MenuItem on.click={download("funded-and-built.csv", purchases_csv(office.portfolio))}>
+      "Download funded and built repairs as CSV"
     </menus.MenuItem>
     <menus.MenuItem on.click={start_empty()}>"Start an empty board"</menus.MenuItem>
     <menus.MenuItem on.click={start_over(example, "Loaded the example.")}>

@@ -42,3 +42,16 @@ pub fn total_of(purchases: [Purchase]) -> Total {
     unknown_count: purchases.size - known.size,
   }
 }
+
+// The built repairs and then the funded ones, each with the most removed first and the unknown
+// last. Ties stay in the order of the dams, and of their repairs.
+pub fn list_purchases(dams: [Dam]) -> List<Purchase> {
+  dams.flat_map(as_entered)
+    .sorted_by(it => (it.repair.stage != :built, it.removes is none, -(it.removes else 0)))
+}
+
+fn as_entered(dam: Dam) -> List<Purchase> {
+  purchases_on(dam).sorted_by(it => {
+    dam.repairs.find_where(repair => repair.id == it.repair.id) else panic("it's the dam's own")
+  })
+}

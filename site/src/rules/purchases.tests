@@ -1,7 +1,7 @@
 import ./dam { CutPercent }
 import ./model { plain_risk }
 import ./risk { one_point }
-import ./samples { alder, faint, hundredths, repair }
+import ./samples { alder, birch, faint, hundredths, repair }
 
 fn removed(dam: Dam) -> List<(Id, Risk?)> {
   purchases_on(dam).map(it => (it.repair.id, it.removes))
@@ -47,6 +47,35 @@ test "the last trillionth of a point is credited once" {
   for edit it in dam.repairs { it.stage = :built }
 
   expect removed(dam) == [(24, 0), (25, 1)]
+}
+
+// Repairs 20, 12 and 11 each remove 1, though 11 is the best buy and is counted first.
+test "ties are listed as they were entered, and the unknown come after one that removes nothing" {
+  var unknown = birch([
+    repair(31, :funded, 900, step: 9, percent: 50),
+    repair(30, :built, 900, step: 9, percent: 50),
+    repair(29, :built, 100, step: 9, percent: 90),
+  ])
+  unknown.modes[0].score = none
+  var known = birch([repair(20, :built, 5000, step: 9, percent: 50)])
+  known.modes[0].score = 200
+  overlapping = alder([
+    repair(13, :funded, 100, step: 6, percent: 90),
+    repair(12, :built, 900, step: 4, percent: 50),
+    repair(11, :built, 100, step: 4, percent: 25),
+    repair(10, :built, 999, step: 4, percent: 10),
+  ])
+
+  expect list_purchases([unknown, known, overlapping]).map(it => (it.repair.id, it.removes)) == [
+    figure(20, 100),
+    figure(12, 100),
+    figure(11, 100),
+    figure(10, 0),
+    (30, none),
+    (29, none),
+    figure(13, 90),
+    (31, none),
+  ]
 }
 
 data Sketch { stage: Stage, thousands: u8, cuts: [CutPercent?; 3] }

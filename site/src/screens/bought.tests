@@ -1,7 +1,7 @@
-// What the cards and their headings say that funded and built repairs have bought.
+// What the cards, their headings and the CSV say that funded and built repairs have bought.
 import test_tabs { BrowserTab, css, open_tab, wait }
-import ../helpers { open_with, two_dams }
-import ../rules/dam { Stage }
+import ../helpers { choose, one_dam, open_with, two_dams }
+import ../rules/dam { Dam, Stage }
 
 with test_tabs
 
@@ -17,6 +17,13 @@ fn total(tab: BrowserTab, stage: Str) -> Text {
   tab.texts(css(".column[data-stage={stage}] > header p")).join(". ")
 }
 
+fn csv_lines(tab: BrowserTab) -> List<Text> {
+  choose(tab, "Download funded and built repairs as CSV")
+  text = tab.downloads().last()?.text() else panic("one was downloaded")
+  text.replace("\u{feff}", "").replace("\"", "").lines().map(line => Text(line))
+}
+
+const headings = "Dam,Repair,Stage,Cost,Risk removed,Risk removed per $1M"
 const monitors = "Has removed 0.450 points a year, or 3.00 per $1M"
 const drains = "Has removed 0.750 points a year, or 1.67 per $1M"
 const berm = "Will remove 1.19 points a year, or 1.32 per $1M"
@@ -127,4 +134,37 @@ test "repairs that overlap share the credit, on both screens" {
   dams[0].repairs[1].stage = stage
   tab = open_with(dams, each("/repairs", "/dams/1"))
   expect (card(tab, "Boom"), card(tab, "Wall")) == ("{boom} per $1M", "{wall} per $1M")
+}
+
+test "the CSV has the built repairs and then the funded ones, with the unknown last" {
+  tab = open_tab("/repairs")
+  for button in ["Mark studied: {buttress}", "Fund: {buttress}", "Fund: Plug the sluice"] {
+    tab.click(button)
+  }
+
+  expect csv_lines(tab) == [
+    headings,
+    "Osprey Creek,Lay toe drains,Built,450000,0.75,1.666666666667",
+    "Harlow Reservoir,Add seepage monitors,Built,150000,0.45,3",
+    "Stillwater Lake,Build a filter berm,Funded,900000,1.19,1.322222222223",
+    "Tannery Pond,Plug the sluice,Funded,120000,0.684,5.7",
+    "Wickett Mill,{buttress},Funded,500000,Unknown,Unknown",
+  ]
+}
+
+test "with nothing funded or built, the CSV has only its headings" {
+  expect csv_lines(open_with(each(List<Dam>(), one_dam()))) == [headings]
+}
+
+test "the CSV shares the credit as the cards do" {
+  var dams = two_dams()
+  for edit it in dams[0].repairs { it.stage = :built }
+
+  tab = open_with(dams, "/repairs")
+  expect total(tab, "built") == "Removed 4.00 points a year"
+  expect csv_lines(tab)[1..] == [
+    "Alder,Wall,Built,1200000,3,2.5",
+    "Alder,Boom,Built,1000000,0.5,0.5",
+    "Alder,Liner,Built,500000,0.5,1",
+  ]
 }

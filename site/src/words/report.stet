@@ -1,8 +1,9 @@
-// The ranking and the plan as spreadsheets, to take to a meeting.
+// The ranking, the plan and what's been bought as spreadsheets, to take to a meeting.
 import csv
 import ../rules/doubts { Sway, find_doubts, sways }
 import ../rules/plan { Plan }
 import ../rules/portfolio { Portfolio }
+import ../rules/purchases { list_purchases }
 import ../rules/ranking { rank_repairs }
 import ../rules/risk { Risk, one_point }
 
@@ -72,6 +73,32 @@ pub fn plan_csv(portfolio: Portfolio, plan: Plan) -> Text {
       "{entry.repair.cost}",
       entry.benefit.map(in_full) else "Unknown",
       notes.join(". "),
+    ])
+  }
+
+  for_excel(sheet.take_text())
+}
+
+const purchase_headings: List<Text> = [
+  "Dam",
+  "Repair",
+  "Stage",
+  "Cost",
+  "Risk removed",
+  "Risk removed per $1M",
+]
+
+pub fn purchases_csv(portfolio: Portfolio) -> Text {
+  var sheet = csv.Writer.for_people(',')
+  sheet.write_row(purchase_headings)
+  for purchase in list_purchases(portfolio.dams) {
+    sheet.write_row([
+      portfolio.dam(purchase.dam)?.name else panic("the repair is this board's"),
+      purchase.repair.name,
+      purchase.repair.stage.label,
+      "{purchase.repair.cost}",
+      purchase.removes.map(in_full) else "Unknown",
+      purchase.value().map(in_full) else "Unknown",
     ])
   }
 

@@ -64,6 +64,22 @@ test "with any numbers in range, a board is ranked, and only nothing reads as 0"
   expect rows.map(row => row[4]) == ranked.map(credit => "{credit.repair.cost}")
 }
 
+test "with any numbers in range, the CSV's figures add up to what's been removed" (
+  sketches: [DamSketch; 2],
+) {
+  dams: List<Dam> = [dam_from(1, sketches[0]), dam_from(21, sketches[1])]
+  text = purchases_csv(Portfolio { budget: 0, dams, next_id: 41 })
+  rows = csv.rows(text.strip_prefix("\u{feff}") else "", ',')[1..]
+  total = rank_dams(dams).total() else panic("the sketches have no gaps")
+  for (stage, fall) in [
+    ("Built", total.unrepaired - total.today),
+    ("Funded", total.today - total.forecast),
+  ] {
+    listed = rows.filter(row => row[2] == stage).map(row => row[4].to_float() else panic("known"))
+    expect listed.sum(points => (points * F64(one_point)).round()) == F64(fall)
+  }
+}
+
 test "with any numbers in range, a board gets the best plan" (
   sketches: [DamSketch; 2],
   left: Dollars,
