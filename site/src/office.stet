@@ -48,6 +48,10 @@ pub live register = ranking.rank_dams(@dams)
 pub live committed = ranking.committed_dollars(@dams)
 pub live budget = @tried_budget else @portfolio.budget
 
+// A card that looks itself up in these is drawn again only when its own entry changes.
+pub live places = doubts.places_in(@ranked)
+pub live dams_by_id = Map.of(@dams, dam => (dam.id, dam))
+
 // This is negative once more has been committed than the budget allows.
 pub live dollars_left = @budget - @committed
 pub live funding_line = ranking.funding_line(@ranked, @dollars_left)

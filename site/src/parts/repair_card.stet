@@ -60,7 +60,6 @@ fn effect(dam: Dam, repair: Repair, purchase: Purchase?) -> Text {
   if purchase is some(it) { return bought.on_card(it) }
   if not dam.is_assessed() { return bought.unknown_benefit }
 
-  at = office.ranked.find_where(it => it.repair.id == repair.id)
-    else panic("an assessed dam's open repairs are all ranked")
-  "#{at + 1}, at {figures.points(office.ranked[at].value)} per $1M"
+  place = office.places.get(repair.id) else panic("an assessed dam's open repairs are all ranked")
+  "#{place.number}, at {figures.points(place.value)} per $1M"
 }

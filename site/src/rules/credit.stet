@@ -28,30 +28,25 @@ pub fn added_benefit(dam: Dam, counted: [Cut], repair: Repair) -> Risk {
   risk_after(dam, counted) - risk_after(dam, with_repair)
 }
 
-fn value_of(dam: Dam, counted: [Cut], repair: Repair) -> Risk {
-  proved require dam.is_assessed()
-  claim result == worth(dam, counted, repair)
-
-  per_million(added_benefit(dam, counted, repair), repair.cost)
-}
-
-// Returns the position of the best buy. A tie goes to the first.
-pub fn best_buy(dam: Dam, counted: [Cut], waiting: [Repair]) -> Size {
+// Returns the position of the best buy, and its benefit. A tie goes to the first.
+pub fn best_buy(dam: Dam, counted: [Cut], waiting: [Repair]) -> (Size, Risk) {
   proved require dam.is_assessed() and waiting.size > 0
-  claim result < waiting.size
+  claim result.0 < waiting.size and fits_in_a_list(counted + waiting[result.0].cuts)
+  claim result.1 == added_benefit(dam, counted, waiting[result.0])
   claim every other in waiting {
-    worth(dam, counted, other) <= worth(dam, counted, waiting[result])
+    worth(dam, counted, other) <= worth(dam, counted, waiting[result.0])
   }
 
-  var best: Size = 0, best_value = value_of(dam, counted, waiting[0])
-  for at in 1..waiting.size {
-    invariant best < waiting.size and best_value == worth(dam, counted, waiting[best])
-
-    value = value_of(dam, counted, waiting[at])
-    if value > best_value { (best, best_value) = (at, value) }
+  // Each repair starts from the same risk, so that's worked out once.
+  left = risk_after(dam, counted)
+  var best: Size = 0, best_benefit: Risk = 0, best_value: Risk = -1
+  for at, repair in waiting {
+    benefit = left - risk_after(dam, counted + repair.cuts)
+    value = per_million(benefit, repair.cost)
+    if value > best_value { (best, best_benefit, best_value) = (at, benefit, value) }
   }
 
-  best
+  (best, best_benefit)
 }
 
 // Takes the best buy, counts it as done, and measures the rest again, until none is left.
@@ -110,8 +105,8 @@ pub fn credits(dam: Dam) -> List<Credit> {
     invariant given.sum(credit => credit.benefit)
       == risk_after(dam, committed_cuts(dam)) - risk_after(dam, counted)
 
-    repair = waiting.remove(best_buy(dam, counted, waiting))
-    benefit = added_benefit(dam, counted, repair)
+    (best, benefit) = best_buy(dam, counted, waiting)
+    repair = waiting.remove(best)
     value = per_million(benefit, repair.cost)
     priority = min(value, given.last()?.priority else value)
     given.push(Credit { dam: dam.id, repair, benefit, value, turn: given.size, priority })

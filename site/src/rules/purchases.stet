@@ -1,6 +1,6 @@
 // What each funded or built repair has bought. They share out the risk as open repairs do, with
 // the best buy first, so that none of it is removed twice.
-import ./credit { added_benefit, best_buy, per_million }
+import ./credit { best_buy, per_million }
 import ./dam { Cut, Dam, Id, Repair, Stage }
 import ./risk { Risk, built_cuts }
 
@@ -24,8 +24,9 @@ fn share_out(dam: Dam, stage: Stage, made: [Cut]) -> List<Purchase> {
 
   var bought = List<Purchase>(), counted: List<Cut> = made
   while not waiting.is_empty() {
-    repair = waiting.remove(best_buy(dam, counted, waiting))
-    bought.push(Purchase { dam: dam.id, repair, removes: added_benefit(dam, counted, repair) })
+    (best, benefit) = best_buy(dam, counted, waiting)
+    repair = waiting.remove(best)
+    bought.push(Purchase { dam: dam.id, repair, removes: benefit })
     counted.extend(repair.cuts)
   }
 

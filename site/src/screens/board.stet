@@ -6,7 +6,6 @@ import ../forms/repair_form { RepairForm }
 import ../office
 import ../parts/repair_card { RepairCard }
 import ../rules/dam { Dam, Id, Identity, Repair, Stage }
-import ../rules/doubts { places_in }
 import ../rules/purchases { Purchase, purchases_on, total_of }
 import ../words/bought
 import ../words/figures
@@ -25,7 +24,7 @@ fn cards_for(dam: Dam) -> List<Card> {
 // Cards are in the order of the ranking. Those of unassessed dams come first, since at the bottom
 // they'd look like the least urgent.
 fn cards_by_stage() -> List<List<Card>> {
-  places = places_in(office.ranked)
+  places = office.places
   cards = office.portfolio.dams.flat_map(cards_for)
     .sorted_by(card => places.get(card.repair.id)?.number else 0)
   Stage.all.map(stage => cards.filter(card => card.repair.stage == stage))
@@ -70,7 +69,7 @@ pub view Board() {
         <Heading stage={stage} cards={@columns[at]}/>
         <sortable.Column board={@board} index={at} label={stage.label} class="cards">
           view row(card) {
-            if office.portfolio.dam(card.dam.id) is some(dam) {
+            if office.dams_by_id.get(card.dam.id) is some(dam) {
               <RepairCard
                 dam={dam}
                 repair={card.repair}
