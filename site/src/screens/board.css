@@ -29,3 +29,9 @@ h2 { margin: 0; color: var(--stage); }
 .left-out { color: var(--unknown); }
 .cards { min-height: 8rem; }
 .cards :global(li) { align-items: start; padding-block: 0.6rem; background: var(--card); }
+
+/* A large board has thousands of cards, so those far down wait to be laid out until they're near. */
+.cards :global(li:nth-child(n + 50)) {
+  content-visibility: auto;
+  contain-intrinsic-block-size: auto 7rem;
+}

@@ -2,6 +2,7 @@
 import test_tabs { BrowserTab, css, open_tab, wait }
 import ../helpers { choose, one_dam, open_with, two_dams }
 import ../rules/dam { Dam, Stage }
+import ../rules/samples { patch_or_rebuild }
 
 with test_tabs
 
@@ -167,4 +168,24 @@ test "the CSV shares the credit as the cards do" {
     "Alder,Boom,Built,1000000,0.5,0.5",
     "Alder,Liner,Built,500000,0.5,1",
   ]
+}
+
+// Each patch has removed 0.4, and its rebuild will remove 0.5 more.
+test "a board of 400 dams has its figures, and its last card can be moved" {
+  set_time_limit(120s)
+  var dams = patch_or_rebuild(400)
+  for edit dam in dams {
+    dam.repairs[0].stage = :built
+    dam.repairs[1].stage = :funded
+  }
+
+  dams[399].repairs[1].name = "The last"
+  tab = open_with(dams, "/repairs")
+  tab.resize(1280, 800)
+  expect total(tab, "built") == "Removed 160 points a year"
+  expect total(tab, "funded") == "Will remove 200 points a year"
+  tab.drag(css(".board h3", text: "The last"), css("[data-stage=built] li:last-child"))
+  expect card(tab, "The last") == "Has removed 0.500 points a year, or 0.500 per $1M"
+  expect csv_lines(tab)[1..3]
+    == ["Dam 400,The last,Built,1000000,0.5,0.5", "Dam 1,Patch,Built,300000,0.4,1.333333333334"]
 }
