@@ -48,6 +48,7 @@ test "the method is a link away from the ranking" {
   tab = open_tab("/")
   tab.click("How it works")
   expect tab.is_visible("No risk is removed twice") and tab.is_visible("The plan is the best mix")
+  expect tab.is_visible("What a repair has bought")
 }
 
 test "every screen fits a phone" {

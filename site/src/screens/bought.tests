@@ -1,6 +1,6 @@
 // What the cards, their headings and the CSV say that funded and built repairs have bought.
 import test_tabs { BrowserTab, css, open_tab, wait }
-import ../helpers { choose, one_dam, open_with, two_dams }
+import ../helpers { choose, one_dam, open_with, stored, two_dams }
 import ../rules/dam { Dam, Stage }
 import ../rules/samples { patch_or_rebuild }
 
@@ -168,6 +168,19 @@ test "the CSV shares the credit as the cards do" {
     "Alder,Boom,Built,1000000,0.5,0.5",
     "Alder,Liner,Built,500000,0.5,1",
   ]
+}
+
+test "looking at the figures changes nothing" {
+  tab = open_with(two_dams(), "/plan")
+  (board, plan) = (stored(tab), tab.texts(css("main")))
+  tab.click("Priorities")
+  priorities = tab.texts(css("main"))
+  tab.click("Repairs")
+  expect csv_lines(tab).size == 2
+  tab.click("Priorities")
+  expect tab.texts(css("main")) == priorities
+  tab.click("Plan")
+  expect tab.texts(css("main")) == plan and stored(tab) == board and tab.is_disabled("Undo")
 }
 
 // Each patch has removed 0.4, and its rebuild will remove 0.5 more.

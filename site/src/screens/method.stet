@@ -35,6 +35,14 @@ pub view Method() {
         "If two repairs cut the same step, only the deeper cut counts, since both may stop the same failures."
       </p>
     </Topic>
+    <Topic title="What a repair has bought">
+      <p>
+        "A dam's built repairs share what they've removed together, and its funded ones share what they'll take from today's risk. The best buy is counted first, whenever it was paid for, so one that a better buy covers gets 0."
+      </p>
+      <p>
+        "The figures follow the estimates as they now stand. Where repairs overlap, building one or changing a cost can move credit between them."
+      </p>
+    </Topic>
     <Topic title="Unknown isn't safe">
       <p>
         "A dam is unassessed if it lacks a chance or a score, or has no way to fail. It gets no figure and no place, is left out of the totals, and is listed above the dams that are ranked."
