@@ -32,7 +32,8 @@ pub fn added_benefit(dam: Dam, counted: [Cut], repair: Repair) -> Risk {
 pub fn best_buy(dam: Dam, counted: [Cut], waiting: [Repair]) -> (Size, Risk) {
   proved require dam.is_assessed() and waiting.size > 0
   claim result.0 < waiting.size and fits_in_a_list(counted + waiting[result.0].cuts)
-  claim result.1 == added_benefit(dam, counted, waiting[result.0])
+  claim result.1 >= 0 and result.1 == gain(dam, counted, waiting[result.0])
+  claim if is_covered(waiting[result.0].cuts, counted) { result.1 == 0 }
   claim every other in waiting {
     worth(dam, counted, other) <= worth(dam, counted, waiting[result.0])
   }
@@ -41,11 +42,26 @@ pub fn best_buy(dam: Dam, counted: [Cut], waiting: [Repair]) -> (Size, Risk) {
   left = risk_after(dam, counted)
   var best: Size = 0, best_benefit: Risk = 0, best_value: Risk = -1
   for at, repair in waiting {
-    benefit = left - risk_after(dam, counted + repair.cuts)
+    invariant if at == 0 {
+      best_value == -1
+    } else {
+      best < at
+        and fits_in_a_list(counted + waiting[best].cuts)
+        and best_benefit >= 0
+        and best_benefit == gain(dam, counted, waiting[best])
+        and best_value == worth(dam, counted, waiting[best])
+    }
+
+    invariant every other in waiting[..at] { worth(dam, counted, other) <= best_value }
+
+    with_repair = counted + repair.cuts
+    proof more_cuts_never_add_risk(dam, counted, with_repair)
+    benefit = left - risk_after(dam, with_repair)
     value = per_million(benefit, repair.cost)
     if value > best_value { (best, best_benefit, best_value) = (at, benefit, value) }
   }
 
+  prove best_benefit == added_benefit(dam, counted, waiting[best])
   (best, best_benefit)
 }
 
