@@ -43,6 +43,8 @@ pub fn purchases_on(dam: Dam) -> List<Purchase> {
       and risk_after(dam, cuts_through(built_cuts(dam), funded))
         == risk_after(dam, committed_cuts(dam))
   } by {
+    // Whatever order they're counted in, the built repairs end at today's risk, and the funded ones
+    // at the forecast.
     order_leaves_the_same_risk(dam, :built, [], built, built_cuts(dam))
     order_leaves_the_same_risk(dam, :funded, built_cuts(dam), funded, committed_cuts(dam))
   }
@@ -72,7 +74,6 @@ fn share_out(dam: Dam, stage: Stage, made: [Cut]) -> List<Purchase> {
       bought.map(it => it.repair) + waiting,
       dam.repairs.filter(it => it.stage == stage),
     )
-    invariant every it in bought { belongs_to(it, dam) }
     invariant every at in 0..bought.size { is_measured(dam, made, bought, at) }
     invariant every at in 0..bought.size {
       (every later in bought[at..] { beats(dam, made, bought, at, later.repair) })

@@ -6,10 +6,8 @@ proof fn stages_stay_apart(built: [Purchase], funded: [Purchase]) {
   require every it in funded { it.repair.stage == :funded }
   claim at_stage(built + funded, :built) == built and at_stage(built + funded, :funded) == funded
 
-  filter_join(built, funded, it => it.repair.stage == :built)
   filter_all(built, it => it.repair.stage == :built)
   filter_none(funded, it => it.repair.stage == :built)
-  filter_join(built, funded, it => it.repair.stage == :funded)
   filter_none(built, it => it.repair.stage == :funded)
   filter_all(funded, it => it.repair.stage == :funded)
 }
@@ -34,11 +32,6 @@ proof fn order_leaves_the_same_risk(
   claim risk_after(dam, through) == risk_after(dam, all)
 
   prove every it in bought { dam.repairs.has(it.repair) and it.repair.stage == stage }
-  prove every repair in dam.repairs {
-    repair.stage != stage or any it in bought { it.repair == repair }
-  }
-
-  prove every cut in through { all.has(cut) }
   prove every cut in all { through.has(cut) }
   more_cuts_never_add_risk(dam, through, all)
   more_cuts_never_add_risk(dam, all, through)
