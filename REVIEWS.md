@@ -26,3 +26,37 @@ I found one bug, and no wrong figure. The program wasn't changed.
 5. **A file's chances are in trillionths, which neither the page nor README.md says.** `0.4` is refused only as "damaged", but `1.0` is accepted as one in a trillion. Given that for "Debris blocks the spillway", Harlow Reservoir goes from first, at 3.18, to fifth, at 0.300.
 6. **Opening a file doesn't ask, and Undo may not last.** Its dialog says that Undo brings the old board back "until you leave the page". A change in another tab ends that too, as README.md says, and the old board is then gone.
 7. **A click just after typing a budget can be lost.** On the example, type 2M and go straight to Fund on Replace the gate hoists. The budget changes, but nothing is funded and nothing says so. With 6.2M, which leaves the funding line where it is, the click lands.
+
+## 2027-01-09, a second review, of 3ff2f20
+
+I looked where the first review didn't, and found two bugs and no wrong figure. The program wasn't changed.
+
+**What I tried,** on the built page in Chromium:
+
+- Two tabs on 400 dams, with one still busy. Also touch at a phone's and a tablet's size, long names at 320 pixels, printing, blocked storage, and the host going down.
+- On 15 generated boards, 300 of Shaky estimates' sentences on where the budget would go, and 75 dams' "Who removes which risk". All matched a separate model. Eight plans for a dam of 19 repairs, against trying every set.
+- Sorting, searching, filtering and paging the tables, and double clicks on marks. The budget's field and slider from $0 to $100B, and reordering and replacing a chain's steps.
+- Back under a question or a form, and Ctrl+Z under a question or during a keyboard drag.
+- 400 dams of six repairs with all nine estimates shaky. Priorities took 14 s to open, and the ranking's CSV 12 s.
+
+### Bug 1: on a large board, a click in one tab erases what another saved seconds before
+
+- **Input:** 400 dams, each with three chains of three steps, three shaky estimates and six studied repairs. Open Priorities in tab A, and a dam's page in tab B. In B, fund one repair, and about a second later another. Both are stored. Switch to A, and 1 to 1.5 s after the second, click Fund on the first row, which is on another dam.
+- **Right answer:** all three are funded. README.md says that two tabs share one board, and that only saves "within a few milliseconds" can lose one.
+- **What it did:** B's second repair went back to studied, in storage and so in both tabs, with no warning. B's Undo was disabled, and A's didn't bring it back. A cost saved in B's form was lost in the same way. So was a single change in B, made between two clicks in A.
+- **How often:** 10 times out of 10, counting two with nine shaky estimates a dam and 4 s between B's save and A's click. Nothing was lost with a wait of 15 s, or in two tries with three repairs a dam.
+
+### Bug 2: on a touch screen, scrolling past the slider changes the budget and saves it
+
+- **Input:** the example, on Priorities, at 390 by 800 or 820 by 1180 with Chromium's touch emulation. Scroll the page with a straight upward swipe that happens to start on the budget slider's track, well to the right of its thumb.
+- **Right answer:** the page scrolls, and the budget stays at $6M. The finger never touched the thumb or moved along the track.
+- **What it did:** the page scrolled, and the budget was saved as $14.85M. No message said so, as one does for every other kind of change. Left to spend went from $4.5M to $13.4M, and the plan from $4.47M to $12.1M. A swipe from the left of the track made the budget $1.35M. Undo is the only record of the old figure, and a reload ends that.
+
+### For the owner to decide
+
+1. **A printout of Repairs leaves out what was built.** On upright Letter paper, the example has no Built column, and Funded is cut off partway through its figures. Sideways, Built's costs are cut off. Printing isn't promised, but this is the screen that answers the legislature.
+2. **A cost with its M left off is saved as a few dollars.** Type 2.4 for Widen the spillway. It's rounded to $2, and heads both the ranking and the plan. The only hint in the form is "It would rank #1 of 11, at 1,300,000 per $1M". A budget of 1.5 becomes $2 too.
+3. **"Holds its place" can be wrong about a dam with two shaky estimates,** which is a gap that README.md names. Take two $1M repairs that each halve a chain of 10% and 10%. One dam scores 500 and is firm, and the other scores 100 with both chances shaky. Both rows say "Holds its place". With both chances at 30%, the top of their ranges, the second is first, at 4.50 to 2.50.
+4. **A repair with no cuts is reported as having bought nothing.** Delete Osprey Creek's chain, which does warn of the lost cuts, and enter a new one. Lay toe drains then "Has removed 0 points a year". Its card doesn't say that it cuts no chance, as a row on Priorities would.
+5. **One dam with 19 open repairs is enough to miss the best plan,** as README.md's limits allow. Three of eight such plans missed it, the worst with a forecast of 0.253 where 0.220 could be had. All eight did say that they may not be the best.
+6. **A typed budget is dropped by Back without a question,** unlike the typing in a form. Type 9M and go Back before pressing Enter, and the budget is still $6M.
