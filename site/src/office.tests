@@ -1,6 +1,6 @@
 import json
 import test_tabs { css, open_tab }
-import ./helpers { open_with, ranked_names, stat, two_dams }
+import ./helpers { board_text, open_with, ranked_names, stat, stored, two_dams }
 
 with test_tabs
 
@@ -60,4 +60,40 @@ test "undo and redo don't erase a change that this tab hasn't heard of" {
   tab.store(:local, "portfolio", theirs, is_heard: not is_frozen)
   tab.click(button)
   expect tab.stored(:local, "portfolio") == theirs
+}
+
+const budget_field = "Budget, including what's funded or built"
+
+// The other tab has changed everything that these would write.
+test "no change is made to a board that this tab hasn't heard of" {
+  (address, button, field, text) = each(
+    ("/", "Fund: Boom", "", ""),
+    ("/", "Mark studied: Drain", "", ""),
+    ("/repairs", "Move back: Liner", "", ""),
+    ("/plan", "Required: Wall", "", ""),
+    ("/", "", budget_field, "9M"),
+    ("/dams/1", "Edit the dam", "Name", "Typed"),
+    ("/dams/1", "Edit Flood", "Name", "Typed"),
+    ("/dams/1", "Edit Boom", "Name", "Typed"),
+  )
+  var changed = two_dams()
+  tab = open_with(changed, address)
+  changed[0].about = "Earthfill"
+  changed[0].modes[0].score = 900
+  changed[0].repairs[0].stage = :built
+  changed[0].repairs[0].cost = 777_000
+  changed[0].repairs[1].mark = :ruled_out
+  changed[0].repairs[2].stage = :studied
+  changed[1].repairs[0].stage = :funded
+  theirs = board_text(changed, budget: 5_000_000)
+  tab.store(:local, "portfolio", theirs, is_heard: false)
+
+  if not button.is_empty() { tab.click(button) }
+  if not field.is_empty() {
+    tab.type(field, text)
+    tab.press("enter")
+  }
+
+  expect stored(tab) == theirs
+  expect tab.has_text(css(".toast"), "Another tab has just changed the board")
 }

@@ -107,7 +107,9 @@ class Tab {
   async pointOf(target) {
     await this.waitFor(target)
     const point = await this.run(target => {
-      for (const animation of document.getAnimations()) animation.finish()
+      for (const animation of document.getAnimations()) {
+        if (animation.effect.getComputedTiming().endTime < Infinity) animation.finish()
+      }
       find(target).scrollIntoView({ block: "center", behavior: "instant" })
       const box = find(target).getBoundingClientRect()
       return { x: box.x + box.width / 2, y: box.y + box.height / 2 }
@@ -176,7 +178,7 @@ class Tab {
     return this.run(it => [...document.querySelectorAll(it)].map(e => e.textContent), selector)
   }
 
-  async saysRefused() { return (await this.texts(".toast")).some(text => /Try again/.test(text)) }
+  async saysRefused() { return (await this.texts(".toast[data-kind=error]")).length > 0 }
 
   stored(key = "portfolio") { return this.run(key => localStorage.getItem(key), key) }
 
