@@ -49,11 +49,9 @@ async function clickWhileBusy(tab, other, target) {
   return await tab.stored() === theirs ? "dropped" : "made"
 }
 
-async function assertKept(...tabs) {
-  for (const tab of tabs) {
-    await tab.visit("/method")
-    assert.equal((await tab.repair("Pave the toe apron"))?.stage, "studied")
-  }
+// A new tab reads what's really stored.
+async function assertKept(open) {
+  assert.equal((await (await open("/blank")).repair("Pave the toe apron"))?.stage, "studied")
 }
 
 for (const [change, [address, target, prepare]] of Object.entries(changes)) {
@@ -61,7 +59,7 @@ for (const [change, [address, target, prepare]] of Object.entries(changes)) {
     const [tab, other] = [await open(address), await open("/dams/200")]
     await prepare?.(tab)
     assert.notEqual(await clickWhileBusy(tab, other, target), "dropped")
-    await assertKept(tab, other)
+    await assertKept(open)
   })
 }
 
@@ -70,14 +68,14 @@ await test("a form that was refused keeps its typing, and can then be saved", as
   await form("Edit Armor the crest", "Cost", "777k")(tab)
   if (await clickWhileBusy(tab, other, "Save") === "refused") await tab.click("Save")
   assert.equal((await tab.repair("Armor the crest")).cost, 777_000)
-  await assertKept(tab, other)
+  await assertKept(open)
 })
 
 await test("discarding a damaged text spares the board that has taken its place", async open => {
   const [tab, other] = [await open("/"), await open("/dams/200")]
   await tab.click("Discard the text")
   await clickWhileBusy(tab, other, "Discard it for good")
-  await assertKept(tab, other)
+  await assertKept(open)
 }, "Damaged")
 
 await finish()

@@ -30,6 +30,9 @@ claim before damaged_board.discard(_) { dialog.confirm returned true }
 // Nor is a plan funded without a yes.
 claim before Portfolio.fund(_, _) { dialog.confirm returned true }
 
+// Only these write to storage. Each takes a turn first, so it can't erase another tab's save.
+claim never uses Storage.set except [office.save, damaged_board.discard]
+
 type Shortcut = undo | redo
 
 const commands = [

@@ -3,7 +3,7 @@ import clock
 import widgets/dialog
 import widgets/toasts
 import ./office
-import ./rules/dam { Dam, Id, Identity, Mark, Mode, Repair, Stage }
+import ./rules/dam { Dam, Dollars, Id, Identity, Mark, Mode, Repair, Stage }
 import ./rules/plan { Plan }
 import ./rules/portfolio { Portfolio, unsaved }
 import ./rules/stages { Refusal }
@@ -18,8 +18,10 @@ fn make(news: Str, change: pure fn(edit Portfolio) fails Refusal) -> ignorable B
   true
 }
 
-fn refuse(refusal: Refusal) -> Bool {
-  toasts.show("{refusal}", kind: :error)
+pub fn refuse(refusal: Refusal) -> ignorable Bool {
+  // This has to outlast the pause in which a large board takes in another tab's change.
+  duration = if refusal == :changed_elsewhere { 15s } else { 5s }
+  toasts.show("{refusal}", kind: :error, duration: duration)
   false
 }
 
@@ -30,6 +32,10 @@ pub fn move_repair(dam: Identity, repair: Repair, to: Stage) {
 pub fn mark_repair(dam: Identity, repair: Id, name: Str, mark: Mark?) {
   state = mark.map(it => "is now {it.label.lower_ascii()}") else "now has no mark"
   make("“{name}” {state}.", it => it.mark_repair(dam, repair, mark))
+}
+
+pub fn set_budget(dollars: Dollars) {
+  office.set_budget(dollars) catch refusal { refuse(refusal) }
 }
 
 fn new_stamp() -> Int { clock.random_id(1_000_000_000_000_000) }
@@ -83,7 +89,8 @@ pub fn fund_plan() -> ignorable Bool {
 
     if agreed == plan {
       news = "Funded {to_be_funded(plan)}."
-      if not office.fund(plan.picked, news) { continue }
+      is_funded = office.fund(plan.picked, news) catch refusal { return refuse(refusal) }
+      if not is_funded { continue }
       toasts.show(news, duration: 3s)
       return true
     }
@@ -109,9 +116,19 @@ pub fn replace_portfolio(fresh: Portfolio, news: Str) {
 }
 
 pub fn undo() {
-  if office.undo() is some(news) { toasts.show("Undone: {news}", duration: 3s) }
+  undone = office.undo() catch refusal {
+    refuse(refusal)
+    return
+  }
+
+  if undone is some(news) { toasts.show("Undone: {news}", duration: 3s) }
 }
 
 pub fn redo() {
-  if office.redo() is some(news) { toasts.show("Redone: {news}", duration: 3s) }
+  redone = office.redo() catch refusal {
+    refuse(refusal)
+    return
+  }
+
+  if redone is some(news) { toasts.show("Redone: {news}", duration: 3s) }
 }

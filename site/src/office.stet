@@ -11,6 +11,7 @@ import ./rules/ranking
 import ./rules/selection { without_marks }
 import ./rules/shifts
 import ./rules/stages { Refusal }
+import ./turns
 
 pub const storage_key = "portfolio"
 
@@ -80,26 +81,44 @@ pub fn dam_name(id: Id) -> Text {
   @portfolio.dam(id)?.name else panic("the dam is on the board")
 }
 
+// Saves a change, and returns the board as it was. A change is meant for the board that this tab
+// has, so it's refused if another tab has saved a different one, which this tab then takes in.
+fn save(make_change: pure fn(edit Portfolio) fails Refusal) -> Portfolio fails Refusal {
+  _turn = turns.begin()
+  seen = copy @portfolio
+  @saved.change(it => {
+    is_seen = it == seen
+
+    // The change's own refusal comes first, since it says more.
+    make_change(edit it)
+    if not is_seen { fail Refusal.changed_elsewhere }
+  }) catch refusal {
+    @saved.read_again()
+    fail refusal
+  }
+
+  seen
+}
+
 // Every change goes through here, so each is saved and can be undone.
 pub fn change(news: Str, make_change: pure fn(edit Portfolio) fails Refusal) fails Refusal {
-  before = @saved.change(it => {
-    unchanged = copy it
-    make_change(edit it)
-    unchanged
-  })
-
+  before = save(make_change)
   if before == @saved.value { return }
 
   note_change_from(before)
   @history.record(Version { portfolio: before, news: replace(edit @latest_news, news) })
 }
 
-// Returns false, and funds nothing, if the board has a change that this tab hadn't heard of. The
-// plan is then brought up to date.
-pub fn fund(picked: [Id], news: Str) -> Bool {
-  (seen, count) = (copy @portfolio, @change_count)
-  change(news, it => if it == seen { it.fund(picked) })
-  @change_count > count
+// Returns false, and funds nothing, if this tab has had to take in another's change. The plan is
+// then up to date.
+pub fn fund(picked: [Id], news: Str) -> Bool fails Refusal {
+  seen = copy @portfolio
+  change(news, it => it.fund(picked)) catch refusal {
+    if @portfolio == seen { fail refusal }
+    return false
+  }
+
+  true
 }
 
 // For when the stored board has been removed. Until it's told to, the slot won't put a change that
@@ -110,40 +129,35 @@ pub fn store_held_change() {
 
 pub fn try_budget(dollars: Int) { @tried_budget = dollars }
 
-pub fn set_budget(dollars: Dollars) {
+pub fn set_budget(dollars: Dollars) fails Refusal {
   @tried_budget = none
   change("The budget was changed.", it => it.budget = dollars)
 }
 
 // Returns the words for the change that it undid.
-pub fn undo() -> Text? {
+pub fn undo() -> Text? fails Refusal {
   news = copy @latest_news
   var version = Version { portfolio: @portfolio, news }
-  if @history.undo(edit version) and restore(version) { news } else { none }
+  if not @history.undo(edit version) { return none }
+  restore(version)
+  news
 }
 
-pub fn redo() -> Text? {
+pub fn redo() -> Text? fails Refusal {
   var version = Version { portfolio: @portfolio, news: @latest_news }
-  if @history.redo(edit version) and restore(version) { version.news } else { none }
+  if not @history.redo(edit version) { return none }
+  restore(version)
+  version.news
 }
 
-// Returns false, and leaves the board alone, if it has a change that this tab hadn't heard of.
-fn restore(version: Version) -> Bool {
-  seen = copy @portfolio
-  is_restored = @saved.change(it => {
-    if it != seen { return false }
-    it.restore(version.portfolio)
-    true
-  })
-
-  if not is_restored {
+fn restore(version: Version) fails Refusal {
+  before = save(it => it.restore(version.portfolio)) catch refusal {
     forget_history()
-    return false
+    fail refusal
   }
 
-  note_change_from(seen)
+  note_change_from(before)
   @latest_news = version.news
-  true
 }
 
 fn note_change_from(before: Portfolio) {

@@ -1,5 +1,6 @@
 // Drives the built site in Chromium. Page tests let each step finish, so only this can act on a tab
 // that's busy. It serves the folder that SITE names, or the one that `stet build` writes.
+import assert from "node:assert/strict"
 import { spawn } from "node:child_process"
 import { existsSync, mkdtempSync, readFileSync, rmSync } from "node:fs"
 import { createServer } from "node:http"
@@ -203,7 +204,8 @@ export async function test(title, steps, stored) {
 
   try {
     if (stored) await (await open("/blank")).run(it => localStorage.setItem("portfolio", it), stored)
-    await steps(open)
+    const limit = sleep(180_000, "It took too long.", { ref: false }).then(why => assert.fail(why))
+    await Promise.race([steps(open), limit])
     console.log(`passed: ${title}`)
   } catch (error) {
     console.log(`FAILED: ${title}\n${error.message.slice(0, 1000)}`)

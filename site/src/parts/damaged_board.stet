@@ -2,8 +2,10 @@
 import browser
 import storage
 import widgets/dialog
+import ../changes
 import ../office { storage_key }
 import ../rules/portfolio { from_json }
+import ../turns
 
 pub view DamagedBoards() {
   var texts = List<Text>()
@@ -28,7 +30,7 @@ pub view DamagedBoards() {
       accept: "Discard it for good",
       is_destructive: true,
     ) {
-      discard(text)
+      discard(text) catch refusal { changes.refuse(refusal) }
       look()
     }
   }
@@ -73,6 +75,7 @@ fn damaged_keys() -> List<Text> {
 
 // It goes by the text, which may have moved while the question was up.
 pub fn discard(text: Str) {
+  _turn = turns.begin()
   for key in damaged_keys() {
     if Storage.get(:local, key) != text { continue }
     _ = Storage.set(:local, key, none)

@@ -5,7 +5,14 @@ import ./risk {
   more_cuts_never_add_risk, outlook,
 }
 
-pub type Refusal = gone | replaced | skips_a_stage | is_committed | nothing_to_fund | out_of_ids
+pub type Refusal =
+  | gone
+  | replaced
+  | skips_a_stage
+  | is_committed
+  | nothing_to_fund
+  | out_of_ids
+  | changed_elsewhere
 
 pub Refusal is Shown {
   fn text(self) -> LogLine {
@@ -17,6 +24,7 @@ pub Refusal is Shown {
         "That repair has been funded, perhaps in another tab, so it can't have a mark."
       :nothing_to_fund => "The plan no longer has a studied repair, so nothing was funded."
       :out_of_ids => "This board has used up its ids, so nothing more can be added to it."
+      :changed_elsewhere => "Another tab has just changed the board, so nothing was changed here. If that keeps happening, reload the page."
     }
   }
 }

@@ -1,4 +1,5 @@
 // The budget, and a curve of how far it would bring the forecast down.
+import ../changes
 import ../office
 import ../rules/curve { Stop, buy_down }
 import ../rules/dam { Dollars, max_dollars }
@@ -26,7 +27,7 @@ view BudgetFields() {
   fn set(dollars: Int?) {
     valid = Dollars.of(dollars else -1)
     @is_refused = valid is none
-    if valid is some(budget) { office.set_budget(budget) }
+    if valid is some(budget) { changes.set_budget(budget) }
   }
 
   // A thumb that's dropped where it began gets no change event, though it has rounded the budget.
