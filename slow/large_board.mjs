@@ -73,4 +73,21 @@ await test("a second click in a busy tab keeps a cost that another has saved", a
   assert.equal((await b.repair(first)).stage, "funded")
 }, board)
 
+await test("a second click funds nothing until the first has been shown", async open => {
+  const tab = await open("/")
+  const [first, spot] = [await firstName(tab), await tab.pointOf(".entry button")]
+  const firstClick = tab.clickAt(spot)
+  await sleep(700)
+  await Promise.all([firstClick, tab.clickAt(spot)])
+  await tab.settle()
+  assert.deepEqual(await funded(tab), [first])
+  await tab.click("Undo")
+  assert.deepEqual(await funded(tab), [])
+
+  await tab.click(".entry button")
+  const next = await firstName(tab)
+  await tab.click(".entry button")
+  assert.deepEqual((await funded(tab)).sort(), [first, next].sort())
+}, board)
+
 await finish()
