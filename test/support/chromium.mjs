@@ -104,14 +104,11 @@ class Tab {
     await this.settle()
   }
 
-  // Scrolls to the target, and gives its middle once it has stopped sliding.
+  // Scrolls to the target, and gives its middle.
   async pointOf(target) {
     await this.waitFor(target)
     const point = await this.run(target => {
-      for (const animation of document.getAnimations()) {
-        if (animation.effect.getComputedTiming().endTime < Infinity) animation.finish()
-      }
-      find(target).scrollIntoView({ block: "center", behavior: "instant" })
+      find(target).scrollIntoView({ block: "nearest", behavior: "instant" })
       const box = find(target).getBoundingClientRect()
       return { x: box.x + box.width / 2, y: box.y + box.height / 2 }
     }, target)
@@ -157,6 +154,7 @@ class Tab {
     const stalled = new Promise(resolve => onStall = resolve)
     await this.run(event => {
       const stall = () => {
+        window.storedAtStall = localStorage.getItem("portfolio")
         const request = new XMLHttpRequest()
         request.open("GET", "/stall", false)
         request.send()
@@ -198,6 +196,10 @@ export async function test(title, steps, stored) {
       { url: "about:blank", browserContextId, newWindow: true, width: 1280, height: 1000 })
     const tab = new Tab((await send("Target.attachToTarget", { targetId, flatten: true })).sessionId)
     await tab.send("Emulation.setFocusEmulationEnabled", { enabled: true })
+
+    // A row that's sliding would be a moving target.
+    const features = [{ name: "prefers-reduced-motion", value: "reduce" }]
+    await tab.send("Emulation.setEmulatedMedia", { features })
     await tab.visit(address)
     return tab
   }
