@@ -90,4 +90,16 @@ await test("a second click funds nothing until the first has been shown", async 
   assert.deepEqual((await funded(tab)).sort(), [first, next].sort())
 }, board)
 
+await test("a click funds nothing on a screen that's still being drawn", async open => {
+  const tab = await open("/")
+  const spot = await tab.pointOf(".entry button")
+  await tab.visit("/method")
+  const linkClick = tab.clickAt(await tab.pointOf("Priorities"))
+  await sleep(400)
+  await Promise.all([linkClick, tab.clickAt(spot)])
+  await tab.settle()
+  assert.deepEqual(await funded(tab), [])
+  assert.ok(await tab.saysRefused())
+}, board)
+
 await finish()

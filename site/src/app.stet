@@ -10,6 +10,7 @@ import ./changes
 import ./office
 import ./parts/damaged_board { DamagedBoards }
 import ./parts/file_menu { FileMenu }
+import ./presses
 import ./rules/dam { Id }
 import ./rules/portfolio { Portfolio }
 import ./screens/board { Board }
@@ -29,6 +30,11 @@ claim before damaged_board.discard(_) { dialog.confirm returned true }
 
 // Nor is a plan funded without a yes.
 claim before Portfolio.fund(_, _) { dialog.confirm returned true }
+
+// No repair is moved or marked by a press that came before the page had shown the last change.
+claim before Portfolio.move_repair(_, _, _, _) { presses.was_early returned false }
+claim before Portfolio.mark_repair(_, _, _, _) { presses.was_early returned false }
+claim before Portfolio.fund(_, _) { presses.was_early returned false }
 
 // Only these write to storage. Each takes a turn first, so it can't erase another tab's save.
 claim never uses Storage.set except [office.save, damaged_board.discard]
@@ -102,6 +108,7 @@ view StorageWarnings() {
   }
 }
 
+// A button that has just been disabled gets no click, but it still hears the pointer.
 view UndoButtons() {
   <button
     class="ghost icon"
@@ -109,6 +116,7 @@ view UndoButtons() {
     data-tip="Undo"
     disabled={not office.can_undo}
     on.click={changes.undo()}
+    on.pointerup={changes.explain_lost_undo()}
   >
     <Icon name={icons.undo_2}/>
   </button>
@@ -118,6 +126,7 @@ view UndoButtons() {
     data-tip="Redo"
     disabled={not office.can_redo}
     on.click={changes.redo()}
+    on.pointerup={changes.explain_lost_undo()}
   >
     <Icon name={icons.redo_2}/>
   </button>

@@ -3,6 +3,7 @@ import clock
 import widgets/dialog
 import widgets/toasts
 import ./office
+import ./presses
 import ./rules/dam { Dam, Dollars, Id, Identity, Mark, Mode, Repair, Stage }
 import ./rules/plan { Plan }
 import ./rules/portfolio { Portfolio, unsaved }
@@ -19,17 +20,22 @@ fn make(news: Str, change: pure fn(edit Portfolio) fails Refusal) -> ignorable B
 }
 
 pub fn refuse(refusal: Refusal) -> ignorable Bool {
-  // This has to outlast the pause in which a large board takes in another tab's change.
-  duration = if refusal == :changed_elsewhere { 15s } else { 5s }
+  // These have to outlast the pause in which a large board takes in another tab's change.
+  duration = if refusal is :changed_elsewhere | :not_yet_shown { 15s } else { 5s }
   toasts.show("{refusal}", kind: :error, duration: duration)
   false
 }
 
+// A press that came early may have been aimed at another repair, so it's refused.
+fn is_press_in_time() -> Bool { not presses.was_early() or refuse(:not_yet_shown) }
+
 pub fn move_repair(dam: Identity, repair: Repair, to: Stage) {
+  if not is_press_in_time() { return }
   make("“{repair.name}” is now {to.name}.", it => it.move_repair(dam, repair.id, to))
 }
 
 pub fn mark_repair(dam: Identity, repair: Id, name: Str, mark: Mark?) {
+  if not is_press_in_time() { return }
   state = mark.map(it => "is now {it.label.lower_ascii()}") else "now has no mark"
   make("“{name}” {state}.", it => it.mark_repair(dam, repair, mark))
 }
@@ -105,6 +111,7 @@ pub fn fund_plan() -> ignorable Bool {
       return false
     }
 
+    if not is_press_in_time() { return false }
     agreed = plan
   }
 }
@@ -121,7 +128,11 @@ pub fn undo() {
     return
   }
 
-  if undone is some(news) { toasts.show("Undone: {news}", duration: 3s) }
+  if undone is some(news) {
+    toasts.show("Undone: {news}", duration: 3s)
+  } else {
+    explain_lost_undo()
+  }
 }
 
 pub fn redo() {
@@ -130,5 +141,15 @@ pub fn redo() {
     return
   }
 
-  if redone is some(news) { toasts.show("Redone: {news}", duration: 3s) }
+  if redone is some(news) {
+    toasts.show("Redone: {news}", duration: 3s)
+  } else {
+    explain_lost_undo()
+  }
+}
+
+// For a press of Undo or Redo that finds nothing to do. Another tab's change takes both away, which
+// this one may not have shown yet.
+pub fn explain_lost_undo() {
+  if office.was_changed_elsewhere and presses.was_early() { refuse(:changed_elsewhere) }
 }

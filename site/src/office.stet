@@ -26,6 +26,9 @@ var latest_news = ""
 var ranked_before = List<Credit>()
 pub var change_count = 0
 
+// Whether the latest change was another tab's.
+pub var was_changed_elsewhere = false
+
 // The budget under the slider's thumb, which isn't saved until it's let go.
 var tried_budget: Int? = none
 
@@ -164,10 +167,12 @@ fn note_change_from(before: Portfolio) {
   @ranked_before = ranking.rank_repairs(before.dams)
   @tried_budget = none
   @change_count += 1
+  @was_changed_elsewhere = false
 }
 
 // An undo after another tab's change would erase that change.
 fn forget_history() {
+  @was_changed_elsewhere = true
   @history.clear()
   @ranked_before.clear()
   @tried_budget = none

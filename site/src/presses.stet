@@ -1,0 +1,48 @@
+// Tells whether a click or a key came before the page had shown what happened last.
+//
+// A large board takes seconds to draw. The browser holds a press meanwhile, and then gives it to
+// whatever has taken the place of the thing that was pressed.
+import browser
+import router
+import ./office
+
+// This is none while something is still to be shown.
+var shown_at: F64? = none
+var click_count = 0
+var is_early = false
+
+// Any click can change what's under the pointer, if only by closing a menu.
+task note_when_shown {
+  restart on office.portfolio, router.url, @click_count
+
+  @shown_at = none
+
+  // This waits for a screen whose code is still on its way.
+  await next_draw()
+  _ = await Window.next_frame()
+
+  // A frame is laid out and painted after it's announced.
+  await sleep(0s)
+
+  // A new event has the time on the clock that a press goes by.
+  @shown_at = Event("shown").time_stamp
+}
+
+// These come before any control's own handler.
+task follow_presses {
+  window.on_keydown(press => @is_early = came_early(press), capture: true)
+  window.on_pointerdown(press => @is_early = came_early(press), capture: true)
+  window.on_click(note_click, capture: true)
+  await sleep(forever)
+}
+
+// A click with no pointer may have had no key either, as from a screen reader.
+fn note_click(click: browser.PointerEvent) {
+  if click.detail > 0 { @click_count += 1 } else if came_early(click) { @is_early = true }
+}
+
+fn came_early(press: Event) -> Bool { press.time_stamp < (@shown_at else return true) }
+
+// Whether the press that's being handled came early. It's only held against one change, since the
+// next may come with no press.
+pub fn was_early() -> Bool { replace(edit @is_early, false) }
