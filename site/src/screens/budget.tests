@@ -1,4 +1,4 @@
-import test_tabs { BrowserTab, css, open_tab }
+import test_tabs { BrowserTab, css, open_blank_tab, open_tab }
 import ../helpers { open_with, stat, two_dams }
 import ../rules/samples { patch_or_rebuild }
 
@@ -105,4 +105,47 @@ test "however a drag goes, it ends with one budget, which one Undo takes back" {
   expect open_tab("/").value(field) == tab.value(field)
   if tab.value(field) != start { tab.click("Undo") }
   expect tab.value(field) == start and tab.is_disabled("Undo")
+}
+
+const slider = "Slide the budget"
+
+fn open_for_touch(width: Int, height: Int) -> BrowserTab {
+  tab = open_blank_tab()
+  tab.add_touch_screen()
+  tab.resize(width, height)
+  tab.visit("/")
+  tab
+}
+
+// `along` runs from 0 at the track's left end to 1 at its right.
+fn put_finger(tab: BrowserTab, along: F64) {
+  box = tab.bounding_box(slider)
+  tab.finger_down(slider, box.width * along, box.height / 2.0)
+}
+
+fn move_finger(tab: BrowserTab, along: F64, down: F64 = 0.0) {
+  box = tab.bounding_box(slider)
+  tab.finger_move(slider, box.width * along, box.height / 2.0 + down)
+}
+
+fn expect_first_budget(tab: BrowserTab) {
+  expect tab.value(field) == "$6,000,000" and tab.value(slider) == "6000000"
+  expect tab.is_disabled("Undo") and open_tab("/").value(field) == "$6,000,000"
+}
+
+test "a swipe that starts on the slider scrolls the page, and leaves the budget alone" {
+  set_time_limit(120s)
+  (width, height) = each((390, 800), (820, 1180))
+  tab = open_for_touch(width, height)
+  for along in [0.92, 0.08] {
+    put_finger(tab, along)
+    top = tab.bounding_box(css("h1")).y
+    move_finger(tab, along, down: -100.0)
+    tab.finger_up()
+    expect tab.bounding_box(css("h1")).y < top - 20.0
+    expect_first_budget(tab)
+  }
+
+  tab.reload()
+  expect_first_budget(tab)
 }
