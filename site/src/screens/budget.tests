@@ -149,3 +149,31 @@ test "a swipe that starts on the slider scrolls the page, and leaves the budget 
   tab.reload()
   expect_first_budget(tab)
 }
+
+type Stroke = rest | slide | scroll_up | scroll_down
+
+test "a touch sets the budget just when it taps or slides, and is then lifted" {
+  set_time_limit(120s)
+  (start, stroke, is_lifted) = (each(0.35, 0.01), each(Stroke.all), each(true, false))
+  tab = open_for_touch(390, 800)
+  put_finger(tab, start)
+  match stroke {
+    :rest => {}
+    :slide => move_finger(tab, 1.0)
+    :scroll_up => move_finger(tab, start + 0.05, down: -100.0)
+    :scroll_down => move_finger(tab, start + 0.05, down: 50.0)
+  }
+
+  under_thumb = tab.value(field)
+  if is_lifted { tab.finger_up() } else { tab.cancel_touch() }
+  if is_lifted and stroke is :rest | :slide {
+    if stroke == :slide { expect under_thumb == "$17,450,000" }
+    if stroke == :rest and start < 0.1 { expect under_thumb == "$0" }
+    expect tab.value(field) == under_thumb and open_tab("/").value(field) == under_thumb
+    if under_thumb != "$6,000,000" { tab.click("Undo") }
+  }
+
+  expect_first_budget(tab)
+  tab.press_in(slider, "right")
+  expect open_tab("/").value(field) == "$6,050,000"
+}
