@@ -130,7 +130,7 @@ pub fn store_held_change() {
   if @saved.has_failed { @saved.set(@saved.value) }
 }
 
-pub fn try_budget(dollars: Int) { @tried_budget = dollars }
+pub fn try_budget(dollars: Int?) { @tried_budget = dollars }
 
 pub fn set_budget(dollars: Dollars) fails Refusal {
   @tried_budget = none

@@ -21,6 +21,7 @@ pub view Budget() {
 
 view BudgetFields() {
   var is_refused = false
+  var canceled_slides = 0
   live everything = office.committed + office.ranked.sum(it => it.repair.cost)
   live most = min(max(@everything, office.portfolio.budget).round_up(slider_step), max_dollars)
 
@@ -33,12 +34,20 @@ view BudgetFields() {
   // A thumb that's dropped where it began gets no change event, though it has rounded the budget.
   fn let_go() { set(office.budget) }
 
+  // The thumb jumps to a finger before the browser knows that it's scrolling, and a change event
+  // follows when the finger lifts. A new key replaces the slider, so that never comes.
+  fn cancel_slide() {
+    office.try_budget(none)
+    @canceled_slides += 1
+  }
+
   <div>
     <label class="amount">
       "Budget, including what's funded or built"
       <input value="${office.budget.with_commas()}" on.change={set(typed.read_dollars(value))}/>
     </label>
     <input
+      key={@canceled_slides}
       type="range"
       aria-label="Slide the budget"
       aria-valuetext={figures.dollars(office.budget)}
@@ -49,7 +58,7 @@ view BudgetFields() {
       on.input={office.try_budget(value)}
       on.change={set(value)}
       on.pointerup={let_go()}
-      on.pointercancel={let_go()}
+      on.pointercancel={cancel_slide()}
     />
     if @is_refused {
       <small class="danger" role="alert">
