@@ -1,5 +1,5 @@
 import test_tabs { BrowserTab, css, open_blank_tab, open_tab }
-import ../helpers { open_with, stat, two_dams }
+import ../helpers { open_with, ranked_names, stat, two_dams }
 import ../rules/samples { patch_or_rebuild }
 
 with test_tabs
@@ -176,4 +176,33 @@ test "a touch sets the budget just when it taps or slides, and is then lifted" {
   expect_first_budget(tab)
   tab.press_in(slider, "right")
   expect open_tab("/").value(field) == "$6,050,000"
+}
+
+// Asking for a box moves a test to Chromium, where things have a place to move from.
+fn open_tall() -> BrowserTab {
+  tab = open_tab("/")
+  tab.resize(1280, 1400)
+  expect tab.bounding_box(field).y < 1400.0
+  tab
+}
+
+test "a click on Fund lands, though the budget that was just typed moves its row" {
+  tab = open_tall()
+  tab.type(field, "2M")
+  tab.hover("Fund: Replace the gate hoists")
+  tab.pointer_down()
+  expect tab.value(field) != "$6,000,000"
+  tab.pointer_up()
+  expect tab.value(field) == "$2,000,000"
+  expect tab.texts(css("#money > *")) == ["Over budget", "$250k", "$2.25M is funded or built"]
+  expect not ranked_names(tab).has("Replace the gate hoists")
+}
+
+test "a click on a dam lands, though the budget that was just typed is refused" {
+  tab = open_tall()
+  tab.type(field, "abc")
+  tab.click(css("aside a", text: "Harlow Reservoir"))
+  expect tab.address() == "/dams/100"
+  tab.click("Priorities")
+  expect_first_budget(tab)
 }
