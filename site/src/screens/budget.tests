@@ -206,3 +206,40 @@ test "a click on a dam lands, though the budget that was just typed is refused" 
   tab.click("Priorities")
   expect_first_budget(tab)
 }
+
+// A budget that's accepted follows one that was refused, so there's a message to take away.
+test "a click or a tap straight after typing a budget does what it would after Enter" {
+  set_time_limit(120s)
+  text = each("2M", "30M", "abc")
+  (target, is_tap) = each(
+    ("Fund: Replace the gate hoists", true),
+    ("Fund: Densify the fill", false),
+    (css("aside a", text: "Juniper Gap"), false),
+    (css("aside a", text: "Juniper Gap"), true),
+    (slider, false),
+  )
+  tab = open_tall()
+  outcomes = [true, false].map(presses_enter => {
+    tab.store(:local, "portfolio", none)
+    tab.visit("/")
+    if text != "abc" {
+      tab.type(field, "plenty")
+      tab.press("enter")
+    }
+
+    tab.type(field, text)
+    if presses_enter { tab.press("enter") }
+    if is_tap { tab.tap(target) } else { tab.click(target) }
+
+    // Undo shows which changes were made, and in what order.
+    var seen: List<Text?> = [tab.address(), tab.stored(:local, "portfolio")]
+    while tab.is_enabled("Undo") {
+      tab.click("Undo")
+      seen.push(tab.stored(:local, "portfolio"))
+    }
+
+    seen
+  })
+
+  expect outcomes[1] == outcomes[0]
+}
