@@ -1,4 +1,4 @@
-// Tells whether a click or a key came before the page had shown what happened last.
+// Follows clicks and keys, to tell whether one came before the page had shown what happened last.
 //
 // A large board takes seconds to draw. The browser holds a press meanwhile, and then gives it to
 // whatever has taken the place of the thing that was pressed.
@@ -10,6 +10,9 @@ import ./office
 var shown_at: F64? = none
 var click_count = 0
 var is_early = false
+
+// From the press of a click or a tap to its release. If its control moves meanwhile, it misses.
+pub var is_clicking = false
 
 // Any click can change what's under the pointer, if only by closing a menu.
 task note_when_shown {
@@ -39,6 +42,15 @@ task follow_presses {
 // A click with no pointer may have had no key either, as from a screen reader.
 fn note_click(click: browser.PointerEvent) {
   if click.detail > 0 { @click_count += 1 } else if came_early(click) { @is_early = true }
+}
+
+// A drag or a menu can take the place of the release, and a key shows that one was missed.
+task follow_clicks {
+  window.on_mousedown(press => @is_clicking = press.button == 0, capture: true)
+  loop {
+    await Window.wait_for(["mouseup", "pointercancel", "contextmenu", "keydown"])
+    @is_clicking = false
+  }
 }
 
 fn came_early(press: Event) -> Bool { press.time_stamp < (@shown_at else return true) }

@@ -12,5 +12,5 @@ circle { fill: var(--card); stroke: var(--stone); stroke-width: 1.5; }
 .paid { stroke: var(--water); }
 circle.paid { fill: var(--water); }
 
-/* It keeps its height when it gets shorter, so that what's below doesn't move during a click. */
+/* It keeps its height when it gets shorter, so that what's below keeps still. */
 #verdict { min-height: 2lh; margin: 0; font-size: 0.9rem; }

@@ -1,6 +1,7 @@
 // The budget, and a curve of how far it would bring the forecast down.
 import ../changes
 import ../office
+import ../presses
 import ../rules/curve { Stop, buy_down }
 import ../rules/dam { Dollars, max_dollars }
 import ../rules/risk { Risk }
@@ -22,6 +23,7 @@ pub view Budget() {
 view BudgetFields() {
   var is_refused = false
   var canceled_slides = 0
+  var entered: Text? = none
   live everything = office.committed + office.ranked.sum(it => it.repair.cost)
   live most = min(max(@everything, office.portfolio.budget).round_up(slider_step), max_dollars)
 
@@ -29,6 +31,16 @@ view BudgetFields() {
     valid = Dollars.of(dollars else -1)
     @is_refused = valid is none
     if valid is some(budget) { changes.set_budget(budget) }
+  }
+
+  // A press elsewhere is what ends the typing, so nothing may move until that's released.
+  action enter(text: Text) {
+    restart if running
+
+    @entered = text
+    await until not presses.is_clicking
+    @entered = none
+    set(typed.read_dollars(text))
   }
 
   // A thumb that's dropped where it began gets no change event, though it has rounded the budget.
@@ -44,8 +56,9 @@ view BudgetFields() {
   <div>
     <label class="amount">
       "Budget, including what's funded or built"
-      <input value="${office.budget.with_commas()}" on.change={set(typed.read_dollars(value))}/>
+      <input value={@entered else "${office.budget.with_commas()}"} on.change={enter(value)}/>
     </label>
+    // A pointerdown handler has a typed budget entered first, so that doesn't follow the slide.
     <input
       key={@canceled_slides}
       type="range"
@@ -57,6 +70,7 @@ view BudgetFields() {
       value={office.budget}
       on.input={office.try_budget(value)}
       on.change={set(value)}
+      on.pointerdown={}
       on.pointerup={let_go()}
       on.pointercancel={cancel_slide()}
     />

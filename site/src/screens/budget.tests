@@ -38,7 +38,6 @@ test "a typed budget moves the funding line, and is saved" {
   expect tab.texts(css("li:has(.funding-line) h3")) == ["Drain"]
 }
 
-// The budget changes as its field loses the focus, which is between the press and the release.
 test "a click below the curve lands, though it has just changed the budget" {
   tab = open_tab("/")
   tab.resize(1280, 1400)
