@@ -1,5 +1,5 @@
-import test_tabs { css, open_tab }
-import ../helpers { open_with, ranked_names, stat, two_dams }
+import test_tabs { BrowserTab, css, open_tab }
+import ../helpers { board_text, open_file, open_with, ranked_names, stat, stored, two_dams }
 
 with test_tabs
 
@@ -51,4 +51,48 @@ test "deleting a built repair gives its risk back" {
   tab.click("Delete")
   tab.click("Delete the repair")
   expect stat(tab, "today") == "5.00"
+}
+
+fn save_spillway_cost(cost: Str) -> BrowserTab {
+  tab = open_tab("/dams/100")
+  tab.click("Edit Widen the spillway")
+  tab.type("Cost", cost)
+  tab.click("Save")
+  tab
+}
+
+fn spillway_cost(tab: BrowserTab) -> Text { tab.texts(css(".repair .facts > :nth-child(2)"))[1] }
+
+test "a cost that may have lost its M is refused, and the form says how to write it" {
+  cost = each("2.4", "$2.4", "2", "850")
+  tab = save_spillway_cost(cost)
+  expect spillway_cost(tab) == "$2.4M" and tab.value("Cost") == cost
+  expect tab.has_text(css("dialog .alert"), "as in 2.4M")
+  expect tab.has_text(css("dialog .alert"), "as in $850")
+  tab.click("Cancel")
+  expect tab.is_disabled("Undo")
+}
+
+test "a cost whose size is plain is accepted" {
+  (cost, shown) = each(
+    ("2.4M", "$2.4M"),
+    ("850k", "$850k"),
+    ("0.5k", "$500"),
+    ("1000", "$1k"),
+    ("1,200,000", "$1.2M"),
+    ("$850", "$850"),
+  )
+  tab = save_spillway_cost(cost)
+  expect tab.count(css("dialog")) == 0 and spillway_cost(tab) == shown
+}
+
+test "a file's repair that costs $2 opens, and can be renamed" {
+  var dams = two_dams()
+  dams[0].repairs[0].cost = 2
+  tab = open_tab("/repairs")
+  open_file(tab, board_text(dams))
+  tab.click("Edit Boom")
+  tab.type("Name", "Log boom")
+  tab.click("Save")
+  expect stored(tab).contains(`"name":"Log boom","cost":2,`)
 }

@@ -242,3 +242,21 @@ test "a click or a tap straight after typing a budget does what it would after E
 
   expect outcomes[1] == outcomes[0]
 }
+
+test "a budget that may have lost its M is refused, and the page says how to write it" {
+  tab = open_tab("/")
+  tab.type(field, each("1.5", "999"))
+  tab.press("enter")
+  expect_first_budget(tab)
+  expect tab.has_text(css(".card [role=alert]"), "as in 2.4M")
+  expect tab.has_text(css(".card [role=alert]"), "as in $850")
+}
+
+test "a budget whose size is plain is accepted" {
+  (text, shown) = each(("0", "$0"), ("$999", "$999"), ("1.5M", "$1,500,000"))
+  tab = open_tab("/")
+  tab.type(field, text)
+  tab.press("enter")
+  tab.reload()
+  expect tab.value(field) == shown
+}
