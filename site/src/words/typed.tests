@@ -27,3 +27,22 @@ test "money can be written in several ways" {
   expect read_dollars(each("$1,200,000", "1200000", "1.2M", "$1.2 m", "1,200k")) == 1_200_000
   expect read_dollars(each("", "$", "M", "-5", "lots", "101B", "1e400")) is none
 }
+
+type Units = Int where 0 <= it <= 2_000
+type Hundredths = Int where 0 <= it <= 99
+
+test "a sum is read just when its size is plain" (units: Units, hundredths: Hundredths) {
+  (whole, part) = (each(units, 0, 999, 1_000), each(hundredths, 0))
+  (sign, unit) = (each("", "$"), each("", "k", " M"))
+  text = if part == 0 { "{sign}{whole}{unit}" } else { "{sign}{whole}.{part.zero_pad(2)}{unit}" }
+  expect read_dollars(text) == match unit {
+    "k" => whole * 1_000 + part * 10
+    " M" => whole * 1_000_000 + part * 10_000
+    _ if whole >= 1_000 => if part < 50 { whole } else { whole + 1 }
+    else => if part == 0 and (sign == "$" or whole == 0) { whole } else { none }
+  }
+}
+
+test "any sum that's on a board reads back as its field shows it" (dollars: Dollars) {
+  expect read_dollars("${dollars.with_commas()}") == dollars
+}
