@@ -25,8 +25,9 @@ fn draft_of(repair: Repair) -> RepairDraft {
 fn RepairDraft.read(self, dam: Dam, original: Repair) -> Repair fails Mistake {
   name = unicode.trim(@name)
   if name.is_empty() { fail Mistake { message: "Give the repair a name." } }
-  cost = Cost.of(typed.read_dollars(@cost) else 0)
-    else fail Mistake { message: "Give a cost from $1 to $100B, such as 850k or 1,200,000." }
+  cost = Cost.of(typed.read_dollars(@cost) else 0) else fail Mistake {
+    message: "Give a cost from $1 to $100B, such as 850k or 1,200,000. {typed.small_sum_rule}",
+  }
 
   var cuts = List<Cut>()
   for step in dam.modes.flat_map(mode => mode.steps) {

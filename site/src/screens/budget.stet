@@ -76,7 +76,7 @@ view BudgetFields() {
     />
     if @is_refused {
       <small class="danger" role="alert">
-        "The budget wasn't changed. Write a sum such as 6M or 750,000."
+        "The budget wasn't changed. Write a sum such as 6M or 750,000. {typed.small_sum_rule}"
       </small>
     }
   </div>

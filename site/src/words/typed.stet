@@ -54,13 +54,17 @@ pub fn read_cut(typed: Str) -> CutPercent? {
   CutPercent.of(try typed.trim().trim_end_chars("%").trim().to_int())
 }
 
-// Reads "$1,200,000", "1.2M" or "850k".
+pub const small_sum_rule = "A number under 1,000 needs k, M or B, as in 2.4M, unless it's whole dollars with a $, as in $850."
+
+// Reads "$1,200,000", "1.2M", "850k" or "$850". It refuses "2.4", which may have lost its M.
 pub fn read_dollars(typed: Str) -> Dollars? {
   text = typed.trim().lower_ascii()
   amount = text.strip_prefix("$") else text
   for (suffix, unit) in [("k", 1e3), ("m", 1e6), ("b", 1e9), ("", 1.0)] {
-    number = amount.strip_suffix(suffix) else continue
-    return Dollars.of(try ((try read_number(number)) * unit).round().to_int())
+    number = try read_number(amount.strip_suffix(suffix) else continue)
+    is_whole_dollars = text.starts_with("$") and number == number.round()
+    if suffix.is_empty() and 0.0 < number < 1000.0 and not is_whole_dollars { return none }
+    return Dollars.of(try (number * unit).round().to_int())
   }
 
   none
