@@ -90,12 +90,17 @@ for (const [name, [prepare, target, event, opener]] of Object.entries(causes)) {
   })
 }
 
-await test("a click waits for a new screen to be shown", async open => {
-  const tab = await open("/")
-  const press = await click(tab, firstRow)
-  await tab.click("Dams")
-  await assertRefused(tab, "popstate", () => tab.run(() => history.back()), press)
-})
+for (const [name, target] of [["a row", firstRow], ["the budget's slider", "Slide the budget"]]) {
+  await test(`a click on ${name} waits for its screen to be shown`, async open => {
+    const tab = await open("/")
+    const press = await click(tab, target)
+    await tab.click("Dams")
+    await assertRefused(tab, "popstate", () => tab.run(() => history.back()), press)
+    await press()
+    await tab.settle()
+    assert.ok(await tab.stored(), "The next press did nothing.")
+  })
+}
 
 await test("a second Enter doesn't build what the first has funded", async open => {
   const tab = await open("/dams/500")
