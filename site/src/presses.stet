@@ -19,7 +19,11 @@ task note_when_shown {
   restart on office.portfolio, router.url, @click_count
 
   @shown_at = none
+  @shown_at = await next_showing()
+}
 
+// Waits until the page as it is now has been painted, and returns that time.
+pub fn next_showing() -> F64 {
   // This waits for a screen whose code is still on its way.
   await next_draw()
   _ = await Window.next_frame()
@@ -28,7 +32,7 @@ task note_when_shown {
   await sleep(0s)
 
   // A new event has the time on the clock that a press goes by.
-  @shown_at = Event("shown").time_stamp
+  Event("shown").time_stamp
 }
 
 // These come before any control's own handler.
@@ -53,7 +57,9 @@ task follow_clicks {
   }
 }
 
-fn came_early(press: Event) -> Bool { press.time_stamp < (@shown_at else return true) }
+pub fn came_before(press: Event, time: F64?) -> Bool { press.time_stamp < (time else return true) }
+
+fn came_early(press: Event) -> Bool { came_before(press, @shown_at) }
 
 // Whether the press that's being handled came early. It's only held against one change, since the
 // next may come with no press.

@@ -26,7 +26,7 @@ pub Refusal is Shown {
       :nothing_to_fund => "The plan no longer has a studied repair, so nothing was funded."
       :out_of_ids => "This board has used up its ids, so nothing more can be added to it."
       :changed_elsewhere => "Another tab has just changed the board, so nothing was changed here. If that keeps happening, reload the page."
-      :not_yet_shown => "That came before the page had shown the last change, so it was refused. Look, and try again."
+      :not_yet_shown => "That came before the page had shown the last change, so it was refused. Check the screen, and try again."
     }
   }
 }

@@ -1,4 +1,5 @@
 // The budget, and a curve of how far it would bring the forecast down.
+import browser
 import ../changes
 import ../office
 import ../presses
@@ -24,8 +25,11 @@ view BudgetFields() {
   var is_refused = false
   var canceled_slides = 0
   var entered: Text? = none
+  var appeared_at: F64? = none
   live everything = office.committed + office.ranked.sum(it => it.repair.cost)
   live most = min(max(@everything, office.portfolio.budget).round_up(slider_step), max_dollars)
+
+  task note_appearing { @appeared_at = await presses.next_showing() }
 
   fn set(dollars: Int?) {
     valid = Dollars.of(dollars else -1)
@@ -44,7 +48,9 @@ view BudgetFields() {
   }
 
   // A thumb that's dropped where it began gets no change event, though it has rounded the budget.
-  fn let_go() { set(office.budget) }
+  fn let_go() {
+    if office.budget != office.portfolio.budget { set(office.budget) }
+  }
 
   // The thumb jumps to a finger before the browser knows that it's scrolling, and a change event
   // follows when the finger lifts. A new key replaces the slider, so that never comes.
@@ -53,12 +59,20 @@ view BudgetFields() {
     @canceled_slides += 1
   }
 
+  // A press from before the slider appeared was meant for another screen. Having this handler also
+  // gets a typed budget entered first, so that it doesn't follow the slide.
+  fn begin_slide(press: EventHandle) {
+    if browser.event_of(press) is some(it) and presses.came_before(it, @appeared_at) {
+      cancel_slide()
+      changes.refuse(:not_yet_shown)
+    }
+  }
+
   <div>
     <label class="amount">
       "Budget, including what's funded or built"
       <input value={@entered else "${office.budget.with_commas()}"} on.change={enter(value)}/>
     </label>
-    // A pointerdown handler has a typed budget entered first, so that doesn't follow the slide.
     <input
       key={@canceled_slides}
       type="range"
@@ -70,7 +84,7 @@ view BudgetFields() {
       value={office.budget}
       on.input={office.try_budget(value)}
       on.change={set(value)}
-      on.pointerdown={}
+      on.pointerdown={begin_slide(event.handle)}
       on.pointerup={let_go()}
       on.pointercancel={cancel_slide()}
     />
