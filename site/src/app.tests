@@ -62,3 +62,23 @@ test "every screen fits a phone" {
     expect not tab.overflows_horizontally(css("html"))
   }
 }
+
+test "each screen has its own title" {
+  (address, name) = each(
+    ("/", "Priorities"),
+    ("/plan", "Plan"),
+    ("/repairs", "Repairs"),
+    ("/dams", "Dams"),
+    ("/shaky", "Shaky estimates"),
+    ("/method", "How it works"),
+    ("/dams/100", "Harlow Reservoir"),
+  )
+  expect open_tab(address).title() == "{name} · Dam Repair Priority Board"
+}
+
+test "an address with nothing at it says so, and leads to the priorities" {
+  tab = open_tab("/nowhere")
+  expect tab.title() == "Not found" and tab.texts(css("h1")) == ["There's nothing here"]
+  tab.click("Go to the priorities")
+  expect tab.address() == "/" and tab.texts(css("h1")) == ["What should we fix next?"]
+}

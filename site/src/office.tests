@@ -97,3 +97,19 @@ test "no change is made to a board that this tab hasn't heard of" {
   expect stored(tab) == theirs
   expect tab.has_text(css(".toast"), "Another tab has just changed the board")
 }
+
+test "Undo goes back just 200 changes" {
+  set_time_limit(5m)
+  tab = open_tab("/")
+  for thousands in 1..=201 {
+    tab.type(budget_field, "{thousands}k")
+    tab.press("enter")
+  }
+
+  for _ in 0..200 {
+    expect tab.is_enabled("Undo")
+    tab.click("Undo")
+  }
+
+  expect tab.is_disabled("Undo") and tab.value(budget_field) == "$1,000"
+}

@@ -1,5 +1,5 @@
 import test_tabs { css, open_tab, role }
-import ../helpers { open_with, stat, two_dams }
+import ../helpers { open_with, ranked_names, stat, two_dams }
 
 with test_tabs
 
@@ -113,4 +113,26 @@ test "whatever a chain's form lets someone enter is there when it's opened again
   tab.click("Save")
   tab.click("Edit Quake")
   for (field, text) in entered { expect tab.value(field) == text }
+}
+
+test "a double click removes one step" {
+  tab = open_tab("/dams/100")
+  tab.click("Edit Overtopping in a flood")
+  tab.double_click("Remove step 1")
+  expect tab.count(css("dialog .step")) == 2 and tab.value("Step 1") == "Debris blocks the spillway"
+}
+
+test "a chain whose steps are left blank makes its dam unassessed" {
+  tab = open_tab("/dams/100")
+  tab.click("Add a way to fail")
+  tab.type("Name", "Quake")
+  tab.type("Consequence score", "500")
+  tab.click("Save")
+  expect tab.texts(css(".unassessed h2, .unassessed li")) == ["Unassessed", "“Quake” has no steps."]
+
+  tab.click("Priorities")
+  expect tab.texts(css("#today dd")) == ["5.39", "points a year, at 5 assessed dams"]
+  expect stat(tab, "unassessed") == "2 dams" and ranked_names(tab).size == 8
+  dams = tab.texts(css(".entry .what a"))
+  expect dams.size == 8 and not dams.has("Harlow Reservoir")
 }

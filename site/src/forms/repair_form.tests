@@ -96,3 +96,18 @@ test "a file's repair that costs $2 opens, and can be renamed" {
   tab.click("Save")
   expect stored(tab).contains(`"name":"Log boom","cost":2,`)
 }
+
+test "a cut of 0 is no cut" {
+  tab = open_tab("/dams/100")
+  tab.click("Edit Install a log boom")
+  tab.type("Cut to Debris blocks the spillway", "0")
+  tab.click("Save")
+  expect stored(tab)
+    .contains(`"name":"Install a log boom","cost":600000,"stage":"studied","cuts":[]`)
+
+  tab.click("Priorities")
+  last = "li:last-child > .entry"
+  expect tab.texts(css("{last} :is(h3, .value, .benefit)"))
+    == ["Install a log boom", "0", "Cuts no chance yet"]
+  expect ranked_names(tab).size == 11 and tab.texts(css("{last} .place"))[0].starts_with("11")
+}

@@ -210,3 +210,17 @@ test "however one board takes another's place, only the repairs that they share 
   expect tab.texts(css(".entry:has(.was, .shift) h3")).join("")
     == if is_shared { "Plug the sluice" } else { "" }
 }
+
+test "each download has its name, and just the CSVs begin with a byte order mark" {
+  tab = open_tab("/plan")
+  tab.click("Download as CSV")
+  choose(tab, "Download the ranking as CSV")
+  choose(tab, "Download funded and built repairs as CSV")
+  choose(tab, "Save the board to a file")
+  expect tab.downloads().map(it => (it.name, it.body.starts_with("\u{feff}"))) == [
+    ("repair-plan.csv", true),
+    ("repair-ranking.csv", true),
+    ("funded-and-built.csv", true),
+    ("dam-board.json", false),
+  ]
+}

@@ -1,4 +1,4 @@
-import test_tabs { BrowserTab, css, wait }
+import test_tabs { BrowserTab, css, open_tab, wait }
 import ../helpers { board_text, open_with, stat, two_dams }
 
 with test_tabs
@@ -75,4 +75,14 @@ test "the cards of an unassessed dam come first in their column" {
   dams[1].modes[0].score = none
   dams[1].repairs[0].stage = :studied
   expect cards(open_with(dams, "/repairs"), "studied") == ["Drain", "Wall", "Boom"]
+}
+
+test "a card that's moved within its column goes back to its place, and the page says why" {
+  tab = open_tab("/repairs")
+  before = cards(tab, "studied")
+  tab.press_in(css("[data-stage=studied] li:first-child > button"), "space")
+  tab.press("down")
+  tab.press("space")
+  expect tab.is_visible("Cards are put in order for you. Drag one sideways to change its stage.")
+  expect cards(tab, "studied") == before and tab.is_disabled("Undo")
 }

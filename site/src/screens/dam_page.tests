@@ -1,4 +1,4 @@
-import test_tabs { css }
+import test_tabs { css, open_tab }
 import ../helpers { open_with, stat, two_dams }
 
 with test_tabs
@@ -51,4 +51,13 @@ test "an unassessed dam has no figure, and says what's missing" {
 
 test "a link to a dam that has gone says so" {
   expect open_with(two_dams(), "/dams/55").is_visible("This dam isn't on the board")
+}
+
+test "a double click moves a card back by one stage" {
+  tab = open_tab("/dams/100")
+  tab.double_click("Move back: Add seepage monitors")
+  expect tab.texts(css(".repair:has([aria-label='Edit Add seepage monitors']) .stage"))
+    == ["Funded"]
+  tab.click("Priorities")
+  expect (stat(tab, "today"), stat(tab, "forecast")) == ("9.02", "7.38")
 }
