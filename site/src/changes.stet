@@ -2,6 +2,7 @@
 import clock
 import widgets/dialog
 import widgets/toasts
+import ./analysis
 import ./office
 import ./presses
 import ./rules/dam { Dam, Dollars, Id, Identity, Mark, Mode, Repair, Stage }
@@ -90,7 +91,7 @@ pub fn delete(dam: Dam, part: Part) -> Bool {
 pub fn fund_plan() -> ignorable Bool {
   var agreed: Plan? = none
   loop {
-    plan = copy (office.best_plan else return refuse(:nothing_to_fund))
+    plan = copy (analysis.best_plan else return refuse(:nothing_to_fund))
     if not can_fund(plan) { return refuse(:nothing_to_fund) }
 
     if agreed == plan {

@@ -1,15 +1,9 @@
-// The portfolio that's saved in this browser, and all that follows from it.
+// The board that's saved in this browser, and its history. Every change to it goes through here.
 import storage
 import extra/undo
 import ./example { example }
-import ./rules/credit { Credit }
-import ./rules/dam { Dollars, Id }
-import ./rules/doubts
-import ./rules/plan
+import ./rules/dam { Dam, Dollars, Id }
 import ./rules/portfolio { Portfolio, from_json }
-import ./rules/ranking
-import ./rules/selection { without_marks }
-import ./rules/shifts
 import ./rules/stages { Refusal }
 import ./turns
 
@@ -23,8 +17,10 @@ data Version { portfolio: Portfolio, news: Text }
 
 var history = undo.History<Version>.new(max_steps: 200)
 var latest_news = ""
-var ranked_before = List<Credit>()
 pub var change_count = 0
+
+// The dams as they were before the latest change, or empty if that was another tab's.
+pub var dams_before = List<Dam>()
 
 // Whether the latest change was another tab's.
 pub var was_changed_elsewhere = false
@@ -41,36 +37,7 @@ live saved = storage.slot(
 )
 
 pub live portfolio = @saved.value
-
-// What follows reads only this, so a new budget doesn't run every trial again.
-live dams = @portfolio.dams
-pub live ranked = ranking.rank_repairs(@dams)
-pub live latest_shifts = shifts.between(@ranked_before, @ranked)
-pub live all_doubts = doubts.find_doubts(@dams)
-pub live sways = doubts.sways(@all_doubts)
-pub live register = ranking.rank_dams(@dams)
-pub live committed = ranking.committed_dollars(@dams)
 pub live budget = @tried_budget else @portfolio.budget
-
-// A card that looks itself up in these is drawn again only when its own entry changes.
-pub live places = doubts.places_in(@ranked)
-pub live dams_by_id = Map.of(@dams, dam => (dam.id, dam))
-
-// This is negative once more has been committed than the budget allows.
-pub live dollars_left = @budget - @committed
-pub live funding_line = ranking.funding_line(@ranked, @dollars_left)
-
-// A live value is only worked out when it's read, so these cost the other screens nothing. A plan
-// can be funded, so it goes by the budget that's saved.
-pub live dollars_to_plan = @portfolio.budget - @committed
-pub live best_plan = plan.best_plan(@dams, @dollars_to_plan)
-pub live shortfall = plan.shortfall(@dams, @dollars_to_plan)
-pub live has_marks = @dams.any(dam => dam.repairs.any(it => it.mark is not none))
-
-// This stays the same as marks come and go, so its plan isn't searched for again.
-live unmarked_dams = without_marks(@dams)
-pub live unmarked_plan = plan.best_plan(@unmarked_dams, @dollars_to_plan)
-
 pub live is_unreadable = @saved.is_unreadable
 pub live has_save_failed = @saved.has_failed
 pub live can_undo = @history.can_undo()
@@ -103,7 +70,7 @@ fn save(make_change: pure fn(edit Portfolio) fails Refusal) -> Portfolio fails R
   seen
 }
 
-// Every change goes through here, so each is saved and can be undone.
+// Saves a change, and records it for Undo.
 pub fn change(news: Str, make_change: pure fn(edit Portfolio) fails Refusal) fails Refusal {
   before = save(make_change)
   if before == @saved.value { return }
@@ -164,7 +131,7 @@ fn restore(version: Version) fails Refusal {
 }
 
 fn note_change_from(before: Portfolio) {
-  @ranked_before = ranking.rank_repairs(before.dams)
+  @dams_before = before.dams
   @tried_budget = none
   @change_count += 1
   @was_changed_elsewhere = false
@@ -174,6 +141,6 @@ fn note_change_from(before: Portfolio) {
 fn forget_history() {
   @was_changed_elsewhere = true
   @history.clear()
-  @ranked_before.clear()
+  @dams_before.clear()
   @tried_budget = none
 }

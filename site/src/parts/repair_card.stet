@@ -1,7 +1,7 @@
 // What a repair's card says, and the buttons that move it.
 import icons { Icon }
+import ../analysis
 import ../changes
-import ../office
 import ../rules/dam { Dam, Repair }
 import ../rules/purchases { Purchase }
 import ../rules/stages { previous_stage }
@@ -60,6 +60,6 @@ fn effect(dam: Dam, repair: Repair, purchase: Purchase?) -> Text {
   if purchase is some(it) { return bought.on_card(it) }
   if not dam.is_assessed() { return bought.unknown_benefit }
 
-  place = office.places.get(repair.id) else panic("an assessed dam's open repairs are all ranked")
+  place = analysis.places.get(repair.id) else panic("an assessed dam's open repairs are all ranked")
   "#{place.number}, at {figures.points(place.value)} per $1M"
 }

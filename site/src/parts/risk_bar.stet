@@ -1,10 +1,10 @@
 // A dam's risk today, with the part that funded repairs will remove set apart.
-import ../office
+import ../analysis
 import ../rules/risk { Risk }
 import ../words/figures
 
 pub view RiskBar(today: Risk, forecast: Risk) {
-  live highest = office.register.rated.first()?.risks.today else today
+  live highest = analysis.register.rated.first()?.risks.today else today
 
   <div class="risk-bar" aria-hidden="true">
     <div class="stays" style.width="{figures.percent_of(forecast, @highest)}%"></div>

@@ -1,12 +1,12 @@
 // How far a repair's place could move if one shaky estimate is wrong.
 import icons { Icon }
-import ../office
+import ../analysis
 import ../rules/dam { Id }
 
 pub view SwayNote(repair: Id) {
-  if office.sways.get(repair) is some(sway) {
+  if analysis.sways.get(repair) is some(sway) {
     range = "#{sway.best} to #{sway.worst}"
-    if office.all_doubts.first_where(it => it.step == sway.rests_on) is some(doubt) {
+    if analysis.all_doubts.first_where(it => it.step == sway.rests_on) is some(doubt) {
       <a class="sway rests" href="/shaky?step={doubt.step}" data-tip="It rests on “{doubt.name}”">
         <Icon name={icons.activity}/>"Shaky: {range}"
       </a>

@@ -1,6 +1,7 @@
 // Every repair as a card, in a column for its stage.
 import extra/sortable
 import widgets/toasts
+import ../analysis
 import ../changes
 import ../forms/repair_form { RepairForm }
 import ../office
@@ -24,7 +25,7 @@ fn cards_for(dam: Dam) -> List<Card> {
 // Cards are in the order of the ranking. Those of unassessed dams come first, since at the bottom
 // they'd look like the least urgent.
 fn cards_by_stage() -> List<List<Card>> {
-  places = office.places
+  places = analysis.places
   cards = office.portfolio.dams.flat_map(cards_for)
     .sorted_by(card => places.get(card.repair.id)?.number else 0)
   Stage.all.map(stage => cards.filter(card => card.repair.stage == stage))
@@ -69,7 +70,7 @@ pub view Board() {
         <Heading stage={stage} cards={@columns[at]}/>
         <sortable.Column board={@board} index={at} label={stage.label} class="cards">
           view row(card) {
-            if office.dams_by_id.get(card.dam.id) is some(dam) {
+            if analysis.dams_by_id.get(card.dam.id) is some(dam) {
               <RepairCard
                 dam={dam}
                 repair={card.repair}

@@ -1,5 +1,6 @@
 // The budget, and a curve of how far it would bring the forecast down.
 import browser
+import ../analysis
 import ../changes
 import ../office
 import ../presses
@@ -15,8 +16,8 @@ pub view Budget() {
   <div class="card stack">
     <h2>"What the budget buys"</h2>
     <BudgetFields/>
-    if office.register.total() is some(risks) and not office.ranked.is_empty() {
-      <Curve stops={buy_down(risks.forecast, office.ranked)}/>
+    if analysis.register.total() is some(risks) and not analysis.ranked.is_empty() {
+      <Curve stops={buy_down(risks.forecast, analysis.ranked)}/>
     }
   </div>
 }
@@ -26,7 +27,7 @@ view BudgetFields() {
   var canceled_slides = 0
   var entered: Text? = none
   var appeared_at: F64? = none
-  live everything = office.committed + office.ranked.sum(it => it.repair.cost)
+  live everything = analysis.committed + analysis.ranked.sum(it => it.repair.cost)
   live most = min(max(@everything, office.portfolio.budget).round_up(slider_step), max_dollars)
 
   task note_appearing { @appeared_at = await presses.next_showing() }
@@ -112,9 +113,9 @@ fn outline(stops: [Stop], whole: Int, top: Risk) -> Text {
 
 view Curve(stops: List<Stop>) {
   [first, .., last] = stops else return
-  reached = stops.get(office.funding_line) else return
+  reached = stops.get(analysis.funding_line) else return
   (whole, top) = (last.spent, first.risk)
-  paid = outline(stops[..=office.funding_line], whole, top)
+  paid = outline(stops[..=analysis.funding_line], whole, top)
 
   <svg
     viewBox="-36 -10 326 194"
@@ -129,19 +130,19 @@ view Curve(stops: List<Stop>) {
     <polyline class="all" points={outline(stops, whole, top)}/>
     <polyline class="paid" points={paid}/>
     for at, stop in stops key at {
-      if stops.size > max_dots and at != office.funding_line { continue }
+      if stops.size > max_dots and at != analysis.funding_line { continue }
       <circle
-        class.paid={at <= office.funding_line}
+        class.paid={at <= analysis.funding_line}
         cx={x_of(stop.spent, whole)}
         cy={y_of(stop.risk, top)}
         r="3"
       />
     }
-    if 0 < office.dollars_left < whole {
+    if 0 < analysis.dollars_left < whole {
       <line
         class="limit"
-        x1={x_of(office.dollars_left, whole)}
-        x2={x_of(office.dollars_left, whole)}
+        x1={x_of(analysis.dollars_left, whole)}
+        x2={x_of(analysis.dollars_left, whole)}
         y2={plot_height}
       />
     }
@@ -151,7 +152,7 @@ view Curve(stops: List<Stop>) {
       "Forecast risk, by further spending"
     </text>
   </svg>
-  <p id="verdict">{verdict(first, reached, office.funding_line)}</p>
+  <p id="verdict">{verdict(first, reached, analysis.funding_line)}</p>
 }
 
 fn verdict(start: Stop, reached: Stop, count: Int) -> Text {

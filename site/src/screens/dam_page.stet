@@ -1,4 +1,5 @@
 // One dam: its risk, the ways that it might fail, and its repairs.
+import ../analysis
 import ../forms/dam_form { DamForm }
 import ../forms/mode_form { ModeForm, new_mode }
 import ../forms/repair_form { RepairForm, new_repair }
@@ -50,7 +51,7 @@ view Form(form: OpenForm, on.close) {
 }
 
 view Standing(dam: Dam) {
-  live place = office.register.rated.find_where(it => it.dam.id == dam.id)
+  live place = analysis.register.rated.find_where(it => it.dam.id == dam.id)
 
   if outlook(dam) is some(risks) and @place is some(at) {
     <div class="card standing">
@@ -58,7 +59,7 @@ view Standing(dam: Dam) {
         <div id="today">
           <dt>"Risk today"</dt>
           <dd>{figures.points(risks.today)}</dd>
-          <dd>"#{at + 1} of {office.register.rated.size} assessed"</dd>
+          <dd>"#{at + 1} of {analysis.register.rated.size} assessed"</dd>
         </div>
         <div id="forecast">
           <dt>"Forecast"</dt>

@@ -1,8 +1,8 @@
 // Every dam. The unassessed come first and stay out of the table, where a sort could bury them.
 import fields
 import extra/data_table
+import ../analysis
 import ../forms/dam_form { DamForm, new_dam }
-import ../office
 import ../parts/risk_bar { RiskBar, RiskLegend }
 import ../rules/dam { Id }
 import ../rules/ranking { RatedDam }
@@ -24,7 +24,7 @@ pub view Dams() {
   if @is_adding {
     <DamForm key="new" dam={new_dam} on.close={@is_adding = false}/>
   }
-  if not office.register.unassessed.is_empty() { <Unassessed/> }
+  if not analysis.register.unassessed.is_empty() { <Unassessed/> }
   <RatedTable/>
 }
 
@@ -33,7 +33,7 @@ view Unassessed() {
     <h2>"Unassessed"</h2>
     <p>"These can't be ranked, and any of them could be the riskiest of all."</p>
     <ul>
-      for dam in office.register.unassessed {
+      for dam in analysis.register.unassessed {
         <li><a href="/dams/{dam.id}">{dam.name}</a>": {gaps(dam).join(" ")}"</li>
       }
     </ul>
@@ -59,7 +59,7 @@ fn row_for(at: Int, rated: RatedDam) -> Row {
 
 view RatedTable() {
   live rows =
-    List.filled_by(office.register.rated.size, at => row_for(at, office.register.rated[at]))
+    List.filled_by(analysis.register.rated.size, at => row_for(at, analysis.register.rated[at]))
   live columns = [
     data_table.column("place", "#", searchable: false),
     data_table.column("name", "Dam", cell_class: "card-top"),

@@ -1,4 +1,5 @@
 // The best use of the money that's left, and how it compares.
+import ../analysis
 import ../changes
 import ../office
 import ../parts/file_menu { download }
@@ -24,7 +25,7 @@ pub view PlanScreen() {
       </p>
     </hgroup>
   </header>
-  if office.best_plan is some(best) { <Figures best={best}/> } else { <Shortfall/> }
+  if analysis.best_plan is some(best) { <Figures best={best}/> } else { <Shortfall/> }
   <LeftOut/>
   <div class="halves">
     <Repairs/>
@@ -33,11 +34,11 @@ pub view PlanScreen() {
 }
 
 view Shortfall() {
-  required = office.shortfall + office.dollars_to_plan
+  required = analysis.shortfall + analysis.dollars_to_plan
 
   <p id="shortfall" class="alert danger" role="status">
-    <strong>"There's no plan: the budget is {figures.dollars(office.shortfall)} short."</strong>
-    " It's {figures.dollars(office.portfolio.budget)}, and {figures.dollars(office.committed)} is funded or built"
+    <strong>"There's no plan: the budget is {figures.dollars(analysis.shortfall)} short."</strong>
+    " It's {figures.dollars(office.portfolio.budget)}, and {figures.dollars(analysis.committed)} is funded or built"
     if required > 0 { ", with {figures.dollars(required)} more required." } else { "." }
   </p>
 }
@@ -58,10 +59,10 @@ view Figures(best: Plan) {
       </div>
       <div id="left-over">
         <dt>"Left over"</dt>
-        <dd>{figures.dollars(office.dollars_to_plan - best.cost)}</dd>
-        <dd>"of {figures.dollars(office.dollars_to_plan)} to spend"</dd>
+        <dd>{figures.dollars(analysis.dollars_to_plan - best.cost)}</dd>
+        <dd>"of {figures.dollars(analysis.dollars_to_plan)} to spend"</dd>
       </div>
-      if office.register.total() is some(risks) {
+      if analysis.register.total() is some(risks) {
         <Forecasts before={risks.forecast} after={best.forecast}/>
       } else {
         <div id="before" class="is-unknown">
@@ -73,7 +74,8 @@ view Figures(best: Plan) {
 }
 
 view Forecasts(before: Risk, after: Risk) {
-  live line = buy_down(before, office.ranked)[funding_line(office.ranked, office.dollars_to_plan)]
+  live line =
+    buy_down(before, analysis.ranked)[funding_line(analysis.ranked, analysis.dollars_to_plan)]
 
   <div id="before">
     <dt>"Forecast before"</dt><dd>{figures.points(before)}</dd><dd>"points a year"</dd>
@@ -86,7 +88,7 @@ view Forecasts(before: Risk, after: Risk) {
     <dd>{figures.points(@line.risk)}</dd>
     <dd>"for {figures.dollars(@line.spent)}"</dd>
   </div>
-  if office.has_marks and office.unmarked_plan is some(unmarked) {
+  if analysis.has_marks and analysis.unmarked_plan is some(unmarked) {
     <div id="unmarked">
       <dt>"Without marks"</dt>
       <dd>{figures.points(unmarked.forecast)}</dd>
@@ -99,12 +101,12 @@ view Forecasts(before: Risk, after: Risk) {
 }
 
 view LeftOut() {
-  if office.register.unassessed.is_empty() { return }
+  if analysis.register.unassessed.is_empty() { return }
 
   <div class="unassessed">
     <p>
       <strong>"Unassessed, and left out of the forecasts and benefits: "</strong>
-      for at, dam in office.register.unassessed key dam.id {
+      for at, dam in analysis.register.unassessed key dam.id {
         if at > 0 { ", " }
         <a href="/dams/{dam.id}">{dam.name}</a>
       }
@@ -114,11 +116,11 @@ view LeftOut() {
 }
 
 view Repairs() {
-  live is_fundable = office.best_plan is some(best) and can_fund(best)
-  live has_repairs = office.best_plan is some(best) and not best.entries.is_empty()
+  live is_fundable = analysis.best_plan is some(best) and can_fund(best)
+  live has_repairs = analysis.best_plan is some(best) and not best.entries.is_empty()
 
   fn download_csv() {
-    download("repair-plan.csv", plan_csv(office.portfolio, office.best_plan else return))
+    download("repair-plan.csv", plan_csv(office.portfolio, analysis.best_plan else return))
   }
 
   <div class="card stack">
@@ -131,12 +133,12 @@ view Repairs() {
         "Fund the plan"
       </button>
     </div>
-    match office.best_plan {
+    match analysis.best_plan {
       none => <p class="empty">
         "There can be no plan until the budget covers what's funded, built and required."
       </p>
       some(best) if best.entries.is_empty() => <p id="why-empty" class="empty">
-        "The plan is empty. {why_empty(office.portfolio.dams, office.dollars_to_plan, best.is_best)}"
+        "The plan is empty. {why_empty(office.portfolio.dams, analysis.dollars_to_plan, best.is_best)}"
       </p>
       some(best) => <PlanList entries={best.entries}/>
     }

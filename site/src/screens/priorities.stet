@@ -1,5 +1,6 @@
 // The first screen: where the state stands, and what to fund next.
 import locale
+import ../analysis
 import ../example { is_made_up }
 import ../office
 import ../parts/file_menu { start_empty }
@@ -53,7 +54,7 @@ view ExampleNote() {
       } else {
         "Some dams are made up, and are counted along with yours: {locale.list(made_up)}."
       }
-      if office.ranked.any(it => it.repair.name == "Armor the crest") {
+      if analysis.ranked.any(it => it.repair.name == "Armor the crest") {
         " Try funding “Armor the crest”, and watch what becomes of the log boom."
       }
     </p>
@@ -62,11 +63,11 @@ view ExampleNote() {
 }
 
 view Totals() {
-  live rated = office.register.rated.size
-  live unassessed = office.register.unassessed.size
+  live rated = analysis.register.rated.size
+  live unassessed = analysis.register.unassessed.size
 
   <dl class="stats">
-    if office.register.total() is some(risks) {
+    if analysis.register.total() is some(risks) {
       <div id="today">
         <dt>"Risk today"</dt>
         <dd>{figures.points(risks.today)}</dd>
@@ -80,12 +81,12 @@ view Totals() {
     } else {
       <div id="today"><dt>"Risk today"</dt><dd>"Unknown"</dd><dd>"No dam is assessed"</dd></div>
     }
-    <div id="money" class.is-over={office.dollars_left < 0}>
+    <div id="money" class.is-over={analysis.dollars_left < 0}>
       <dt>
-        if office.dollars_left < 0 { "Over budget" } else { "Left to spend" }
+        if analysis.dollars_left < 0 { "Over budget" } else { "Left to spend" }
       </dt>
-      <dd>{figures.dollars(office.dollars_left.abs())}</dd>
-      <dd>"{figures.dollars(office.committed)} is funded or built"</dd>
+      <dd>{figures.dollars(analysis.dollars_left.abs())}</dd>
+      <dd>"{figures.dollars(analysis.committed)} is funded or built"</dd>
     </div>
     <div id="unassessed" class.is-unknown={@unassessed > 0}>
       <dt>"Unassessed"</dt>

@@ -1,4 +1,5 @@
 // The open repairs in order, with a line where the money runs out.
+import ../analysis
 import ../office
 import ../parts/mark { MarkBadge }
 import ../parts/stage { AdvanceButton, StageBadge }
@@ -10,7 +11,7 @@ import ../words/figures
 
 pub view RankingList() {
   <div class="ranking">
-    if office.ranked.is_empty() {
+    if analysis.ranked.is_empty() {
       <div class="empty">
         <p>
           "There's nothing to rank. Enter the ways that a dam might fail, and propose a repair."
@@ -18,7 +19,7 @@ pub view RankingList() {
         <a class="button primary" href="/dams">"Go to the dams"</a>
       </div>
     } else {
-      if office.sways.any((_, sway) => sway.rests_on is none) {
+      if analysis.sways.any((_, sway) => sway.rests_on is none) {
         <p id="nudged">
           <strong>"Nudged"</strong>
           " means that a repair's place could change only because shaky estimates move others past it."
@@ -31,10 +32,10 @@ pub view RankingList() {
         <span>"If an estimate is off"</span>
       </div>
       <ol aria-label="Ranked repairs" tabindex="-1">
-        for at, credit in office.ranked key credit.repair.id {
+        for at, credit in analysis.ranked key credit.repair.id {
           dam = office.portfolio.dam(credit.dam) else continue
           <li>
-            if at == office.funding_line { <FundingLine/> }
+            if at == analysis.funding_line { <FundingLine/> }
             <Row place={at + 1} credit={credit} dam={dam}/>
           </li>
         }
@@ -44,7 +45,7 @@ pub view RankingList() {
 }
 
 view FundingLine() {
-  below = office.ranked[office.funding_line..]
+  below = analysis.ranked[analysis.funding_line..]
 
   <p class="funding-line">
     if below.all(it => it.benefit == 0) {
@@ -58,14 +59,14 @@ view FundingLine() {
 }
 
 view Row(place: Int, credit: Credit, dam: Dam) {
-  live best_value = office.ranked.first()?.value else 0
-  live shift = office.latest_shifts.get(credit.repair.id)
+  live best_value = analysis.ranked.first()?.value else 0
+  live shift = analysis.latest_shifts.get(credit.repair.id)
   live places = @shift?.places else 0
 
   // Two classes take turns, since a slide only plays again if its name changes.
   <div
     class="entry slide-{office.change_count % 2}"
-    class.is-beyond={place > office.funding_line}
+    class.is-beyond={place > analysis.funding_line}
     class.has-shifted={@shift is not none}
     style.--places={@places.clamp(-8, 8)}
   >

@@ -1,4 +1,5 @@
 // The dams that most need attention, beside the ranking.
+import ../analysis
 import ../office
 import ../parts/risk_bar { RiskBar, RiskLegend }
 import ../words/figures
@@ -6,12 +7,12 @@ import ../words/figures
 const most_shown = 8
 
 pub view Riskiest() {
-  live rated = office.register.rated
+  live rated = analysis.register.rated
 
   <div class="card stack">
     <h2>"Dams by risk today"</h2>
     <ul>
-      for dam in office.register.unassessed {
+      for dam in analysis.register.unassessed {
         waiting = dam.repairs.count(repair => repair.is_open())
         <li class="unassessed">
           <a href="/dams/{dam.id}">{dam.name}</a>

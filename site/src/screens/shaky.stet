@@ -1,5 +1,6 @@
 // The shaky estimates, and what being wrong about each would do to the ranking.
 import locale
+import ../analysis
 import ../office
 import ../rules/credit { Credit }
 import ../rules/dam { Id }
@@ -10,7 +11,8 @@ import ../words/figures
 import ./trial_chart { TrialChart, full_name }
 
 pub view ShakyEstimates(step: Id?) {
-  live chosen = office.all_doubts.first_where(it => it.step == step) else office.all_doubts.first()
+  live chosen =
+    analysis.all_doubts.first_where(it => it.step == step) else analysis.all_doubts.first()
 
   <title>"Shaky estimates · Dam Repair Priority Board"</title>
   <header>
@@ -24,7 +26,7 @@ pub view ShakyEstimates(step: Id?) {
   if @chosen is some(doubt) {
     <div class="sides">
       <ul class="doubts" aria-label="Shaky estimates">
-        for other in office.all_doubts {
+        for other in analysis.all_doubts {
           <Choice doubt={other} is_chosen={other.step == doubt.step}/>
         }
       </ul>
@@ -68,7 +70,7 @@ view Trials(doubt: Doubt) {
       <Outcome doubt={doubt} end={:lower} tried={@lower}/>
       <Outcome doubt={doubt} end={:higher} tried={@higher}/>
     </ul>
-    if not office.ranked.is_empty() {
+    if not analysis.ranked.is_empty() {
       <TrialChart doubt={doubt} lower={@lower} higher={@higher}/>
     }
   </article>
@@ -76,8 +78,8 @@ view Trials(doubt: Doubt) {
 
 // Says whether the money would go to other repairs, which is what matters most.
 view Outcome(doubt: Doubt, end: End, tried: List<Credit>) {
-  live gained = paid_for_only_in(tried, office.ranked)
-  live lost = paid_for_only_in(office.ranked, tried)
+  live gained = paid_for_only_in(tried, analysis.ranked)
+  live lost = paid_for_only_in(analysis.ranked, tried)
 
   <li>
     <strong>"At {figures.chance(doubt.estimate.at(end))}, "</strong>
@@ -92,8 +94,8 @@ view Outcome(doubt: Doubt, end: End, tried: List<Credit>) {
 
 // Names the repairs that are above the funding line in one ranking and below it in the other.
 fn paid_for_only_in(ranking: [Credit], other: [Credit]) -> Text? {
-  in_other = other[..funding_line(other, office.dollars_left)].map(it => it.repair.id)
-  names = ranking[..funding_line(ranking, office.dollars_left)]
+  in_other = other[..funding_line(other, analysis.dollars_left)].map(it => it.repair.id)
+  names = ranking[..funding_line(ranking, analysis.dollars_left)]
     .filter(it => not in_other.has(it.repair.id))
     .map(it => full_name(it))
   if names.is_empty() { none } else { locale.list(names) }

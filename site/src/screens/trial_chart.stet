@@ -1,4 +1,5 @@
 // Three rankings side by side, with a thread that follows each repair from one to the next.
+import ../analysis
 import ../office
 import ../rules/credit { Credit }
 import ../rules/dam { Id }
@@ -24,15 +25,15 @@ pub view TrialChart(doubt: Doubt, lower: List<Credit>, higher: List<Credit>) {
         ranking={lower}
         marked={@revalued}
       />
-      <Threads left={lower} right={office.ranked} marked={@revalued}/>
+      <Threads left={lower} right={analysis.ranked} marked={@revalued}/>
       <Order
         id="usual"
         title="As estimated"
         chance={doubt.estimate.chance}
-        ranking={office.ranked}
+        ranking={analysis.ranked}
         marked={@revalued}
       />
-      <Threads left={office.ranked} right={higher} marked={@revalued}/>
+      <Threads left={analysis.ranked} right={higher} marked={@revalued}/>
       <Order
         id="higher"
         title="If higher"
@@ -49,7 +50,7 @@ pub view TrialChart(doubt: Doubt, lower: List<Credit>, higher: List<Credit>) {
 }
 
 view Order(id: HtmlName, title: Str, chance: Chance, ranking: List<Credit>, marked: Set<Id>) {
-  live line = funding_line(ranking, office.dollars_left)
+  live line = funding_line(ranking, analysis.dollars_left)
 
   <div id={id} class="order">
     <h3>{title} <small>{figures.chance(chance)}</small></h3>
