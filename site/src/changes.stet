@@ -3,14 +3,16 @@ import clock
 import widgets/dialog
 import widgets/toasts
 import ./analysis
+import ./example { example }
 import ./office
 import ./presses
 import ./rules/dam { Dam, Dollars, Id, Identity, Mark, Mode, Repair, Stage }
 import ./rules/plan { Plan }
-import ./rules/portfolio { Portfolio, unsaved }
-import ./rules/stages { Refusal }
-import ./words/deletion { Part, Question, question_for }
+import ./rules/portfolio { Portfolio, blank, unsaved }
+import ./rules/refusal { Refusal }
+import ./words/deletion { Part, question_for }
 import ./words/funding { can_fund, funding_question, to_be_funded }
+import ./words/question { Question }
 
 // Returns false if the change was refused.
 fn make(news: Str, change: pure fn(edit Portfolio) fails Refusal) -> ignorable Bool {
@@ -121,6 +123,29 @@ pub fn fund_plan() -> ignorable Bool {
 pub fn replace_portfolio(fresh: Portfolio, news: Str) {
   stamped = fresh.with_stamp(new_stamp())
   make(news, it => it = stamped)
+}
+
+pub fn start_empty() { start_over(blank, "Started an empty board.") }
+
+pub fn load_example() { start_over(example, "Loaded the example.") }
+
+// Asks first, if there's work to lose.
+action start_over(fresh: Portfolio, news: Text) {
+  skip if running
+
+  has_work = not office.portfolio.reads_as(example) and not office.portfolio.dams.is_empty()
+  detail = "Save it to a file first if you'll want it again."
+  if has_work
+      and not await dialog.confirm(
+        "Replace this board?",
+        detail: detail,
+        accept: "Replace",
+        is_destructive: true,
+      ) {
+    return
+  }
+
+  replace_portfolio(fresh, news)
 }
 
 pub fn undo() {

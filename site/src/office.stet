@@ -4,7 +4,7 @@ import extra/undo
 import ./example { example }
 import ./rules/dam { Dam, Dollars, Id }
 import ./rules/portfolio { Portfolio, from_json }
-import ./rules/stages { Refusal }
+import ./rules/refusal { Refusal }
 import ./turns
 
 pub const storage_key = "portfolio"
@@ -45,11 +45,6 @@ pub live can_redo = @history.can_redo()
 
 // Each edit in portfolio.stet is proved to keep this. It would catch a change made some other way.
 tested claim @portfolio.is_consistent()
-
-// For a dam that a ranking or a trial of this board refers to.
-pub fn dam_name(id: Id) -> Text {
-  @portfolio.dam(id)?.name else panic("the dam is on the board")
-}
 
 // Saves a change, and returns the board as it was. A change is meant for the board that this tab
 // has, so it's refused if another tab has saved a different one, which this tab then takes in.

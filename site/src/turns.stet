@@ -4,7 +4,7 @@
 // So a busy tab can read a board that's seconds old. A cookie is always read afresh, so the turns
 // at writing are counted both there and in storage, and a tab whose copy has fewer is behind.
 import browser
-import ./rules/stages { Refusal }
+import ./rules/refusal { Refusal }
 
 const count_key = "turns"
 

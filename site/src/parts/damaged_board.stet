@@ -1,8 +1,8 @@
 // Offers the text of each stored board that couldn't be read, since it may be the only copy.
-import browser
 import storage
 import widgets/dialog
 import ../changes
+import ../downloads { download }
 import ../office { storage_key }
 import ../rules/portfolio { from_json }
 import ../turns
@@ -49,7 +49,7 @@ pub view DamagedBoards() {
     <ul>
       for at, text in @texts key at {
         <li class="row">
-          <button class="small" on.click={Files.download(File([text], "damaged-board.txt"))}>
+          <button class="small" on.click={download("damaged-board.txt", text)}>
             "Download the text"
           </button>
           <button class="small" on.click={ask_to_discard(text)}>"Discard the text"</button>

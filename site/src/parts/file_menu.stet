@@ -6,10 +6,10 @@ import uploads
 import widgets/dialog
 import widgets/menus
 import ../changes
-import ../example { example }
+import ../downloads { download }
 import ../office
 import ../rules/board_file { Flaw }
-import ../rules/portfolio { Portfolio, blank }
+import ../rules/portfolio
 import ../words/report { purchases_csv, ranking_csv }
 
 pub view FileMenu() {
@@ -27,39 +27,15 @@ pub view FileMenu() {
     <menus.MenuItem on.click={download("funded-and-built.csv", purchases_csv(office.portfolio))}>
       "Download funded and built repairs as CSV"
     </menus.MenuItem>
-    <menus.MenuItem on.click={start_empty()}>"Start an empty board"</menus.MenuItem>
-    <menus.MenuItem on.click={start_over(example, "Loaded the example.")}>
-      "Load the example"
-    </menus.MenuItem>
+    <menus.MenuItem on.click={changes.start_empty()}>"Start an empty board"</menus.MenuItem>
+    <menus.MenuItem on.click={changes.load_example()}>"Load the example"</menus.MenuItem>
   </menus.Menu>
   if @is_opening { <OpenDialog on.close={@is_opening = false}/> }
 }
 
-pub fn download(name: Str, text: Str) { Files.download(File([text], name)) }
-
 // A stamp means nothing outside this browser.
 fn save_board() {
   download("dam-board.json", json.encode(office.portfolio.with_stamp(none)))
-}
-
-pub fn start_empty() { start_over(blank, "Started an empty board.") }
-
-action start_over(fresh: Portfolio, news: Text) {
-  skip if running
-
-  has_work = not office.portfolio.reads_as(example) and not office.portfolio.dams.is_empty()
-  detail = "Save it to a file first if you'll want it again."
-  if has_work
-      and not await dialog.confirm(
-        "Replace this board?",
-        detail: detail,
-        accept: "Replace",
-        is_destructive: true,
-      ) {
-    return
-  }
-
-  changes.replace_portfolio(fresh, news)
 }
 
 view OpenDialog(on.close) {

@@ -5,6 +5,7 @@ import ../helpers {
 }
 import ../rules/dam { Dam, Dollars, Id, Repair, Score, Stage, max_dollars, max_id, max_score }
 import ../rules/estimate { certain }
+import ../rules/portfolio { Portfolio }
 import ../rules/samples
 
 with test_tabs

@@ -3,9 +3,10 @@ import json { Json }
 import ./board_file { Flaw, find_flaw }
 import ./consistency { all_ids, are_consistent, has_step, step_ids, uses }
 import ./dam { Cut, Dam, Dollars, Id, Identity, Mark, Mode, Repair, Stage, Step, max_id }
+import ./refusal { Refusal }
 import ./risk { deepest_cut, outlook }
 import ./selection { funded, is_funded }
-import ./stages { Refusal, is_moved }
+import ./stages { is_moved }
 
 part proofs/portfolio
 
@@ -68,6 +69,11 @@ pub fn Portfolio.reads_as(self, other: Portfolio) -> Bool {
 }
 
 pub fn Portfolio.dam(self, id: Id) -> read Dam? { @dams.first_where(dam => dam.id == id) }
+
+// For an id from a ranking, a plan or another figure of this same board, so its dam is there.
+pub fn Portfolio.dam_name(self, id: Id) -> Text {
+  @dam(id)?.name else panic("the dam is on the board")
+}
 
 // A dam that was seen earlier, as it is now.
 pub fn Portfolio.latest(self, seen: Dam) -> read Dam? {

@@ -1,8 +1,8 @@
 // The best use of the money that's left, and how it compares.
 import ../analysis
 import ../changes
+import ../downloads { download }
 import ../office
-import ../parts/file_menu { download }
 import ../rules/curve { buy_down }
 import ../rules/plan { Plan }
 import ../rules/ranking { funding_line }

@@ -1,9 +1,9 @@
 // The first screen: where the state stands, and what to fund next.
 import locale
 import ../analysis
+import ../changes
 import ../example { is_made_up }
 import ../office
-import ../parts/file_menu { start_empty }
 import ../words/figures
 import ./budget { Budget }
 import ./ranking_list { RankingList }
@@ -58,7 +58,7 @@ view ExampleNote() {
         " Try funding “Armor the crest”, and watch what becomes of the log boom."
       }
     </p>
-    <button class="link" on.click={start_empty()}>"Start your own board"</button>
+    <button class="link" on.click={changes.start_empty()}>"Start your own board"</button>
   </div>
 }
 

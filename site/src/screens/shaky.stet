@@ -8,7 +8,8 @@ import ../rules/doubts { Doubt }
 import ../rules/estimate { End }
 import ../rules/ranking { funding_line }
 import ../words/figures
-import ./trial_chart { TrialChart, full_name }
+import ../words/names { full_name }
+import ./trial_chart { TrialChart }
 
 pub view ShakyEstimates(step: Id?) {
   live chosen =
@@ -45,7 +46,7 @@ view Choice(doubt: Doubt, is_chosen: Bool) {
   <li>
     <a href="/shaky?step={doubt.step}" aria-current={if is_chosen { "true" }}>
       <strong>{doubt.name}</strong>
-      <small>"{office.dam_name(doubt.dam)} · {doubt.estimate.confidence.label}"</small>
+      <small>"{office.portfolio.dam_name(doubt.dam)} · {doubt.estimate.confidence.label}"</small>
       <small class="reach" class.is-harmless={@places == 0}>
         if @places == 0 {
           "Moves no repair"
@@ -64,7 +65,7 @@ view Trials(doubt: Doubt) {
   <article class="card stack">
     <hgroup>
       <h2>{doubt.name}</h2>
-      <p><a href="/dams/{doubt.dam}">{office.dam_name(doubt.dam)}</a></p>
+      <p><a href="/dams/{doubt.dam}">{office.portfolio.dam_name(doubt.dam)}</a></p>
     </hgroup>
     <ul class="outcomes">
       <Outcome doubt={doubt} end={:lower} tried={@lower}/>
@@ -97,6 +98,6 @@ fn paid_for_only_in(ranking: [Credit], other: [Credit]) -> Text? {
   in_other = other[..funding_line(other, analysis.dollars_left)].map(it => it.repair.id)
   names = ranking[..funding_line(ranking, analysis.dollars_left)]
     .filter(it => not in_other.has(it.repair.id))
-    .map(it => full_name(it))
+    .map(it => full_name(office.portfolio, it))
   if names.is_empty() { none } else { locale.list(names) }
 }

@@ -7,11 +7,7 @@ import ../rules/doubts { Doubt, places_in }
 import ../rules/estimate { Chance }
 import ../rules/ranking { funding_line }
 import ../words/figures
-
-// Many dams may have a repair of the same name.
-pub fn full_name(credit: Credit) -> Text {
-  "“{credit.repair.name}” ({office.dam_name(credit.dam)})"
-}
+import ../words/names { full_name }
 
 pub view TrialChart(doubt: Doubt, lower: List<Credit>, higher: List<Credit>) {
   live revalued = Set.of(doubt.moves.filter(it => it.is_revalued).map(it => it.repair))
@@ -60,10 +56,12 @@ view Order(id: HtmlName, title: Str, chance: Chance, ranking: List<Credit>, mark
           class.is-marked={marked.has(credit.repair.id)}
           class.is-paid={at < @line}
           tabindex="0"
-          data-tip={full_name(credit)}
+          data-tip={full_name(office.portfolio, credit)}
         >
           <b>{at + 1}</b>
-          <div><span>{credit.repair.name}</span><small>{office.dam_name(credit.dam)}</small></div>
+          <div>
+            <span>{credit.repair.name}</span><small>{office.portfolio.dam_name(credit.dam)}</small>
+          </div>
         </li>
       }
     </ol>

@@ -1,12 +1,11 @@
 // What's asked before something is deleted.
 import ../rules/dam { Dam, Mode, Repair, Stage }
 import ../rules/portfolio { Portfolio }
-import ../rules/stages { Refusal }
+import ../rules/refusal { Refusal }
+import ./question { Question }
 
 // What's to be deleted from a dam.
 pub type Part = whole | mode(Mode) | repair(Repair)
-
-pub data Question { title: Text, detail: Text, accept: Text }
 
 // The dam and its part are as a form was opened on them, and the question is about them as they are
 // now.

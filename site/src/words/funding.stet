@@ -1,8 +1,8 @@
 // What's asked before a plan is funded.
 import ../rules/plan { Entry, Plan }
 import ../rules/portfolio { Portfolio }
-import ./deletion { Question }
 import ./figures
+import ./question { Question }
 
 // A plan can have hundreds of proposed repairs, and the question has to fit on the screen.
 const max_names = 10
