@@ -13,12 +13,12 @@ import ./parts/file_menu { FileMenu }
 import ./presses
 import ./rules/dam { Id }
 import ./rules/portfolio { Portfolio }
-import ./screens/board { Board }
 import ./screens/dam_page { DamPage }
 import ./screens/dams { Dams }
 import ./screens/method { Method }
 import ./screens/plan { PlanScreen }
 import ./screens/priorities { Priorities }
+import ./screens/repairs { RepairsScreen }
 import ./screens/shaky { ShakyEstimates }
 
 // Nothing on any screen deletes a dam, a chain, a repair or a damaged board's text unless the
@@ -140,7 +140,7 @@ view Home() at "/" in Layout { <Priorities/> }
 
 view BestPlan() at "/plan" in Layout { <PlanScreen/> }
 
-view Repairs() at "/repairs" in Layout { <Board/> }
+view Repairs() at "/repairs" in Layout { <RepairsScreen/> }
 
 view AllDams() at "/dams" in Layout { <Dams/> }
 

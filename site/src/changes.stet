@@ -10,7 +10,7 @@ import ./rules/dam { Dam, Dollars, Id, Identity, Mark, Mode, Repair, Stage }
 import ./rules/plan { Plan }
 import ./rules/portfolio { Portfolio, blank, unsaved }
 import ./rules/refusal { Refusal }
-import ./words/deletion { Part, question_for }
+import ./words/deletion { Target, question_for }
 import ./words/funding { can_fund, funding_question, to_be_funded }
 import ./words/question { Question }
 
@@ -63,11 +63,11 @@ pub fn save_repair(dam: Identity, repair: Repair) -> Bool {
 }
 
 // Asks first, and returns false if that's declined or there's nothing left to delete.
-pub fn delete(dam: Dam, part: Part) -> Bool {
+pub fn delete(dam: Dam, target: Target) -> Bool {
   // Another tab may change the board while a question is up, and then it's asked afresh.
   var agreed: Question? = none
   loop {
-    question = question_for(office.portfolio, dam, part) catch refusal { return refuse(refusal) }
+    question = question_for(office.portfolio, dam, target) catch refusal { return refuse(refusal) }
     if agreed == question { break }
     if not await dialog.confirm(
       question.title,
@@ -82,7 +82,7 @@ pub fn delete(dam: Dam, part: Part) -> Bool {
   }
 
   from = dam.identity()
-  match part {
+  match target {
     :whole => make("Deleted “{dam.name}”.", it => it.remove_dam(from))
     :mode(mode) => make("Deleted “{mode.name}”.", it => it.remove_mode(from, mode.id))
     :repair(repair) => make("Deleted “{repair.name}”.", it => it.remove_repair(from, repair.id))

@@ -9,11 +9,12 @@ pub type Flaw =
   | stray_mark(place: Text)
   | damaged
 
-type Part = board | dam | mode | step | estimate | repair | cut | plain
+// What a value in the file stands for. A `plain` one has no fields.
+type Shape = board | dam | mode | step | estimate | repair | cut | plain
 
 // What each field that the board knows holds, by itself or in a list. Earlier versions saved
 // `is_example`, and a text that was rescued from the browser has stamps.
-table held_by(part: Part, field: Str) -> Part? {
+table held_by(shape: Shape, field: Str) -> Shape? {
   :board    | "budget" or "next_id" or "is_example" => :plain
   :board    | "dams"                                => :dam
   :dam      | "id" or "name" or "about" or "stamp"  => :plain
@@ -39,13 +40,13 @@ pub fn find_flaw(text: Str) -> Flaw? {
     else first_stray_mark(file.root())
 }
 
-fn first_unknown_field(node: json.Node, part: Part) -> Flaw? {
+fn first_unknown_field(node: json.Node, shape: Shape) -> Flaw? {
   for item in items_of(node) {
-    if first_unknown_field(item, part) is some(flaw) { return flaw }
+    if first_unknown_field(item, shape) is some(flaw) { return flaw }
   }
 
   for field in node.as_object() else json.no_members {
-    inner = held_by(part, field.name) else return :unknown_field(field.name, place_of(node))
+    inner = held_by(shape, field.name) else return :unknown_field(field.name, place_of(node))
     if first_unknown_field(field.value, inner) is some(flaw) { return flaw }
   }
 

@@ -26,13 +26,13 @@ pub fn purchases_on(dam: Dam) -> List<Purchase> {
 
   // No risk is removed twice: the figures add up to just what the dam's risk has fallen by.
   claim if outlook(dam) is some(risks) {
-    removed_by(at_stage(result, :built)) == risks.unrepaired - risks.today
-      and removed_by(at_stage(result, :funded)) == risks.today - risks.forecast
+    removed_by(purchases_at(result, :built)) == risks.unrepaired - risks.today
+      and removed_by(purchases_at(result, :funded)) == risks.today - risks.forecast
   }
 
   claim if dam.is_assessed() {
-    is_shared_out(dam, [], at_stage(result, :built))
-      and is_shared_out(dam, built_cuts(dam), at_stage(result, :funded))
+    is_shared_out(dam, [], purchases_at(result, :built))
+      and is_shared_out(dam, built_cuts(dam), purchases_at(result, :funded))
   }
 
   built = share_out(dam, :built, [])
@@ -129,7 +129,7 @@ spec fn belongs_to(purchase: Purchase, dam: Dam) -> Bool {
     and (purchase.removes else 0) >= 0
 }
 
-spec fn at_stage(purchases: [Purchase], stage: Stage) -> [Purchase] {
+spec fn purchases_at(purchases: [Purchase], stage: Stage) -> [Purchase] {
   purchases.filter(it => it.repair.stage == stage)
 }
 

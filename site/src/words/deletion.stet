@@ -5,13 +5,13 @@ import ../rules/refusal { Refusal }
 import ./question { Question }
 
 // What's to be deleted from a dam.
-pub type Part = whole | mode(Mode) | repair(Repair)
+pub type Target = whole | mode(Mode) | repair(Repair)
 
-// The dam and its part are as a form was opened on them, and the question is about them as they are
+// The dam and the target are as a form was opened on them, and the question is about them as they are
 // now.
-pub fn question_for(board: Portfolio, seen: Dam, part: Part) -> Question fails Refusal {
+pub fn question_for(board: Portfolio, seen: Dam, target: Target) -> Question fails Refusal {
   dam = board.latest(seen) else fail board.why_missing(seen.id)
-  match part {
+  match target {
     :whole => Question {
       title: "Delete {dam.name}?",
       detail: "Its estimates and its repairs will go with it.",

@@ -38,11 +38,11 @@ table meaning(stage: Stage) -> Str {
   :built    => "Lowers today's risk"
 }
 
-pub view Board() {
+pub view RepairsScreen() {
   // A form keeps the dam that it was opened on, so its typing stays if another tab deletes that.
   var editing: (Dam, Repair)? = none
   live columns = cards_by_stage()
-  live board =
+  live dragging =
     sortable.board(@columns, card => card.repair.id, card => card.repair.name, on.move: drop(value))
 
   fn drop(move: sortable.Move<Id>) {
@@ -68,7 +68,7 @@ pub view Board() {
     for at, stage in Stage.all key stage {
       <div class="column" data-stage={stage.name}>
         <Heading stage={stage} cards={@columns[at]}/>
-        <sortable.Column board={@board} index={at} label={stage.label} class="cards">
+        <sortable.Column board={@dragging} index={at} label={stage.label} class="cards">
           view row(card) {
             if analysis.dams_by_id.get(card.dam.id) is some(dam) {
               <RepairCard
