@@ -2,7 +2,7 @@
 import storage
 import extra/undo
 import ./example { example }
-import ./rules/dam { Dam, Dollars, Id }
+import ./rules/dam { Dam, Dollars }
 import ./rules/portfolio { Portfolio, from_json }
 import ./rules/refusal { Refusal }
 import ./turns
@@ -74,16 +74,10 @@ pub fn change(news: Str, make_change: pure fn(edit Portfolio) fails Refusal) fai
   @history.record(Version { portfolio: before, news: replace(edit @latest_news, news) })
 }
 
-// Returns false, and funds nothing, if this tab has had to take in another's change. The plan is
-// then up to date.
-pub fn fund(picked: [Id], news: Str) -> Bool fails Refusal {
-  seen = copy @portfolio
-  change(news, it => it.fund(picked)) catch refusal {
-    if @portfolio == seen { fail refusal }
-    return false
-  }
-
-  true
+// Takes in a save that this tab hasn't heard of. A tab that's behind can't read that save yet, and
+// its next change is refused.
+pub fn catch_up() {
+  if not turns.is_behind() { @saved.read_again() }
 }
 
 // For when the stored board has been removed. Until it's told to, the slot won't put a change that

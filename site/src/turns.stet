@@ -14,13 +14,19 @@ var count_at_opening = cookie_count()
 // Its end is stored after whatever was written during it, so other tabs hear of them in that order.
 pub unique type Turn { number: Int } cleanup store_count(number)
 
+pub fn is_behind() -> Bool { cookie_count() > heard_count() }
+
 // The turn lasts as long as the result is held, and any other tab is refused meanwhile.
 pub fn begin() -> Turn fails Refusal {
-  heard = max(@count_at_opening, count_in(Storage.get(:local, count_key)))
-  if cookie_count() > heard { fail Refusal.changed_elsewhere }
+  if is_behind() { fail Refusal.changed_elsewhere }
 
-  set_cookie_count(heard + 1)
-  Turn { number: heard + 1 }
+  number = heard_count() + 1
+  set_cookie_count(number)
+  Turn { number }
+}
+
+fn heard_count() -> Int {
+  max(@count_at_opening, count_in(Storage.get(:local, count_key)))
 }
 
 // If storage is full the turn is given back, or every tab would wait to hear of it for ever.

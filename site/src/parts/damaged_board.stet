@@ -30,7 +30,7 @@ pub view DamagedBoards() {
       accept: "Discard it for good",
       is_destructive: true,
     ) {
-      discard(text) catch refusal { changes.refuse(refusal) }
+      discard(text) catch refusal { changes.show_refusal(refusal) }
       look()
     }
   }

@@ -65,7 +65,7 @@ view BudgetFields() {
   fn begin_slide(press: EventHandle) {
     if browser.event_of(press) is some(it) and presses.came_before(it, @appeared_at) {
       cancel_slide()
-      changes.refuse(:not_yet_shown)
+      changes.show_refusal(:not_yet_shown)
     }
   }
 

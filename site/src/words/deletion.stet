@@ -7,8 +7,8 @@ import ./question { Question }
 // What's to be deleted from a dam.
 pub type Target = whole | mode(Mode) | repair(Repair)
 
-// The dam and the target are as a form was opened on them, and the question is about them as they are
-// now.
+// The dam and the target are as a form was opened on them, and the question is about them as they
+// are now.
 pub fn question_for(board: Portfolio, seen: Dam, target: Target) -> Question fails Refusal {
   dam = board.latest(seen) else fail board.why_missing(seen.id)
   match target {
@@ -16,6 +16,7 @@ pub fn question_for(board: Portfolio, seen: Dam, target: Target) -> Question fai
       title: "Delete {dam.name}?",
       detail: "Its estimates and its repairs will go with it.",
       accept: "Delete the dam",
+      is_destructive: true,
     }
     :mode(was) => {
       mode = dam.modes.first_where(it => it.id == was.id) else fail Refusal.gone
@@ -23,6 +24,7 @@ pub fn question_for(board: Portfolio, seen: Dam, target: Target) -> Question fai
         title: "Delete “{mode.name}”?",
         detail: mode_detail(dam, mode),
         accept: "Delete the chain",
+        is_destructive: true,
       }
     }
     :repair(was) => {
@@ -31,6 +33,7 @@ pub fn question_for(board: Portfolio, seen: Dam, target: Target) -> Question fai
         title: "Delete “{repair.name}”?",
         detail: repair_detail(repair.stage),
         accept: "Delete the repair",
+        is_destructive: true,
       }
     }
   }

@@ -17,8 +17,10 @@ pub fn to_be_funded(plan: Plan) -> Text {
   "{studied(plan).size.with_noun("repair", "repairs")} for {figures.dollars(cost)}"
 }
 
-pub fn funding_question(board: Portfolio, plan: Plan) -> Question {
-  var detail = "The plan's studied repairs will be funded, and one Undo reverses that."
+// A plan `has_changed` if it isn't the one that was just agreed to.
+pub fn funding_question(board: Portfolio, plan: Plan, has_changed: Bool) -> Question {
+  why = if has_changed { "The plan has changed in another tab. " } else { "" }
+  var detail = "{why}The plan's studied repairs will be funded, and one Undo reverses that."
   if not plan.is_best { detail.add(" This plan may not be the best.") }
 
   proposed = plan.entries.filter(it => it.repair.stage == :proposed).map(it => {
@@ -36,5 +38,5 @@ pub fn funding_question(board: Portfolio, plan: Plan) -> Question {
     detail.add(" Besides those named, {more} study.")
   }
 
-  Question { title: "Fund {to_be_funded(plan)}?", detail, accept: "Fund" }
+  Question { title: "Fund {to_be_funded(plan)}?", detail, accept: "Fund", is_destructive: false }
 }

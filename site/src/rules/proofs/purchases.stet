@@ -4,7 +4,8 @@ part of purchases
 proof fn stages_stay_apart(built: [Purchase], funded: [Purchase]) {
   require every it in built { it.repair.stage == :built }
   require every it in funded { it.repair.stage == :funded }
-  claim purchases_at(built + funded, :built) == built and purchases_at(built + funded, :funded) == funded
+  claim purchases_at(built + funded, :built) == built
+    and purchases_at(built + funded, :funded) == funded
 
   filter_all(built, it => it.repair.stage == :built)
   filter_none(funded, it => it.repair.stage == :built)
