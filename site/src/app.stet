@@ -32,9 +32,9 @@ claim before damaged_board.discard(_) { dialog.confirm returned true }
 claim before Portfolio.fund(_, _) { dialog.confirm returned true }
 
 // No repair is moved or marked by a press that came before the page had shown the last change.
-claim before Portfolio.move_repair(_, _, _, _) { presses.was_early returned false }
-claim before Portfolio.mark_repair(_, _, _, _) { presses.was_early returned false }
-claim before Portfolio.fund(_, _) { presses.was_early returned false }
+claim before Portfolio.move_repair(_, _, _, _) { presses.take_timing returned :in_time }
+claim before Portfolio.mark_repair(_, _, _, _) { presses.take_timing returned :in_time }
+claim before Portfolio.fund(_, _) { presses.take_timing returned :in_time }
 
 // Only these write to storage. Each takes a turn first, so it can't erase another tab's save.
 claim never uses Storage.set except [office.save, damaged_board.discard]

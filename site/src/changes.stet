@@ -27,7 +27,7 @@ fn make(news: Str, change: pure fn(edit Portfolio) fails Refusal) -> ignorable B
 
 // A press that came early may have been aimed at another repair, so it's refused.
 fn make_if_in_time(news: Str, change: pure fn(edit Portfolio) fails Refusal) {
-  if presses.was_early() { show_refusal(:not_yet_shown) } else { make(news, change) }
+  if presses.take_timing() == :early { show_refusal(:not_yet_shown) } else { make(news, change) }
 }
 
 fn show_news(news: Str) { toasts.show(news, duration: 3s) }
@@ -124,7 +124,7 @@ fn plan_to_fund() -> Plan fails Refusal {
 
 fn ask_to_fund(plan: Plan, has_changed: Bool) -> Bool fails Refusal {
   if not await ask(funding_question(office.portfolio, plan, has_changed)) { return false }
-  if presses.was_early() { fail Refusal.not_yet_shown }
+  if presses.take_timing() == :early { fail Refusal.not_yet_shown }
 
   // The plan may only seem the same because this tab was frozen, and has missed another's change.
   if analysis.best_plan == plan { office.catch_up() }
@@ -173,5 +173,7 @@ fn retrace(verb: Str, step: fn() -> Text? fails Refusal) {
 // For a press of Undo or Redo that finds nothing to do. Another tab's change takes both away, which
 // this one may not have shown yet.
 pub fn explain_lost_undo() {
-  if office.was_changed_elsewhere and presses.was_early() { show_refusal(:changed_elsewhere) }
+  if office.was_changed_elsewhere and presses.take_timing() == :early {
+    show_refusal(:changed_elsewhere)
+  }
 }

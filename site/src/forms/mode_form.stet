@@ -3,6 +3,7 @@ import icons { Icon }
 import extra/sortable { Sortable }
 import ../changes
 import ../office
+import ../presses { is_first_click }
 import ../rules/dam { Dam, Mode }
 import ../rules/estimate { Confidence }
 import ../rules/portfolio { unsaved }
@@ -119,7 +120,7 @@ view StepFields(number: Int, edit step: StepDraft, on.remove) {
       type="button"
       class="ghost icon"
       aria-label="Remove step {number}"
-      on.click={if event.click_count <= 1 { on.remove() }}
+      on.click={if is_first_click(event) { on.remove() }}
     >
       <Icon name={icons.x}/>
     </button>

@@ -2,6 +2,7 @@
 import icons { Icon }
 import ../analysis
 import ../changes
+import ../presses { is_first_click }
 import ../rules/dam { Dam, Repair }
 import ../rules/purchases { Purchase }
 import ../rules/stages { previous_stage }
@@ -45,7 +46,7 @@ pub view RepairCard(
           aria-label="Move back: {repair.name}"
           data-tip="Back to {earlier.name}"
           on.click={
-            if event.click_count <= 1 { changes.move_repair(dam.identity(), repair, earlier) }
+            if is_first_click(event) { changes.move_repair(dam.identity(), repair, earlier) }
           }
         >
           <Icon name={icons.arrow_left}/>

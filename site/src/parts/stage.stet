@@ -1,5 +1,6 @@
 // A repair's stage, and the button that moves it on.
 import ../changes
+import ../presses { is_first_click }
 import ../rules/dam { Identity, Repair, Stage }
 import ../rules/stages { next_stage }
 
@@ -10,12 +11,11 @@ pub view StageBadge(stage: Stage) {
 pub view AdvanceButton(dam: Identity, repair: Repair) {
   to = next_stage(repair.stage) else return
 
-  // The first click of a double one puts another button under the pointer.
   <button
     class="small"
     class.primary={to == :funded}
     aria-label="{verb(to)}: {repair.name}"
-    on.click={if event.click_count <= 1 { changes.move_repair(dam, repair, to) }}
+    on.click={if is_first_click(event) { changes.move_repair(dam, repair, to) }}
   >
     {verb(to)}
   </button>

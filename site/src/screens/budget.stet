@@ -1,5 +1,4 @@
 // The budget, and a curve of how far it would bring the forecast down.
-import browser
 import ../analysis
 import ../changes
 import ../office
@@ -26,11 +25,9 @@ view BudgetFields() {
   var is_refused = false
   var canceled_slides = 0
   var entered: Text? = none
-  var appeared_at: F64? = none
+  live arrival = presses.since_appearing()
   live everything = analysis.committed + analysis.ranked.sum(it => it.repair.cost)
   live most = min(max(@everything, office.portfolio.budget).round_up(slider_step), max_dollars)
-
-  task note_appearing { @appeared_at = await presses.next_showing() }
 
   fn set(dollars: Int?) {
     valid = Dollars.of(dollars else -1)
@@ -63,7 +60,7 @@ view BudgetFields() {
   // A press from before the slider appeared was meant for another screen. Having this handler also
   // gets a typed budget entered first, so that it doesn't follow the slide.
   fn begin_slide(press: EventHandle) {
-    if browser.event_of(press) is some(it) and presses.came_before(it, @appeared_at) {
+    if @arrival.is_early(press) {
       cancel_slide()
       changes.show_refusal(:not_yet_shown)
     }
