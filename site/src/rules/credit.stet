@@ -1,10 +1,10 @@
-// Shares out a dam's forecast risk among its open repairs, so that none of it is removed twice.
+// Shares out a dam's risk among some of its repairs, so that none of it is removed twice.
 import ./dam { Cost, Cut, Dam, Id, Repair }
 import ./risk { Risk, committed_cuts, is_covered, more_cuts_never_add_risk, risk_after }
 
 // What a repair adds to those that come before it. `value` is that benefit per million dollars.
 //
-// `turn` counts the dam's repairs that come before it, and `priority` is the lowest value among
+// `turn` counts the repairs that come before it, and `priority` is the lowest value among
 // those and its own. That's its own value, unless rounding has made it worth more than one of them.
 pub data Credit { dam: Id, repair: Repair, benefit: Risk, value: Risk, turn: Size, priority: Risk }
 
@@ -29,7 +29,7 @@ pub fn added_benefit(dam: Dam, counted: [Cut], repair: Repair) -> Risk {
 }
 
 // Returns the position of the best buy, and its benefit. A tie goes to the first.
-pub fn best_buy(dam: Dam, counted: [Cut], waiting: [Repair]) -> (Size, Risk) {
+fn best_buy(dam: Dam, counted: [Cut], waiting: [Repair]) -> (Size, Risk) {
   proved require dam.is_assessed() and waiting.size > 0
   claim result.0 < waiting.size and fits_in_a_list(counted + waiting[result.0].cuts)
   claim result.1 >= 0 and result.1 == gain(dam, counted, waiting[result.0])
@@ -65,61 +65,39 @@ pub fn best_buy(dam: Dam, counted: [Cut], waiting: [Repair]) -> (Size, Risk) {
   (best, best_benefit)
 }
 
-// Takes the best buy, counts it as done, and measures the rest again, until none is left.
-// An unassessed dam has no risk to share out, so its repairs get no credit.
-pub fn credits(dam: Dam) -> List<Credit> {
-  claim if not dam.is_assessed() { result.is_empty() }
+// The one rule for sharing the credit, whatever stage the repairs are at. It starts from the risk
+// that's left once `made` is in place, takes the best buy, counts that as done, and measures the
+// rest again, until none is left.
+pub fn share_out(dam: Dam, made: [Cut], take waiting: List<Repair>) -> List<Credit> {
+  proved require dam.is_assessed()
+  spec repairs = old waiting
+  claim is_permutation(result.map(credit => credit.repair), repairs)
   claim every credit in result { credit.dam == dam.id and credit.benefit >= 0 }
-  claim if dam.is_assessed() {
-    is_permutation(result.map(credit => credit.repair), dam.repairs.filter(it => it.is_open()))
-  }
-
-  claim if dam.is_assessed() {
-    every at in 0..result.size { is_measured(dam, result, at) }
-  }
-
-  // At each turn, none of those that came later would have been a better buy.
-  claim if dam.is_assessed() {
-    every at in 0..result.size {
-      every later in result[at..] { beats(dam, result, at, later.repair) }
-    }
-  }
-
+  claim is_shared_out(dam, made, result)
   claim every at in 0..result.size { is_in_turn(result, at) }
 
   // However much it costs, a repair that removes any risk is worth more than one that removes none.
   claim every credit in result { (credit.value > 0) == (credit.benefit > 0) }
 
   // Together they're credited with just what doing all of them would remove.
-  claim if dam.is_assessed() {
-    result.sum(credit => credit.benefit)
-      == risk_after(dam, committed_cuts(dam)) - risk_after(dam, cuts_through(dam, result))
-  }
+  claim fits_in_a_list(cuts_through(made, result))
+    and result.sum(credit => credit.benefit)
+      == risk_after(dam, made) - risk_after(dam, cuts_through(made, result))
 
-  // A proof that builds on these has to know that the dam's cuts fit in a list.
-  claim if dam.is_assessed() { committed_cuts(dam) returns _ }
-
-  var given = List<Credit>()
-  if not dam.is_assessed() { return given }
-
-  var counted = committed_cuts(dam)
-  var waiting = dam.repairs.filter(it => it.is_open())
+  var given = List<Credit>(), counted: List<Cut> = made
   while not waiting.is_empty() {
-    invariant counted == cuts_through(dam, given)
+    invariant counted == cuts_through(made, given)
     invariant every credit in given { credit.dam == dam.id and credit.benefit >= 0 }
-    invariant is_permutation(
-      given.map(credit => credit.repair) + waiting,
-      dam.repairs.filter(it => it.is_open()),
-    )
-    invariant every at in 0..given.size { is_measured(dam, given, at) }
+    invariant is_permutation(given.map(credit => credit.repair) + waiting, repairs)
+    invariant every at in 0..given.size { is_measured(dam, made, given, at) }
     invariant every at in 0..given.size { is_in_turn(given, at) }
     invariant every at in 0..given.size {
-      (every later in given[at..] { beats(dam, given, at, later.repair) })
-        and every repair in waiting { beats(dam, given, at, repair) }
+      (every later in given[at..] { beats(dam, made, given, at, later.repair) })
+        and every repair in waiting { beats(dam, made, given, at, repair) }
     }
 
     invariant given.sum(credit => credit.benefit)
-      == risk_after(dam, committed_cuts(dam)) - risk_after(dam, counted)
+      == risk_after(dam, made) - risk_after(dam, counted)
 
     (best, benefit) = best_buy(dam, counted, waiting)
     repair = waiting.remove(best)
@@ -132,9 +110,44 @@ pub fn credits(dam: Dam) -> List<Credit> {
   given
 }
 
-// The cuts of the built and funded repairs, and then of these.
-pub spec fn cuts_through(dam: Dam, given: [Credit]) -> [Cut] {
-  committed_cuts(dam) + given.flat_map(credit => credit.repair.cuts)
+// The open repairs share out the forecast. An unassessed dam has none, so its repairs get no
+// credit.
+pub fn credits(dam: Dam) -> List<Credit> {
+  claim if not dam.is_assessed() { result.is_empty() }
+  claim every credit in result { credit.dam == dam.id and credit.benefit >= 0 }
+  claim if dam.is_assessed() {
+    is_permutation(result.map(credit => credit.repair), dam.repairs.filter(it => it.is_open()))
+  }
+
+  claim if dam.is_assessed() { is_shared_out(dam, committed_cuts(dam), result) }
+  claim every at in 0..result.size { is_in_turn(result, at) }
+  claim every credit in result { (credit.value > 0) == (credit.benefit > 0) }
+  claim if dam.is_assessed() {
+    result.sum(credit => credit.benefit)
+      == risk_after(dam, committed_cuts(dam))
+        - risk_after(dam, cuts_through(committed_cuts(dam), result))
+  }
+
+  // A proof that builds on these has to know that the dam's cuts fit in a list.
+  claim if dam.is_assessed() { committed_cuts(dam) returns _ }
+
+  if not dam.is_assessed() { return [] }
+  share_out(dam, committed_cuts(dam), dam.repairs.filter(it => it.is_open()))
+}
+
+// Each credit is what its repair takes from the risk that those before it left, and none of those
+// after it would have been a better buy.
+pub spec fn is_shared_out(dam: Dam, made: [Cut], given: [Credit]) -> Bool {
+  require dam.is_assessed()
+
+  (every at in 0..given.size { is_measured(dam, made, given, at) }) and every at in 0..given.size {
+    every later in given[at..] { beats(dam, made, given, at, later.repair) }
+  }
+}
+
+// The cuts that were made to begin with, and then those of these repairs.
+pub spec fn cuts_through(made: [Cut], given: [Credit]) -> [Cut] {
+  made + given.flat_map(credit => credit.repair.cuts)
 }
 
 // A proof's lists have no limit, and the code's do.
@@ -155,17 +168,16 @@ pub spec fn worth(dam: Dam, done: [Cut], repair: Repair) -> Int {
   (gain(dam, done, repair) * 1_000_000).ceil_div(repair.cost)
 }
 
-pub spec fn beats(dam: Dam, given: [Credit], at: Int, rival: Repair) -> Bool {
+pub spec fn beats(dam: Dam, made: [Cut], given: [Credit], at: Int, rival: Repair) -> Bool {
   require dam.is_assessed() and 0 <= at < given.size
 
-  worth(dam, cuts_through(dam, given[..at]), rival) <= given[at].value
+  worth(dam, cuts_through(made, given[..at]), rival) <= given[at].value
 }
 
-// A credit is what its repair takes from the risk that those before it left.
-pub spec fn is_measured(dam: Dam, given: [Credit], at: Int) -> Bool {
+pub spec fn is_measured(dam: Dam, made: [Cut], given: [Credit], at: Int) -> Bool {
   require dam.is_assessed() and 0 <= at < given.size
 
-  before = cuts_through(dam, given[..at])
+  before = cuts_through(made, given[..at])
   credit = given[at]
   fits_in_a_list(before + credit.repair.cuts)
     and credit.benefit == risk_after(dam, before) - risk_after(dam, before + credit.repair.cuts)

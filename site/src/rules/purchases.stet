@@ -1,6 +1,6 @@
 // What each funded or built repair has bought. They share out the risk as open repairs do, with
 // the best buy first, so that none of it is removed twice.
-import ./credit { best_buy, fits_in_a_list, gain, per_million, worth }
+import ./credit { Credit, cuts_through, fits_in_a_list, is_shared_out, per_million, share_out }
 import ./dam { Cut, Dam, Id, Repair, Stage }
 import ./risk { Risk, built_cuts, committed_cuts, more_cuts_never_add_risk, outlook, risk_after }
 
@@ -31,64 +31,38 @@ pub fn purchases_on(dam: Dam) -> List<Purchase> {
   }
 
   claim if dam.is_assessed() {
-    is_shared_out(dam, [], purchases_at(result, :built))
-      and is_shared_out(dam, built_cuts(dam), purchases_at(result, :funded))
+    are_shares(dam, [], purchases_at(result, :built))
+      and are_shares(dam, built_cuts(dam), purchases_at(result, :funded))
   }
 
-  built = share_out(dam, :built, [])
-  funded = share_out(dam, :funded, built_cuts(dam))
-  proof stages_stay_apart(built, funded)
-  prove if dam.is_assessed() {
-    risk_after(dam, cuts_through([], built)) == risk_after(dam, built_cuts(dam))
-      and risk_after(dam, cuts_through(built_cuts(dam), funded))
-        == risk_after(dam, committed_cuts(dam))
-  } by {
-    // Whatever order they're counted in, the built repairs end at today's risk, and the funded ones
-    // at the forecast.
-    order_leaves_the_same_risk(dam, :built, [], built, built_cuts(dam))
-    order_leaves_the_same_risk(dam, :funded, built_cuts(dam), funded, committed_cuts(dam))
+  (built, funded) = (repairs_at(dam, :built), repairs_at(dam, :funded))
+  prove is_permutation(built + funded, dam.repairs.filter(it => not it.is_open()))
+  if not dam.is_assessed() {
+    return (built + funded).map(repair => Purchase { dam: dam.id, repair, removes: none })
   }
 
-  built + funded
+  removed = share_out(dam, [], built)
+  to_remove = share_out(dam, built_cuts(dam), funded)
+
+  // Whatever order they're counted in, the built repairs end at today's risk, and the funded ones
+  // at the forecast.
+  proof order_leaves_the_same_risk(dam, :built, [], removed, built_cuts(dam))
+  proof order_leaves_the_same_risk(dam, :funded, built_cuts(dam), to_remove, committed_cuts(dam))
+
+  (has_bought, will_buy) = (as_purchases(removed), as_purchases(to_remove))
+  proof stages_stay_apart(has_bought, will_buy)
+  has_bought + will_buy
 }
 
-// Measures the repairs at one stage, on the risk that's left once `made` is in place.
-fn share_out(dam: Dam, stage: Stage, made: [Cut]) -> List<Purchase> {
-  claim is_permutation(result.map(it => it.repair), dam.repairs.filter(it => it.stage == stage))
-  claim every it in result { belongs_to(it, dam) and it.repair.stage == stage }
-  claim if dam.is_assessed() {
-    is_shared_out(dam, made, result)
-      and fits_in_a_list(cuts_through(made, result))
-      and removed_by(result) == risk_after(dam, made) - risk_after(dam, cuts_through(made, result))
-  }
+fn repairs_at(dam: Dam, stage: Stage) -> List<Repair> {
+  dam.repairs.filter(it => it.stage == stage)
+}
 
-  var waiting = dam.repairs.filter(it => it.stage == stage)
-  if not dam.is_assessed() {
-    return waiting.map(repair => Purchase { dam: dam.id, repair, removes: none })
-  }
+fn as_purchases(given: [Credit]) -> List<Purchase> {
+  claim result.map(it => it.repair) == given.map(it => it.repair)
+  claim removed_by(result) == given.sum(it => it.benefit)
 
-  var bought = List<Purchase>(), counted: List<Cut> = made
-  while not waiting.is_empty() {
-    invariant counted == cuts_through(made, bought)
-    invariant is_permutation(
-      bought.map(it => it.repair) + waiting,
-      dam.repairs.filter(it => it.stage == stage),
-    )
-    invariant every at in 0..bought.size { is_measured(dam, made, bought, at) }
-    invariant every at in 0..bought.size {
-      (every later in bought[at..] { beats(dam, made, bought, at, later.repair) })
-        and every repair in waiting { beats(dam, made, bought, at, repair) }
-    }
-
-    invariant removed_by(bought) == risk_after(dam, made) - risk_after(dam, counted)
-
-    (best, benefit) = best_buy(dam, counted, waiting)
-    repair = waiting.remove(best)
-    bought.push(Purchase { dam: dam.id, repair, removes: benefit })
-    counted.extend(repair.cuts)
-  }
-
-  bought
+  given.map(it => Purchase { dam: it.dam, repair: it.repair, removes: it.benefit })
 }
 
 // `removes` adds up the figures that are known, and is none if there aren't any.
@@ -135,34 +109,15 @@ spec fn purchases_at(purchases: [Purchase], stage: Stage) -> [Purchase] {
 
 spec fn removed_by(purchases: [Purchase]) -> Int { purchases.sum(it => it.removes else 0) }
 
-spec fn cuts_through(made: [Cut], purchases: [Purchase]) -> [Cut] {
-  made + purchases.flat_map(it => it.repair.cuts)
-}
-
-// Each figure is what its repair takes from the risk that those before it left, and none of those
-// after it would have been a better buy.
-spec fn is_shared_out(dam: Dam, made: [Cut], bought: [Purchase]) -> Bool {
+// They have the repairs and the figures of some credits that keep the rule for sharing out.
+spec fn are_shares(dam: Dam, made: [Cut], bought: [Purchase]) -> Bool {
   require dam.is_assessed()
 
-  (every at in 0..bought.size { is_measured(dam, made, bought, at) })
-    and every at in 0..bought.size {
-      every later in bought[at..] { beats(dam, made, bought, at, later.repair) }
+  any given: List<Credit> {
+    is_shared_out(dam, made, given) and bought.size == given.size and every at, credit in given {
+      bought[at].repair == credit.repair and bought[at].removes == credit.benefit
     }
-}
-
-spec fn is_measured(dam: Dam, made: [Cut], bought: [Purchase], at: Int) -> Bool {
-  require dam.is_assessed() and 0 <= at < bought.size
-
-  before = cuts_through(made, bought[..at])
-  fits_in_a_list(before + bought[at].repair.cuts)
-    and (bought[at].removes else 0) == gain(dam, before, bought[at].repair)
-}
-
-spec fn beats(dam: Dam, made: [Cut], bought: [Purchase], at: Int, rival: Repair) -> Bool {
-  require dam.is_assessed() and 0 <= at < bought.size
-
-  before = cuts_through(made, bought[..at])
-  fits_in_a_list(before) and worth(dam, before, rival) <= worth(dam, before, bought[at].repair)
+  }
 }
 
 spec fn may_precede(first: Purchase, next: Purchase) -> Bool {

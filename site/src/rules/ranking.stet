@@ -49,7 +49,9 @@ pub fn merge(by_dam: [List<Credit>]) -> List<Credit> {
 }
 
 // The cuts that a dam has once the top of a ranking is done.
-spec fn cuts_after(top: [Credit], dam: Dam) -> [Cut] { cuts_through(dam, of_dam(top, dam.id)) }
+spec fn cuts_after(top: [Credit], dam: Dam) -> [Cut] {
+  cuts_through(committed_cuts(dam), of_dam(top, dam.id))
+}
 
 // A benefit takes as done all the repairs above it, and no open repair below it.
 pub proof fn each_benefit_follows_those_above(dams: [Dam], ranking: [Credit], dam: Dam, at: Size) {
@@ -61,7 +63,7 @@ pub proof fn each_benefit_follows_those_above(dams: [Dam], ranking: [Credit], da
   splits_at(ranking, at, dam.id)
   turn = of_dam(ranking[..at], dam.id).size
   prove credits(dam)[turn] == ranking[at]
-  prove is_measured(dam, credits(dam), turn)
+  prove is_measured(dam, committed_cuts(dam), credits(dam), turn)
 }
 
 // No repair further down, on any dam, would have been a better buy in its place.
@@ -82,7 +84,7 @@ pub proof fn each_place_has_the_best_buy(
   given = credits(dam)
   turn = of_dam(ranking[..at], dam.id).size
   prove given[turn..].has(ranking[later])
-  prove beats(dam, given, turn, rival)
+  prove beats(dam, committed_cuts(dam), given, turn, rival)
   next_in_turn_is_no_better(dams, ranking, dam, at)
 }
 
@@ -92,9 +94,10 @@ pub proof fn the_top_delivers_its_benefits(dams: [Dam], ranking: [Credit], dam: 
   require dams.has(dam) and dam.is_assessed() and line <= ranking.size
 
   spec paid = of_dam(ranking[..line], dam.id)
-  claim fits_in_a_list(cuts_through(dam, paid))
+  claim fits_in_a_list(cuts_through(committed_cuts(dam), paid))
     and paid.sum(it => it.benefit)
-      == risk_after(dam, committed_cuts(dam)) - risk_after(dam, cuts_through(dam, paid))
+      == risk_after(dam, committed_cuts(dam))
+        - risk_after(dam, cuts_through(committed_cuts(dam), paid))
 
   splits_at(ranking, line, dam.id)
   benefits_add_up(dam, credits(dam), paid.size)

@@ -14,7 +14,8 @@ pub view BudgetSlider(on.set: Int) {
   live everything = analysis.committed + analysis.ranked.sum(it => it.repair.cost)
   live most = min(max(@everything, office.portfolio.budget).round_up(slider_step), max_dollars)
 
-  // Having this handler also gets a typed budget entered first, so that it doesn't follow the slide.
+  // Having this handler also gets a typed budget entered first, so that it doesn't follow the
+  // slide.
   fn begin_slide(press: EventHandle) {
     if @arrival.is_early(press) {
       cancel_slide()

@@ -85,16 +85,24 @@ proof fn credits_add_up(dam: Dam, slim: Dam, picked: [Id], given: [Credit]) {
     prove cuts_with(dam, picked) == slim.repairs.flat_map(it => it.cuts)
     prove risk_before(dam) == risk_after(slim, committed_cuts(slim))
     same_cuts(slim, given)
-    more_cuts_never_add_risk(slim, cuts_through(slim, given), cuts_with(dam, picked))
-    more_cuts_never_add_risk(slim, cuts_with(dam, picked), cuts_through(slim, given))
-    prove risk_with(dam, picked) == risk_after(slim, cuts_through(slim, given))
+    more_cuts_never_add_risk(
+      slim,
+      cuts_through(committed_cuts(slim), given),
+      cuts_with(dam, picked),
+    )
+    more_cuts_never_add_risk(
+      slim,
+      cuts_with(dam, picked),
+      cuts_through(committed_cuts(slim), given),
+    )
+    prove risk_with(dam, picked) == risk_after(slim, cuts_through(committed_cuts(slim), given))
   }
 }
 
 // Once every open repair has been credited, the cuts are those of all the dam's repairs.
 proof fn same_cuts(dam: Dam, given: [Credit]) {
   spec all = dam.repairs.flat_map(it => it.cuts)
-  spec through = cuts_through(dam, given)
+  spec through = cuts_through(committed_cuts(dam), given)
 
   require committed_cuts(dam) returns _
   require is_permutation(given.map(credit => credit.repair), dam.repairs.filter(it => it.is_open()))

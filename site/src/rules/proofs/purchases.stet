@@ -18,13 +18,13 @@ proof fn order_leaves_the_same_risk(
   dam: Dam,
   stage: Stage,
   made: [Cut],
-  bought: [Purchase],
+  given: [Credit],
   all: [Cut],
 ) {
-  spec through = cuts_through(made, bought)
+  spec through = cuts_through(made, given)
 
   require dam.is_assessed() and fits_in_a_list(through) and fits_in_a_list(all)
-  require is_permutation(bought.map(it => it.repair), dam.repairs.filter(it => it.stage == stage))
+  require is_permutation(given.map(it => it.repair), dam.repairs.filter(it => it.stage == stage))
   require every cut: Cut {
     all.has(cut)
       == (made.has(cut) or any it in dam.repairs { it.stage == stage and it.cuts.has(cut) })
@@ -32,7 +32,7 @@ proof fn order_leaves_the_same_risk(
 
   claim risk_after(dam, through) == risk_after(dam, all)
 
-  prove every it in bought { dam.repairs.has(it.repair) and it.repair.stage == stage }
+  prove every it in given { dam.repairs.has(it.repair) and it.repair.stage == stage }
   prove every cut in all { through.has(cut) }
   more_cuts_never_add_risk(dam, through, all)
   more_cuts_never_add_risk(dam, all, through)

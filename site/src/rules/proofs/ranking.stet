@@ -73,10 +73,11 @@ proof fn splits_at(ranking: [Credit], at: Int, dam: Id) {
 
 proof fn benefits_add_up(dam: Dam, given: [Credit], count: Int) {
   require dam.is_assessed() and 0 <= count <= given.size
-  require every at in 0..given.size { is_measured(dam, given, at) }
-  claim fits_in_a_list(cuts_through(dam, given[..count]))
+  require every at in 0..given.size { is_measured(dam, committed_cuts(dam), given, at) }
+  claim fits_in_a_list(cuts_through(committed_cuts(dam), given[..count]))
     and given[..count].sum(it => it.benefit)
-      == risk_after(dam, committed_cuts(dam)) - risk_after(dam, cuts_through(dam, given[..count]))
+      == risk_after(dam, committed_cuts(dam))
+        - risk_after(dam, cuts_through(committed_cuts(dam), given[..count]))
 
   if count > 0 { benefits_add_up(dam, given, count - 1) }
 }
