@@ -23,9 +23,9 @@ pub fn funding_question(board: Portfolio, plan: Plan, has_changed: Bool) -> Ques
   var detail = "{why}The plan's studied repairs will be funded, and one Undo reverses that."
   if not plan.is_best { detail.add(" This plan may not be the best.") }
 
-  proposed = plan.entries.filter(it => it.repair.stage == :proposed).map(it => {
-    "“{it.repair.name}” at {board.dam(it.dam.id)?.name else panic("the plan is this board's")}"
-  })
+  proposed = plan.entries
+    .filter(it => it.repair.stage == :proposed)
+    .map(it => "“{it.repair.name}” at {board.dam_name(it.dam.id)}")
 
   if not proposed.is_empty() {
     need = proposed.size.with_noun("repair still needs", "repairs still need")

@@ -7,7 +7,18 @@ import ../rules/purchases { list_purchases }
 import ../rules/ranking { rank_repairs }
 import ../rules/risk { Risk, one_point }
 
-const headings: List<Text> = [
+fn spreadsheet(headings: [Text], rows: [List<Text>]) -> Text {
+  var sheet = csv.Writer.for_people(',')
+  sheet.write_row(headings)
+  for row in rows { sheet.write_row(row) }
+
+  // Excel needs this mark to read the text as UTF-8.
+  "\u{feff}{sheet.take_text()}"
+}
+
+fn in_full(risk: Risk) -> Text { (F64(risk) / F64(one_point)).without_exponent() }
+
+const ranking_headings: List<Text> = [
   "Place",
   "Dam",
   "Repair",
@@ -20,15 +31,12 @@ const headings: List<Text> = [
   "Note",
 ]
 
-fn in_full(risk: Risk) -> Text { (F64(risk) / F64(one_point)).without_exponent() }
-
 pub fn ranking_csv(portfolio: Portfolio) -> Text {
-  var sheet = csv.Writer.for_people(',')
-  sheet.write_row(headings)
+  var rows = List<List<Text>>()
 
   // A reader who saw only the ranking would take a dam that isn't in it to be safe.
   for dam in portfolio.dams.filter(it => not it.is_assessed()) {
-    sheet.write_row(["", dam.name, "", "", "", "", "", "", "", "Unassessed: its risk is unknown"])
+    rows.push(["", dam.name, "", "", "", "", "", "", "", "Unassessed: its risk is unknown"])
   }
 
   shaky = find_doubts(portfolio.dams)
@@ -36,9 +44,9 @@ pub fn ranking_csv(portfolio: Portfolio) -> Text {
   for at, credit in rank_repairs(portfolio.dams) {
     sway = swayed.get(credit.repair.id) else Sway { best: at + 1, worst: at + 1 }
     cause = shaky.first_where(it => it.step == sway.rests_on)?.name
-    sheet.write_row([
+    rows.push([
       "{at + 1}",
-      portfolio.dam(credit.dam)?.name else "",
+      portfolio.dam_name(credit.dam),
       credit.repair.name,
       credit.repair.stage.label,
       "{credit.repair.cost}",
@@ -50,7 +58,7 @@ pub fn ranking_csv(portfolio: Portfolio) -> Text {
     ])
   }
 
-  for_excel(sheet.take_text())
+  spreadsheet(ranking_headings, rows)
 }
 
 const plan_headings: List<Text> = [
@@ -58,16 +66,15 @@ const plan_headings: List<Text> = [
 ]
 
 pub fn plan_csv(portfolio: Portfolio, plan: Plan) -> Text {
-  var sheet = csv.Writer.for_people(',')
-  sheet.write_row(plan_headings)
+  var rows = List<List<Text>>()
   for at, entry in plan.entries {
     var notes = List<Text>()
     if entry.repair.mark == :required { notes.push("Required") }
     if entry.benefit is none { notes.push("Its dam is unassessed") }
     if not plan.is_best { notes.push("This plan may not be the best") }
-    sheet.write_row([
+    rows.push([
       "{at + 1}",
-      portfolio.dam(entry.dam.id)?.name else panic("the plan is this board's"),
+      portfolio.dam_name(entry.dam.id),
       entry.repair.name,
       entry.repair.stage.label,
       "{entry.repair.cost}",
@@ -76,7 +83,7 @@ pub fn plan_csv(portfolio: Portfolio, plan: Plan) -> Text {
     ])
   }
 
-  for_excel(sheet.take_text())
+  spreadsheet(plan_headings, rows)
 }
 
 const purchase_headings: List<Text> = [
@@ -89,21 +96,14 @@ const purchase_headings: List<Text> = [
 ]
 
 pub fn purchases_csv(portfolio: Portfolio) -> Text {
-  var sheet = csv.Writer.for_people(',')
-  sheet.write_row(purchase_headings)
-  for purchase in list_purchases(portfolio.dams) {
-    sheet.write_row([
-      portfolio.dam(purchase.dam)?.name else panic("the repair is this board's"),
-      purchase.repair.name,
-      purchase.repair.stage.label,
-      "{purchase.repair.cost}",
-      purchase.removes.map(in_full) else "Unknown",
-      purchase.value().map(in_full) else "Unknown",
-    ])
-  }
+  rows: List<List<Text>> = list_purchases(portfolio.dams).map(purchase => [
+    portfolio.dam_name(purchase.dam),
+    purchase.repair.name,
+    purchase.repair.stage.label,
+    "{purchase.repair.cost}",
+    purchase.removes.map(in_full) else "Unknown",
+    purchase.value().map(in_full) else "Unknown",
+  ])
 
-  for_excel(sheet.take_text())
+  spreadsheet(purchase_headings, rows)
 }
-
-// Excel needs this mark to read the text as UTF-8.
-fn for_excel(text: Str) -> Text { "\u{feff}{text}" }
