@@ -1,26 +1,30 @@
 // What the page tests share.
+import csv
 import json
 import test_tabs { BrowserTab, css, open_blank_tab, role }
-import ./example { example }
 import ./rules/dam { Dam, Dollars, Mode, Repair, Stage }
 import ./rules/portfolio { Portfolio }
 import ./rules/samples { alder, birch, repair, step }
 
-pub fn open_with(dams: List<Dam>, address: Str = "/") -> BrowserTab {
+const usual_budget = 3_000_000
+
+// Opens the page in a browser that has this text stored as its board.
+pub fn open_stored(text: Str, address: Str = "/") -> BrowserTab {
   tab = open_blank_tab()
-  tab.store(:local, "portfolio", board_text(dams))
+  tab.store(:local, "portfolio", text)
   tab.visit(address)
   tab
 }
 
-pub fn open_plan(dams: List<Dam> = example.dams, budget: Dollars = example.budget) -> BrowserTab {
-  tab = open_blank_tab()
-  tab.store(:local, "portfolio", board_text(dams, budget))
-  tab.visit("/plan")
-  tab
+pub fn open_with(
+  dams: List<Dam>,
+  address: Str = "/",
+  budget: Dollars = usual_budget,
+) -> BrowserTab {
+  open_stored(board_text(dams, budget), address)
 }
 
-pub fn board_text(dams: List<Dam>, budget: Dollars = 3_000_000) -> Text {
+pub fn board_text(dams: List<Dam>, budget: Dollars = usual_budget) -> Text {
   json.encode(Portfolio { budget, dams, next_id: 9999 })
 }
 
@@ -43,6 +47,18 @@ pub fn open_file(tab: BrowserTab, text: Str, is_dropped: Bool = false) {
     tab.type(css("input[type=file]"), "board.json")
   }
 }
+
+pub fn csv_rows(text: Str) -> List<List<Text>> {
+  csv.rows(text.strip_prefix("\u{feff}") else panic("a CSV has a byte order mark"), ',')
+}
+
+// The rows of the latest download, with its headings first.
+pub fn downloaded_rows(tab: BrowserTab) -> List<List<Text>> {
+  csv_rows(tab.downloads().last()?.text() else panic("one was downloaded"))
+}
+
+// The selector of the dialog that asks for a yes.
+pub const question = "dialog.confirm"
 
 fn named(name: Str, take made: Repair) -> Repair { Repair { ..made, name } }
 

@@ -3,7 +3,9 @@ import ./helpers { open_with, ranked_names, stored, two_dams }
 
 with test_tabs
 
-fn is_refused(tab: BrowserTab) -> Bool { tab.count(css(".toast"), showing: "Another tab") > 0 }
+fn says_it_is_behind(tab: BrowserTab) -> Bool {
+  tab.count(css(".toast"), showing: "Another tab") > 0
+}
 
 // As when the browser is killed, and loses its last minute of storage but not its cookies.
 test "a tab whose stored count stays behind is refused, until it's reloaded" {
@@ -12,10 +14,10 @@ test "a tab whose stored count stays behind is refused, until it's reloaded" {
   before = stored(tab)
   tab.store(:local, count_key, each(none, some("0"), some("damaged")))
   tab.click("Fund: Wall")
-  expect is_refused(tab) and stored(tab) == before
+  expect says_it_is_behind(tab) and stored(tab) == before
   tab.reload()
   tab.click("Fund: Wall")
-  expect not is_refused(tab) and ranked_names(tab) == ["Drain"]
+  expect not says_it_is_behind(tab) and ranked_names(tab) == ["Drain"]
 }
 
 test "a turn that saves nothing doesn't hold up another tab" {
@@ -26,5 +28,5 @@ test "a turn that saves nothing doesn't hold up another tab" {
   tab.click("Save")
   tab.set_storage_full(false)
   other.click("Fund: Wall")
-  expect not is_refused(other) and ranked_names(other) == ["Drain", "Boom"]
+  expect not says_it_is_behind(other) and ranked_names(other) == ["Drain", "Boom"]
 }

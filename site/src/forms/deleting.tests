@@ -1,10 +1,8 @@
 // Nothing is deleted from its form unasked, and the question says what else will change.
 import test_tabs { BrowserTab, css, open_tab }
-import ../helpers { begin_chain, one_dam, open_file, open_with, stat, stored }
+import ../helpers { begin_chain, one_dam, open_file, open_with, question, stat, stored }
 
 with test_tabs
-
-const question = css("dialog:not(.editor)")
 
 fn with_built_boom_and_leak() -> BrowserTab {
   tab = open_with(one_dam(), "/dams/1")
@@ -16,7 +14,7 @@ fn with_built_boom_and_leak() -> BrowserTab {
   tab
 }
 
-fn decline(tab: BrowserTab) { tab.click(css("dialog:not(.editor) button", text: "Cancel")) }
+fn decline(tab: BrowserTab) { tab.click(css("{question} button", text: "Cancel")) }
 
 test "deleting a chain asks first, and names the repair that will lose a cut" {
   tab = with_built_boom_and_leak()
@@ -24,7 +22,7 @@ test "deleting a chain asks first, and names the repair that will lose a cut" {
   tab.click("Edit Flood")
   tab.type("Name", "Typed")
   tab.click("Delete")
-  expect stat(tab, "today") == "2.25" and tab.has_text(question, "“Boom” (built)")
+  expect stat(tab, "today") == "2.25" and tab.has_text(css(question), "“Boom” (built)")
   decline(tab)
   expect stored(tab) == before and tab.value("Name") == "Typed"
 
@@ -39,7 +37,7 @@ test "deleting a repair asks first, and says that it's built" {
   tab = with_built_boom_and_leak()
   tab.click("Edit Boom")
   tab.click("Delete")
-  expect stat(tab, "today") == "2.25" and tab.has_text(question, "It's built")
+  expect stat(tab, "today") == "2.25" and tab.has_text(css(question), "It's built")
   tab.click("Delete the repair")
   expect stat(tab, "today") == "3.50"
 }
@@ -50,7 +48,7 @@ test "deleting a dam's only gap says that the dam will then be ranked" {
   tab.click("Save")
   tab.click("Edit Leak")
   tab.click("Delete")
-  expect tab.count(css(".unassessed")) == 1 and tab.has_text(question, "will then be ranked")
+  expect tab.count(css(".unassessed")) == 1 and tab.has_text(css(question), "will then be ranked")
   tab.click("Delete the chain")
   expect stat(tab, "today") == "2.50" and tab.is_visible("#1 of 1 assessed")
 }
@@ -77,7 +75,7 @@ test "a question that another tab has made untrue is asked again" {
   tab.click("Delete")
   open_tab("/").click("Fund: Boom")
   tab.click("Delete the repair")
-  expect stat(tab, "forecast") == "1.25" and tab.has_text(question, "It's funded")
+  expect stat(tab, "forecast") == "1.25" and tab.has_text(css(question), "It's funded")
   tab.click("Delete the repair")
   expect stat(tab, "forecast") == "2.50" and tab.count(css("dialog")) == 0
 }

@@ -18,7 +18,7 @@ fn rename_dam(tab: BrowserTab, name: Str) {
   tab.click("Save")
 }
 
-fn is_refused(tab: BrowserTab) -> Bool { tab.has_text(css("body"), "another tab.") }
+fn says_it_has_gone(tab: BrowserTab) -> Bool { tab.has_text(css("body"), "another tab.") }
 
 test "a form that was opened on Alder doesn't change Zinc, which has the same ids" {
   (name, button) =
@@ -35,7 +35,7 @@ test "a form that was opened on Alder doesn't change Zinc, which has the same id
   tab.click(button)
   expect other.texts(css("main h1, .mode h3, .repair h3")) == ["Zinc", "Flood", "Boom"]
   expect stat(other, "today") == "2.50"
-  expect is_refused(tab) and tab.value("Name") == name
+  expect says_it_has_gone(tab) and tab.value("Name") == name
 }
 
 test "a dam that was only renamed is the same dam" {
@@ -57,7 +57,7 @@ test "a dam that's added after an undo doesn't get the undone one's address or i
   add_dam(first, "Dogwood")
   second.click("Save")
   expect first.texts(css("h1, .repair h3")) == ["Dogwood"]
-  expect is_refused(second) and second.value("Name") == "Cedar drain"
+  expect says_it_has_gone(second) and second.value("Name") == "Cedar drain"
   expect open_tab(cedar).is_visible("This dam isn't on the board")
 }
 
@@ -145,7 +145,7 @@ test "Save and Delete act on what the form was opened on, and are refused once t
   if form == :dam and fate == :dam_renamed and not is_deleting { tab.click("Replace it") }
   if not fate.is_there {
     expect stored(tab) == theirs
-    expect is_refused(tab) and tab.count(css("dialog")) == 1 and tab.value("Name") == "Typed"
+    expect says_it_has_gone(tab) and tab.count(css("dialog")) == 1 and tab.value("Name") == "Typed"
     return
   }
 
@@ -169,7 +169,7 @@ test "a tab that hasn't heard that its dam has gone doesn't change the one in it
     expect tab.value("Name") == "Typed"
   }
 
-  expect stored(tab) == stored(other) and is_refused(tab)
+  expect stored(tab) == stored(other) and says_it_has_gone(tab)
 }
 
 test "a form for a dam that couldn't be stored doesn't save to another tab's new dam" {
@@ -192,7 +192,7 @@ test "a form doesn't save to the example when the browser's storage is cleared" 
   tab.store(:local, "portfolio", none)
   tab.click("Save")
   expect tab.texts(css("h1")) == ["Harlow Reservoir"] and tab.count(css(".mode")) == 2
-  expect is_refused(tab) and tab.value("Name") == "Quake"
+  expect says_it_has_gone(tab) and tab.value("Name") == "Quake"
 }
 
 type Move = add | undo | redo | reload

@@ -1,18 +1,11 @@
-import test_tabs { BrowserTab, css, open_blank_tab, open_tab }
-import ../helpers { board_text, one_dam, open_file, ranked_names }
+import test_tabs { BrowserTab, css, open_tab }
+import ../helpers { board_text, one_dam, open_file, open_stored, ranked_names }
 
 with test_tabs
 
 fn cut_short() -> Text {
   whole = board_text(one_dam())
   whole.first_bytes(whole.size - 20)
-}
-
-fn open_damaged(text: Str) -> BrowserTab {
-  tab = open_blank_tab()
-  tab.store(:local, "portfolio", text)
-  tab.visit("/")
-  tab
 }
 
 fn press(tab: BrowserTab, button: Str, row: Int = 1) {
@@ -32,7 +25,7 @@ fn discard_first(tab: BrowserTab) {
 }
 
 test "a damaged board is offered after a change and a reload, until it's discarded" {
-  tab = open_damaged(cut_short())
+  tab = open_stored(cut_short())
   tab.click("Fund: Plug the sluice")
   tab.reload()
   expect tab.is_visible("Download the text")
@@ -50,7 +43,7 @@ type Move = change | reload | damage | decline | discard
 test "the page offers just the damaged texts that haven't been discarded" {
   set_time_limit(120s)
   var kept: List<Text> = [cut_short()], is_replaced = false
-  tab = open_damaged(kept[0])
+  tab = open_stored(kept[0])
   for at, move in [each(Move.change, :decline), each(Move.all), each(Move.all)] {
     match move {
       :change => {
@@ -82,13 +75,13 @@ test "the page offers just the damaged texts that haven't been discarded" {
 
 test "the download is exactly what was stored" {
   text = each("", " \r\n\t", "\u{feff}\{“Alder” 🌊\u{0}", `{"budget":0,"dams":[],"next_id":0}`)
-  tab = open_damaged(text)
+  tab = open_stored(text)
   if each(false, true) { tab.click("Fund: Plug the sluice") }
   expect offered(tab) == [text]
 }
 
 test "every tab follows the offer, and discards only the text that it asked about" {
-  tab = open_damaged("First")
+  tab = open_stored("First")
   other = open_tab("/")
   press(tab, "Discard the text")
   other.click("Fund: Plug the sluice")
@@ -98,7 +91,7 @@ test "every tab follows the offer, and discards only the text that it asked abou
 }
 
 test "discarding a text spares the board that another tab has just stored in its place" {
-  tab = open_damaged("First")
+  tab = open_stored("First")
   tab.store(:local, "portfolio", board_text(one_dam()), is_heard: false)
   discard_first(tab)
   tab.reload()
@@ -113,7 +106,7 @@ test "damage that a tab hadn't heard of is offered once it has saved over it" {
 }
 
 test "with storage full the text is still offered, and discarding it loses no change" {
-  tab = open_damaged("First")
+  tab = open_stored("First")
   tab.set_storage_full(true)
   tab.click("Fund: Plug the sluice")
   expect offered(tab) == ["First"]

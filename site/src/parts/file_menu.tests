@@ -1,7 +1,8 @@
 import test_tabs { BrowserTab, css, open_tab }
 import ../example { example }
 import ../helpers {
-  add_dam, board_text, choose, one_dam, open_file, open_with, ranked_names, stat, stored, two_dams,
+  add_dam, board_text, choose, downloaded_rows, one_dam, open_file, open_with, ranked_names, stat,
+  stored, two_dams,
 }
 import ../rules/dam { Dam, Dollars, Id, Repair, Score, Stage, max_dollars, max_id, max_score }
 import ../rules/estimate { certain }
@@ -128,7 +129,7 @@ test "the spreadsheet has the ranking, and names the unassessed dams" {
   dams.push(Dam { id: 20, name: "Cedar", about: "", modes: [], repairs: [] })
   tab = open_with(dams)
   choose(tab, "Download the ranking as CSV")
-  expect tab.downloads()[0].text().replace("\"", "").lines()[1..] == [
+  expect downloaded_rows(tab)[1..].map(row => row.join(",")) == [
     ",Cedar,,,,,,,,Unassessed: its risk is unknown",
     "1,Alder,Wall,Studied,1200000,3,2.5,1,2,",
     "2,Birch,Drain,Proposed,1000000,1.5,1.5,1,2,Rests on a shaky estimate: Step 9",

@@ -3,7 +3,7 @@ import ./model { plain_risk }
 import ./samples { alder, birch, faint, hundredths, repair }
 
 // Repair 10 buys 2 points for $100, 12 buys 1.5 for $100, and 11 would buy 3 for $120 by itself.
-fn two_dams(stage_of_10: Stage, stage_of_11: Stage) -> List<Dam> {
+fn dams_at_stages(stage_of_10: Stage, stage_of_11: Stage) -> List<Dam> {
   [
     alder([
       repair(10, stage_of_10, 100, step: 4, percent: 50),
@@ -16,12 +16,12 @@ fn two_dams(stage_of_10: Stage, stage_of_11: Stage) -> List<Dam> {
 fn order(dams: [Dam]) -> List<Id> { rank_repairs(dams).map(credit => credit.repair.id) }
 
 test "funding one repair reorders the others" {
-  expect order(two_dams(:studied, :studied)) == [11, 12, 10]
-  expect order(two_dams(:funded, :studied)) == [12, 11]
+  expect order(dams_at_stages(:studied, :studied)) == [11, 12, 10]
+  expect order(dams_at_stages(:funded, :studied)) == [12, 11]
 }
 
 test "an unassessed dam and its repairs are left out of both orders and of the total" {
-  var dams = two_dams(:funded, :studied)
+  var dams = dams_at_stages(:funded, :studied)
   dams[0].modes[1].score = none
   register = rank_dams(dams)
 
@@ -33,18 +33,18 @@ test "an unassessed dam and its repairs are left out of both orders and of the t
 }
 
 test "dams are ranked by today's risk, whatever has been funded" {
-  names = rank_dams(two_dams(:funded, :funded).reversed()).rated.map(it => it.dam.name)
+  names = rank_dams(dams_at_stages(:funded, :funded).reversed()).rated.map(it => it.dam.name)
   expect names == ["Alder", "Birch"]
-  expect rank_dams(two_dams(:built, :built)).rated[0].dam.name == "Birch"
+  expect rank_dams(dams_at_stages(:built, :built)).rated[0].dam.name == "Birch"
 }
 
 test "the funding line stops at the first repair that doesn't fit" {
-  ranking = rank_repairs(two_dams(:studied, :studied))
+  ranking = rank_repairs(dams_at_stages(:studied, :studied))
   expect [-5, 119, 120, 219, 220, 999].map(it => funding_line(ranking, it)) == [0, 0, 1, 1, 2, 3]
 }
 
 test "a repair stays below the one that its benefit takes as done, even if it's worth more" {
-  ranking = rank_repairs([faint()] + two_dams(:studied, :studied))
+  ranking = rank_repairs([faint()] + dams_at_stages(:studied, :studied))
   expect ranking.map(it => it.repair.id) == [11, 12, 10, 24, 25]
   expect ranking[3..].map(it => it.benefit) == [0, 1]
   expect funding_line(ranking, 1_000_000) == 3

@@ -1,6 +1,6 @@
 // What the cards, their headings and the CSV say that funded and built repairs have bought.
 import test_tabs { BrowserTab, css, open_tab, wait }
-import ../helpers { choose, one_dam, open_with, stored, two_dams }
+import ../helpers { choose, downloaded_rows, one_dam, open_with, stored, two_dams }
 import ../rules/dam { Dam, Stage }
 import ../rules/samples { patch_or_rebuild }
 
@@ -20,8 +20,7 @@ fn total(tab: BrowserTab, stage: Str) -> Text {
 
 fn csv_lines(tab: BrowserTab) -> List<Text> {
   choose(tab, "Download funded and built repairs as CSV")
-  text = tab.downloads().last()?.text() else panic("one was downloaded")
-  text.replace("\u{feff}", "").replace("\"", "").lines().map(line => Text(line))
+  downloaded_rows(tab).map(row => row.join(","))
 }
 
 const headings = "Dam,Repair,Stage,Cost,Risk removed,Risk removed per $1M"

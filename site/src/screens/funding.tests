@@ -1,5 +1,6 @@
 import test_tabs { BrowserTab, css, open_tab }
-import ../helpers { board_text, open_plan, open_with, planned, stat, stored, two_dams }
+import ../example { example }
+import ../helpers { board_text, open_with, planned, question, stat, stored, two_dams }
 import ../rules/dam { Dam, Repair }
 import ../rules/samples { patch_or_rebuild }
 
@@ -7,15 +8,15 @@ with test_tabs
 
 const fund = "Fund the plan"
 
-fn question(tab: BrowserTab) -> Text { tab.texts(css("dialog.confirm h2")).join("") }
+fn question_title(tab: BrowserTab) -> Text { tab.texts(css("{question} h2")).join("") }
 
 test "funding a plan makes its forecast the board's, and leaves today's risk alone" {
   tab = open_tab("/plan")
   tab.click(fund)
-  expect question(tab) == "Fund 4 repairs for $4.47M?"
-  expect tab.count(css("dialog.confirm"), showing: "stay proposed") == 0
+  expect question_title(tab) == "Fund 4 repairs for $4.47M?"
+  expect tab.count(css(question), showing: "stay proposed") == 0
   tab.click("Fund")
-  expect question(tab) == "" and stat(tab, "before") == "2.20" and tab.is_disabled(fund)
+  expect question_title(tab) == "" and stat(tab, "before") == "2.20" and tab.is_disabled(fund)
   expect tab.texts(css("#why-empty"))
     == ["The plan is empty. Nothing fits in the $30k that's left."]
   tab.click("Priorities")
@@ -23,13 +24,13 @@ test "funding a plan makes its forecast the board's, and leaves today's risk alo
 }
 
 test "proposed repairs are named and stay proposed, a no changes nothing, and one Undo is enough" {
-  tab = open_plan(budget: 4_500_000)
+  tab = open_with(example.dams, "/plan", budget: 4_500_000)
   before = stored(tab)
   expect stat(tab, "cost") == "$2.82M" and stat(tab, "after") == "2.94"
   tab.click(fund)
-  expect question(tab) == "Fund 3 repairs for $2.37M?"
+  expect question_title(tab) == "Fund 3 repairs for $2.37M?"
   expect tab.has_text(
-    css("dialog.confirm"),
+    css(question),
     "1 repair still needs study, and will stay proposed: “Lower the lake by six feet” at Stillwater Lake.",
   )
   tab.click("Cancel")
@@ -62,24 +63,28 @@ test "the question names the plan's first ten proposed repairs, and counts the r
     (11, " Besides those named, 1 more needs study."),
     (300, " Besides those named, 290 more need study."),
   )
-  tab = open_plan(mostly_proposed(count))
+  tab = open_with(mostly_proposed(count), "/plan", budget: 6_000_000)
   tab.click(fund)
   names = List.filled_by(10, at => "“Patch” at Dam {count + 1 - at}").join(", ")
-  expect tab.texts(css("dialog.confirm p")) == [
+  expect tab.texts(css("{question} p")) == [
     "The plan's studied repairs will be funded, and one Undo reverses that. {count} repairs still need study, and will stay proposed: {names}.{rest}",
   ]
 }
 
 test "the question and both of its buttons are in view when it opens, however long the names" {
   set_time_limit(120s)
-  tab = open_plan(mostly_proposed(300, name: "Patch the wall. ".repeat(each(1, 20))))
+  tab = open_with(
+    mostly_proposed(300, name: "Patch the wall. ".repeat(each(1, 20))),
+    "/plan",
+    budget: 6_000_000,
+  )
   tab.resize(1280, 800)
   tab.click(fund)
-  expect question(tab) == "Fund 1 repair for $1M?"
-  frame = tab.bounding_box(css("dialog.confirm"))
+  expect question_title(tab) == "Fund 1 repair for $1M?"
+  frame = tab.bounding_box(css(question))
   expect frame.y >= 0.0 and frame.y + frame.height <= 800.0
   for part in ["h2", "button:first-of-type", "button:last-of-type"] {
-    box = tab.bounding_box(css("dialog.confirm {part}"))
+    box = tab.bounding_box(css("{question} {part}"))
     expect box.y >= frame.y and box.y + box.height <= frame.y + frame.height
   }
 }
@@ -100,7 +105,7 @@ test "funding clears the marks of what it funds, on an unassessed dam too, and n
   dams[1].repairs[0].mark = :required
   tab = open_with(dams, "/plan")
   tab.click(fund)
-  expect question(tab) == "Fund 1 repair for $1M?"
+  expect question_title(tab) == "Fund 1 repair for $1M?"
   tab.click("Fund")
   dams[0].repairs[0].mark = none
   dams[0].repairs[0].stage = :funded
@@ -128,13 +133,13 @@ test "if another tab changes the plan while the question is up, it's asked again
 
   tab = open_with(two_dams(), "/plan")
   tab.click(fund)
-  expect question(tab) == "Fund 1 repair for $1.2M?"
+  expect question_title(tab) == "Fund 1 repair for $1.2M?"
   tab.store(:local, "portfolio", board_text(dams), is_heard: is_heard)
   tab.click("Fund")
-  expect question(tab) == asked and stored(tab) == board_text(dams)
-  expect tab.has_text(css("dialog.confirm"), "The plan has changed")
+  expect question_title(tab) == asked and stored(tab) == board_text(dams)
+  expect tab.has_text(css(question), "The plan has changed")
   tab.click("Fund")
-  expect question(tab) == "" and stored(tab).contains(`"stage":"funded"`)
+  expect question_title(tab) == "" and stored(tab).contains(`"stage":"funded"`)
 }
 
 test "another tab's change that leaves the plan alone is kept, and isn't asked about" {
@@ -145,7 +150,7 @@ test "another tab's change that leaves the plan alone is kept, and isn't asked a
   tab.store(:local, "portfolio", board_text(dams), is_heard: each(true, false))
   tab.click("Fund")
   dams[0].repairs[1].stage = :funded
-  expect question(tab) == "" and stored(tab) == board_text(dams)
+  expect question_title(tab) == "" and stored(tab) == board_text(dams)
 }
 
 test "if two tabs agree to one plan, it's funded once" {
@@ -164,7 +169,7 @@ test "a tab that couldn't store its last change can still fund the plan" {
   tab.click("Ruled out: Wall")
   tab.click(fund)
   tab.click("Fund")
-  expect question(tab) == "" and stat(tab, "before") == "5.50"
+  expect question_title(tab) == "" and stat(tab, "before") == "5.50"
 }
 
 test "a yes never hangs or funds another board's plan, whatever has become of the stored one" {
@@ -185,15 +190,15 @@ test "a yes never hangs or funds another board's plan, whatever has become of th
   } else if theirs == "damaged" {
     expect stat(tab, "before") == "4.50"
   } else {
-    expect stored(tab) == theirs and question(tab) == "Fund 1 repair for $1M?"
+    expect stored(tab) == theirs and question_title(tab) == "Fund 1 repair for $1M?"
   }
 }
 
 test "a plan of 400 repairs is funded as one change" {
   set_time_limit(120s)
-  tab = open_plan(patch_or_rebuild(400), budget: 200_000_000)
+  tab = open_with(patch_or_rebuild(400), "/plan", budget: 200_000_000)
   tab.click(fund)
-  expect question(tab) == "Fund 400 repairs for $200M?"
+  expect question_title(tab) == "Fund 400 repairs for $200M?"
   tab.click("Fund")
   expect stat(tab, "before") == "183"
   tab.click("Undo")

@@ -1,7 +1,6 @@
 import test_tabs { BrowserTab, css, open_tab }
-import ../helpers {
-  choose, open_file, open_plan, open_with, planned, ranked_names, stat, stored, two_dams,
-}
+import ../example { example }
+import ../helpers { choose, open_file, open_with, planned, ranked_names, stat, stored, two_dams }
 import ../rules/samples { crowded }
 
 with test_tabs
@@ -103,7 +102,7 @@ test "requiring too much leaves no plan, until a mark is cleared" {
 }
 
 test "a required repair that adds nothing is in the plan" {
-  tab = open_plan(budget: 30_000_000)
+  tab = open_with(example.dams, "/plan", budget: 30_000_000)
   expect planned(tab).size == 10 and not planned(tab).has("Install a log boom")
   expect stat(tab, "cost") == "$15.3M" and stat(tab, "after") == "0.902"
   tab.click("Required: Install a log boom")
@@ -156,7 +155,7 @@ test "the forecast without marks says when it may not be the best" {
   var dams = crowded()
   for at in 3..30 { dams[0].repairs[at].mark = :ruled_out }
 
-  tab = open_plan(dams, budget: 10_000_000)
+  tab = open_with(dams, "/plan", budget: 10_000_000)
   expect tab.count(css("#settled")) == 0 and stat(tab, "after") == "1.11"
   expect tab.texts(css("#unmarked dd")) == ["0.300", "for $100k, and may not be the best"]
 }

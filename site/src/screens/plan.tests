@@ -1,6 +1,6 @@
-import csv
 import test_tabs { BrowserTab, css, open_tab }
-import ../helpers { open_plan, open_with, planned, stat, two_dams }
+import ../example { example }
+import ../helpers { downloaded_rows, open_with, planned, stat, two_dams }
 import ../rules/dam { Dam }
 import ../rules/samples { crowded, patch_or_rebuild }
 
@@ -32,13 +32,13 @@ test "the example's plan, which changes nothing itself" {
 }
 
 test "with too little money there's no plan, or an empty one" {
-  short = open_plan(budget: 1_000_000)
+  short = open_with(example.dams, "/plan", budget: 1_000_000)
   expect short.texts(css("#shortfall"))
     == ["There's no plan: the budget is $500k short. It's $1M, and $1.5M is funded or built."]
   expect short.count(css(".stats")) == 0 and planned(short).is_empty()
   expect short.is_disabled("Download as CSV")
 
-  tab = open_plan(budget: 1_600_000)
+  tab = open_with(example.dams, "/plan", budget: 1_600_000)
   expect tab.texts(css("#why-empty"))
     == ["The plan is empty. Nothing fits in the $100k that's left."]
   expect stats(tab) == ["$0", "$100k", "7.38", "7.38", "7.38"]
@@ -57,16 +57,15 @@ test "with no assessed dam, the forecast is unknown and not zero" {
   expect tab.has_text(css("#why-empty"), "No repair is proposed or studied.")
 }
 
-fn download_rows(tab: BrowserTab) -> List<List<Text>> {
+fn plan_rows(tab: BrowserTab) -> List<List<Text>> {
   tab.click("Download as CSV")
-  text = tab.downloads()[0].text()
-  csv.rows(text.strip_prefix("\u{feff}") else text, ',')
+  downloaded_rows(tab)
 }
 
 test "the CSV has the list's exact figures, and no zero for an unknown benefit" {
   tab = open_tab("/plan")
   tab.click("Required: Buttress the crib with rock")
-  expect download_rows(tab).map(row => row.join("|")) == [
+  expect plan_rows(tab).map(row => row.join("|")) == [
     "Place|Dam|Repair|Stage|Cost|Added benefit|Note",
     "1|Tannery Pond|Plug the sluice|Studied|120000|0.684|",
     "2|Cutler Falls|Replace the gate hoists|Studied|750000|1.2|",
@@ -78,10 +77,10 @@ test "the CSV has the list's exact figures, and no zero for an unknown benefit" 
 
 test "400 dams get the best plan, with no warning" {
   set_time_limit(120s)
-  tab = open_plan(patch_or_rebuild(400), budget: 200_000_000)
+  tab = open_with(patch_or_rebuild(400), "/plan", budget: 200_000_000)
   expect stats(tab) == ["$200M", "$200k", "400", "183", "200"]
   expect tab.is_visible("for 400 repairs") and tab.count(css("main .alert")) == 0
-  rows = download_rows(tab)[1..]
+  rows = plan_rows(tab)[1..]
   expect rows.count(row => row[2] == "Rebuild") == 114
     and rows.count(row => row[2] == "Patch") == 286
   expect Set.of(rows.map(row => row[1])).size == 400
@@ -89,8 +88,8 @@ test "400 dams get the best plan, with no warning" {
 
 test "a plan that may not be the best says so" {
   set_time_limit(120s)
-  tab = open_plan(crowded(), budget: 10_000_000)
+  tab = open_with(crowded(), "/plan", budget: 10_000_000)
   expect tab.has_text(css("#settled"), "This plan may not be the best.")
   expect stat(tab, "after") == "0.300" and stat(tab, "line") == "0.300"
-  expect download_rows(tab)[1].last() == "This plan may not be the best"
+  expect plan_rows(tab)[1].last() == "This plan may not be the best"
 }

@@ -1,4 +1,4 @@
-import csv
+import ../helpers { csv_rows }
 import ../rules/curve { buy_down }
 import ../rules/dam { Cost, Cut, CutPercent, Dam, Dollars, Mode, Repair, Score, Stage, Step }
 import ../rules/estimate { Estimate }
@@ -60,7 +60,7 @@ test "with any numbers in range, a board is ranked, and only nothing reads as 0"
     expect (figures.share(line.amount, total.unrepaired) == "0%") == (line.amount == 0)
   }
 
-  rows = csv.rows(ranking_csv(board).strip_prefix("\u{feff}") else "", ',')[1..]
+  rows = csv_rows(ranking_csv(board))[1..]
   expect rows.map(row => row[4]) == ranked.map(credit => "{credit.repair.cost}")
 }
 
@@ -69,7 +69,7 @@ test "with any numbers in range, the CSV's figures add up to what's been removed
 ) {
   dams: List<Dam> = [dam_from(1, sketches[0]), dam_from(21, sketches[1])]
   text = purchases_csv(Portfolio { budget: 0, dams, next_id: 41 })
-  rows = csv.rows(text.strip_prefix("\u{feff}") else "", ',')[1..]
+  rows = csv_rows(text)[1..]
   total = rank_dams(dams).total() else panic("the sketches have no gaps")
   for (stage, fall) in [
     ("Built", total.unrepaired - total.today),
@@ -89,6 +89,6 @@ test "with any numbers in range, a board gets the best plan" (
   expect plan.is_best and figures.points(plan.forecast) != "0"
 
   text = plan_csv(Portfolio { budget: 0, dams, next_id: 41 }, plan)
-  rows = csv.rows(text.strip_prefix("\u{feff}") else "", ',')[1..]
+  rows = csv_rows(text)[1..]
   expect rows.map(row => row[4]) == plan.entries.map(entry => "{entry.repair.cost}")
 }
