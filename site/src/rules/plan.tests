@@ -1,11 +1,11 @@
 import random
 import ../example { example }
 import ./credit { Credit }
-import ./dam { Cut, Mark, Mode, Stage, Step }
+import ./dam { CutPercent, Mark, Mode, Stage, Step }
 import ./model { plain_risk }
 import ./ranking { committed_dollars }
 import ./risk { one_point }
-import ./samples { alder, birch, faint, patch_or_rebuild, repair, step }
+import ./samples { alder, birch, faint, patch_or_rebuild, repair, repair_for, step }
 
 fn marked(names: [Str], mark: Mark) -> List<Dam> {
   var dams = example.dams
@@ -99,21 +99,9 @@ fn dams_from(sketches: [Sketch]) -> List<Dam> {
   var dams: List<Dam> = [birch([]), cedar, alder([])]
   for at, sketch in sketches {
     edit dam = dams[min(sketch.dam, 2)]
-    var made = Repair {
-      id: 10 + at,
-      name: "",
-      cost: sketch.price + 1,
-      stage: sketch.stage,
-      cuts: [],
-    }
-
+    depths = sketch.cuts.map(quarters => CutPercent.of(quarters * 25))
+    var made = repair_for(dam, 10 + at, sketch.stage, sketch.price + 1, depths)
     if made.is_open() { made.mark = sketch.mark }
-    for link, it in dam.modes.flat_map(mode => mode.steps) {
-      if sketch.cuts[link] > 0 {
-        made.cuts.push(Cut { step: it.id, percent: sketch.cuts[link] * 25 })
-      }
-    }
-
     dam.repairs.push(made)
   }
 

@@ -1,7 +1,7 @@
 import ./dam { CutPercent }
 import ./model { plain_risk }
 import ./risk { one_point }
-import ./samples { alder, birch, faint, hundredths, repair }
+import ./samples { alder, birch, faint, hundredths, repair, repair_for }
 
 fn removed(dam: Dam) -> List<(Id, Risk?)> {
   purchases_on(dam).map(it => (it.repair.id, it.removes))
@@ -81,15 +81,13 @@ test "ties are listed as they were entered, and the unknown come after one that 
 data Sketch { stage: Stage, thousands: u8, cuts: [CutPercent?; 3] }
 
 fn dam_from(sketches: [Sketch]) -> Dam {
-  alder(List.filled_by(sketches.size, at => {
-    var cuts = List<Cut>()
-    for link, step in [Id(3), 4, 6] {
-      if sketches[at].cuts[link] is some(percent) { cuts.push(Cut { step, percent }) }
-    }
+  var dam = alder([])
+  for at, sketch in sketches {
+    cost = 1000 * (Int(sketch.thousands) + 1)
+    dam.repairs.push(repair_for(dam, 10 + at, sketch.stage, cost, sketch.cuts))
+  }
 
-    cost = 1000 * (Int(sketches[at].thousands) + 1)
-    Repair { id: 10 + at, name: "Repair", cost, stage: sketches[at].stage, cuts }
-  }))
+  dam
 }
 
 test "each figure is what a model in floats gives, for the best buy that's left" (

@@ -1,6 +1,6 @@
-import ./dam { Cut, Id, Stage }
+import ./dam { CutPercent, Id, Stage }
 import ./model { plain_risk }
-import ./samples { alder, birch, faint, hundredths, repair }
+import ./samples { alder, birch, faint, hundredths, repair, repair_for }
 
 // Repair 10 buys 2 points for $100, 12 buys 1.5 for $100, and 11 would buy 3 for $120 by itself.
 fn dams_at_stages(stage_of_10: Stage, stage_of_11: Stage) -> List<Dam> {
@@ -56,15 +56,9 @@ data Sketch { is_on_birch: Bool, stage: Stage, price: Tenths, cuts: [Tenths; 3] 
 fn dams_from(sketches: [Sketch]) -> List<Dam> {
   var dams: List<Dam> = [alder([]), birch([])]
   for at, sketch in sketches {
-    var made = repair(10 + at, sketch.stage, (sketch.price + 1) * 100_000, step: 0, percent: 1)
-    steps: List<Id> = if sketch.is_on_birch { [9] } else { [3, 4, 6] }
-    made.cuts.clear()
-    for link, step in steps {
-      if sketch.cuts[link] == 0 { continue }
-      made.cuts.push(Cut { step, percent: sketch.cuts[link] * 10 })
-    }
-
-    dams[if sketch.is_on_birch { 1 } else { 0 }].repairs.push(made)
+    edit dam = dams[if sketch.is_on_birch { 1 } else { 0 }]
+    depths = sketch.cuts.map(tenths => CutPercent.of(tenths * 10))
+    dam.repairs.push(repair_for(dam, 10 + at, sketch.stage, (sketch.price + 1) * 100_000, depths))
   }
 
   dams

@@ -11,6 +11,17 @@ pub fn repair(id: Id, stage: Stage, cost: Cost, step: Id, percent: CutPercent) -
   Repair { id, name: "Repair {id}", cost, stage, cuts: [Cut { step, percent }] }
 }
 
+// A repair for a dam, with a depth for each of its steps in order. A depth of none leaves that step
+// uncut, and any beyond the dam's last step are unused.
+pub fn repair_for(dam: Dam, id: Id, stage: Stage, cost: Cost, depths: [CutPercent?]) -> Repair {
+  var cuts = List<Cut>()
+  for at, it in dam.modes.flat_map(mode => mode.steps) {
+    if depths[at] is some(percent) { cuts.push(Cut { step: it.id, percent }) }
+  }
+
+  Repair { id, name: "Repair {id}", cost, stage, cuts }
+}
+
 // Its flood has a risk of 800 / 100 / 2 = 4 points, and its leak has 500 / 500 = 1.
 pub fn alder(repairs: List<Repair>) -> Dam {
   flood = Mode { id: 2, name: "Flood", score: 800, steps: [step(3, 100), step(4, 2)] }

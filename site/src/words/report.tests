@@ -1,10 +1,11 @@
 import ../helpers { csv_rows }
 import ../rules/curve { buy_down }
-import ../rules/dam { Cost, Cut, CutPercent, Dam, Dollars, Mode, Repair, Score, Stage, Step }
+import ../rules/dam { Cost, CutPercent, Dam, Dollars, Mode, Repair, Score, Stage, Step }
 import ../rules/estimate { Estimate }
 import ../rules/ledger { ledger }
 import ../rules/plan { best_plan }
 import ../rules/ranking { rank_dams }
+import ../rules/samples { repair_for }
 import ./figures
 
 data ChainSketch { score: Score, estimates: [Estimate; 2] }
@@ -25,18 +26,8 @@ fn dam_from(id: Int, sketch: DamSketch) -> Dam {
   }
 
   for at, it in sketch.repairs {
-    var cuts = List<Cut>()
-    for link, depth in it.cuts {
-      if depth is some(percent) { cuts.push(Cut { step: id + 1 + link, percent }) }
-    }
-
-    dam.repairs.push(Repair {
-      id: id + 7 + at,
-      name: it.name,
-      cost: it.cost,
-      stage: it.stage,
-      cuts,
-    })
+    made = repair_for(dam, id + 7 + at, it.stage, it.cost, it.cuts)
+    dam.repairs.push(Repair { ..made, name: it.name })
   }
 
   dam
