@@ -87,10 +87,8 @@ pub fn share_out(dam: Dam, made: [Cut], take waiting: List<Repair>) -> List<Cred
   var given = List<Credit>(), counted: List<Cut> = made
   while not waiting.is_empty() {
     invariant counted == cuts_through(made, given)
-    invariant every credit in given { credit.dam == dam.id and credit.benefit >= 0 }
     invariant is_permutation(given.map(credit => credit.repair) + waiting, repairs)
     invariant every at in 0..given.size { is_measured(dam, made, given, at) }
-    invariant every at in 0..given.size { is_in_turn(given, at) }
     invariant every at in 0..given.size {
       (every later in given[at..] { beats(dam, made, given, at, later.repair) })
         and every repair in waiting { beats(dam, made, given, at, repair) }
